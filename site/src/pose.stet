@@ -1,0 +1,82 @@
+// How the beams lean under their loads, and where that puts everything.
+import ./loads { rope_loads }
+import ./mobile { Mobile }
+import ./pieces { Hook, Kind, Knot, Piece }
+
+// The kite's hook is at the origin, and y points down.
+pub data Point { x: Int = 0, y: Int = 0 }
+
+pub fn Point.moved(self, x: Int, y: Int) -> Point { Point { x: @x + x, y: @y + y } }
+
+// A lean is how far a beam drops toward its right end, in thousandths of its length.
+pub const full_lean = 1000
+
+// A beam comes to rest with a lean that's in proportion to how far its center of weight is from its
+// knot. `left` and `right` are the loads on its ends.
+pub fn resting_lean(left: Size, right: Size, knot: Knot) -> Int {
+  spec clockwise = right * (100 - knot) + Kind.beam.weight * (50 - knot)
+  spec counterclockwise = left * knot
+
+  // A beam never dips toward the side that has less leverage, so one that's in balance is level.
+  claim if result > 0 { clockwise > counterclockwise }
+  claim if result < 0 { clockwise < counterclockwise }
+
+  total = left + right + Kind.beam.weight
+  turning = right * 100 + Kind.beam.weight * 50 - total * knot
+  turning * full_lean / (total * 100)
+}
+
+// The lean that each piece would settle at if the residents stayed in these rooms. All but the
+// beams hang upright.
+pub fn resting_leans(mobile: Mobile, whereabouts: [Int]) -> List<Int> {
+  loads = rope_loads(mobile, whereabouts)
+  List.filled_by(mobile.pieces.size, at => {
+    piece = mobile.pieces[at]
+    if piece.kind != :beam { return 0 }
+    resting_lean(load_on(mobile, loads, :left(at)), load_on(mobile, loads, :right(at)), piece.knot)
+  })
+}
+
+fn load_on(mobile: Mobile, loads: [Int], hook: Hook) -> Int {
+  loads[mobile.piece_on(hook) else return 0]
+}
+
+// A piece's spot is where its rope is tied to it.
+pub data Pose { leans: List<Int>, spots: List<Point> }
+
+pub fn Pose.new(mobile: Mobile, take leans: List<Int>) -> Pose {
+  var pose = Pose { leans, spots: [] }
+  for piece in mobile.pieces {
+    spot = pose.hook_point(mobile, piece.hook).moved(0, piece.rope)
+    pose.spots.push(spot)
+  }
+
+  pose
+}
+
+pub fn Pose.hook_point(self, mobile: Mobile, hook: Hook) -> Point {
+  at = hook.holder() else return Point {}
+  holder = mobile.pieces[at]
+  match hook {
+    :left(_) => along_beam(@spots[at], @leans[at], -left_arm(holder))
+    :right(_) => along_beam(@spots[at], @leans[at], holder.span - left_arm(holder))
+    else => @spots[at].moved(0, holder.kind.height)
+  }
+}
+
+pub fn left_arm(beam: Piece) -> Int { beam.span * beam.knot / 100 }
+
+fn along_beam(knot: Point, lean: Int, distance: Int) -> Point {
+  run = F64(full_lean * full_lean - lean * lean).sqrt().to_int_clamped(0, full_lean)
+  knot.moved(distance * run / full_lean, distance * lean / full_lean)
+}
+
+pub fn degrees(lean: Int) -> F64 { (F64(lean) / F64(full_lean)).asin().to_degrees() }
+
+// The leans a minute later. Each closes a third of its gap, rounded up so that it does arrive.
+pub fn swung_toward(leans: [Int], resting: [Int]) -> List<Int> {
+  List.filled_by(leans.size, at => {
+    gap = resting[at] - leans[at]
+    leans[at] + if gap > 0 { gap.ceil_div(3) } else { gap.floor_div(3) }
+  })
+}
