@@ -1,0 +1,83 @@
+// Where bridges form. Every floor of a room has a doorway on each side.
+import ./mobile { Mobile }
+import ./pieces { Kind }
+import ./pose { Point }
+
+// A bridge stands while its doorways are no further apart than this, across and in height.
+pub const longest_bridge = 400
+pub const greatest_step = 60
+
+// Doorways that miss by no more than this are still worth waiting at.
+const hopeful_reach = 560
+const hopeful_step = 260
+
+pub const storey_height = 360
+const deck_thickness = 40
+
+// The lowest level is 0.
+pub data Floor { room: Int, level: Int }
+
+// Two doorways that face each other: the east one of `west`, and the west one of `east`.
+pub data Link { west: Floor, east: Floor }
+
+// The way from a link's west doorway to its east one.
+pub data Gap { across: Int, drop: Int }
+
+pub fn Gap.is_bridged(self) -> Bool {
+  claim result == (0 <= @across <= 400 and -60 <= @drop <= 60)
+
+  0 <= @across <= longest_bridge and @drop.abs() <= greatest_step
+}
+
+fn Gap.is_hopeful(self) -> Bool {
+  0 <= @across <= hopeful_reach and @drop.abs() <= hopeful_step
+}
+
+// How far a floor is below the point that its room hangs by.
+pub fn depth_of(kind: Kind, level: Int) -> Int {
+  kind.height - deck_thickness - level * storey_height
+}
+
+// `side` is -1 for the west doorway, and 1 for the east.
+pub fn doorway(mobile: Mobile, spots: [Point], floor: Floor, side: Int) -> Point {
+  kind = mobile.pieces[floor.room].kind
+  spots[floor.room].moved(side * kind.width / 2, depth_of(kind, floor.level))
+}
+
+pub fn Link.gap(self, mobile: Mobile, spots: [Point]) -> Gap {
+  (from, to) = (doorway(mobile, spots, @west, 1), doorway(mobile, spots, @east, -1))
+  Gap { across: to.x - from.x, drop: to.y - from.y }
+}
+
+pub fn Link.is_bridged(self, mobile: Mobile, spots: [Point]) -> Bool {
+  @gap(mobile, spots).is_bridged()
+}
+
+pub fn floors(mobile: Mobile) -> List<Floor> {
+  var found = List<Floor>()
+  for room, piece in mobile.pieces {
+    for level in 0..piece.kind.floors { found.push(Floor { room, level }) }
+  }
+
+  found
+}
+
+// The links that have a bridge now, and those that nearly do.
+pub fn nearby_links(mobile: Mobile, spots: [Point], floors: [Floor]) -> List<Link> {
+  // No bridge is ever overlooked.
+  claim every west in floors {
+    every east in floors {
+      if Link { west, east }.is_bridged(mobile, spots) { result.has(Link { west, east }) }
+    }
+  }
+
+  var links = List<Link>()
+  for west in floors {
+    for east in floors {
+      link = Link { west, east }
+      if link.gap(mobile, spots).is_hopeful() { links.push(link) }
+    }
+  }
+
+  links
+}
