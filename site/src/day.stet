@@ -1,0 +1,43 @@
+// A whole day. It follows from the mobile alone, so the page can show any minute of it at once.
+import ./hours { day_length, office_at }
+import ./mobile { Mobile }
+import ./scene { Scene, can_follow, has_footing }
+
+// There's a scene for each minute, from one morning bell to the next. Quiet minutes share theirs.
+pub type Day { pub readonly mobile: Mobile, pub readonly scenes: List<Frozen<Scene>> }
+  claim @scenes.size == day_length + 1
+  // Nobody is ever on a bridge whose ends aren't close enough at that minute.
+  claim every scene in @scenes { is_safe(@mobile, scene) }
+  // Nobody appears, vanishes, or gets to another room without crossing a bridge.
+  claim every minute in 1..@scenes.size { is_sequel(@scenes[minute - 1], @scenes[minute]) }
+
+spec fn is_safe(mobile: Mobile, scene: Scene) -> Bool {
+  scene.residents.all(resident => has_footing(mobile, scene.pose, resident.place))
+}
+
+spec fn is_sequel(before: Scene, after: Scene) -> Bool {
+  after.residents.size == before.residents.size and every number, resident in after.residents {
+    can_follow(before.residents[number].place, resident.place)
+  }
+}
+
+pub fn Day.new(mobile: Mobile) -> Day {
+  var scenes = [Frozen.of(Scene.at_dawn(mobile))].list()
+  var is_still = false
+  for minute in 0..day_length {
+    office = office_at(minute)
+    latest = scenes[minute]
+
+    // Once a minute has changed nothing, no other will until the next bell.
+    if is_still and minute != office.begins {
+      scenes.push(latest)
+      continue
+    }
+
+    next = latest.next(mobile, office)
+    is_still = next.pose == latest.pose and next.residents == latest.residents
+    scenes.push(Frozen.of(next))
+  }
+
+  Day { mobile, scenes }
+}

@@ -1,0 +1,78 @@
+import ./hours { Office }
+import ./pieces { Kind, Piece }
+import ./scene { whereabouts }
+
+// A cell and a garden on one beam. At dawn the garden's end bears 920 of 1,660 kg, so the beam is
+// level, to within 4 cm. Each resident who crosses then lowers the garden by another 29 cm.
+fn cell_and_garden(garden_rope: Int) -> Day {
+  Day(Mobile.of(2000, [
+    Piece { kind: :beam, hook: :kite, knot: 55 },
+    Piece { kind: :cell, hook: :left(0), rope: 400 },
+    Piece { kind: :garden, hook: :right(0), rope: garden_rope },
+  ]))
+}
+
+fn rooms_after(day: Day, office: Office) -> List<Int> {
+  whereabouts(day.scenes[office.ends].residents)
+}
+
+test "the residents go to the garden, and home again when there's no room for supper" {
+  day = cell_and_garden(370)
+  expect Office.all.map(office => rooms_after(day, office)) == [[2, 2], [1, 1], [1, 1], [1, 1]]
+  expect day.scenes[day_length] == day.scenes[0]
+}
+
+test "with no bridge, they wait at the doorway" {
+  day = cell_and_garden(500)
+  expect day.scenes.all(scene => whereabouts(scene.residents) == [1, 1])
+  expect day.scenes[100].residents.all(resident => resident.doing is :waiting(some(_)))
+}
+
+test "the first across can tip the bridge away from the second" {
+  day = cell_and_garden(440)
+  expect rooms_after(day, :tending) == [1, 2]
+
+  // Nor can the first get back.
+  expect rooms_after(day, :sleep) == [1, 2]
+}
+
+test "an empty sky has a quiet day" {
+  expect Day(Mobile(0)).scenes.all(scene => scene.residents.is_empty())
+}
+
+// A cell and three more rooms in a row, on two beams that hang from a third.
+fn row_of(kinds: [Kind], ropes: [u8], knots: [u8]) -> Mobile {
+  var pieces: List<Piece> = [
+    Piece { kind: :beam, hook: :kite, span: 1500, knot: 48 + knots[0] % 5 },
+    Piece { kind: :beam, hook: :left(0), span: 750, knot: 48 + knots[1] % 16 },
+    Piece { kind: :beam, hook: :right(0), span: 750, knot: 48 + knots[2] % 5 },
+  ]
+  for at, kind in [Kind.cell, kinds[0], kinds[1], kinds[2]] {
+    rope = 1000 - kind.height + ropes[at] / 2
+    pieces.push(Piece {
+      kind,
+      hook: if at % 2 == 0 { :left(1 + at / 2) } else { :right(1 + at / 2) },
+      rope,
+    })
+  }
+
+  Mobile.of(9000, pieces)
+}
+
+test "skipping the quiet minutes changes nothing, and a bridge takes one at a time" (
+  kinds: [Kind; 3],
+  ropes: [u8; 4],
+  knots: [u8; 3],
+) {
+  set_time_limit(120s)
+  day = Day(row_of(kinds, ropes, knots))
+  for minute in 0..day_length {
+    scene = day.scenes[minute]
+    expect Frozen.of(scene.next(day.mobile, office_at(minute))) == day.scenes[minute + 1]
+    in_use = scene.residents.filter_map(resident => {
+      if resident.place is :crossing(passage, _) { passage.link } else { none }
+    })
+
+    expect Set.of(in_use).size == in_use.size
+  }
+}

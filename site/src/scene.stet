@@ -1,0 +1,148 @@
+// The monastery at one minute of the day, and how that becomes the next minute.
+import ./bridges { Link }
+import ./hours { Office }
+import ./mobile { Mobile }
+import ./pose { Point, Pose, resting_leans, swung_toward }
+import ./residents { Doing, Place, Resident, in_line, seat, stepped_toward, walking_distance }
+import ./routes { Passage, exits_toward, ways }
+
+pub data Scene { pose: Pose, residents: List<Resident> }
+
+// Everyone is in bed, and the mobile is at rest.
+pub fn Scene.at_dawn(mobile: Mobile) -> Scene {
+  claim result.residents.all(resident => resident.place is :inside(_, _))
+
+  var residents = List<Resident>()
+  for home, piece in mobile.pieces {
+    for bed in 0..piece.kind.beds {
+      residents.push(Resident { home, place: :inside(home, seat(piece.kind, bed, mobile.beds())) })
+    }
+  }
+
+  Scene { pose: Pose(mobile, resting_leans(mobile, whereabouts(residents))), residents }
+}
+
+pub fn whereabouts(residents: [Resident]) -> List<Int> {
+  residents.map(resident => resident.room())
+}
+
+// Whether this place is a room, or a bridge whose ends are close enough in this pose.
+pub fn has_footing(mobile: Mobile, pose: Pose, place: Place) -> Bool {
+  match place {
+    :inside(_, _) => true
+    :crossing(passage, _) => passage.link.is_bridged(mobile, pose.spots)
+  }
+}
+
+// The only way from one room to another is by a bridge between them.
+pub spec fn can_follow(before: Place, after: Place) -> Bool {
+  match (before, after) {
+    (:inside(left, _), :inside(reached, _)) => left == reached
+    (:inside(room, _), :crossing(passage, _)) => passage.from().room == room
+    (:crossing(passage, _), :crossing(same, _)) => passage == same
+    (:crossing(passage, _), :inside(room, _)) => passage.to().room == room
+  }
+}
+
+pub fn Scene.next(self, mobile: Mobile, office: Office) -> Scene {
+  proved require @residents.all(resident => has_footing(mobile, @pose, resident.place))
+  claim result.residents.size == @residents.size
+  claim every number, resident in result.residents {
+    has_footing(mobile, result.pose, resident.place)
+      and can_follow(@residents[number].place, resident.place)
+  }
+
+  var residents = @residents.map(resident => resident.further_across(mobile))
+  swung = Pose(mobile, swung_toward(@pose.leans, resting_leans(mobile, whereabouts(residents))))
+
+  // A bridge with someone on it holds the mobile still, rather than part. Nobody else sets out
+  // until it lets go, or a procession could hold a bridge for ever.
+  is_held = not residents.all(resident => has_footing(mobile, swung, resident.place))
+  pose = if is_held { @pose } else { swung }
+
+  plans = plans_for(mobile, pose, residents, office)
+  for number in 0..residents.size {
+    if @residents[number].place is :crossing(_, _) { continue }
+    residents[number] = acted(mobile, pose, residents, plans, number, is_held)
+  }
+
+  Scene { pose, residents }
+}
+
+type Plan = stay | leave(Passage) | no_way
+
+// If the monastery has no room for an office, everyone spends it in their own cell.
+fn plans_for(mobile: Mobile, pose: Pose, residents: [Resident], office: Office) -> List<Plan> {
+  var common_rooms = List<Int>()
+  for room, piece in mobile.pieces {
+    if office != :sleep and piece.kind == office.room { common_rooms.push(room) }
+  }
+
+  known_ways = ways(mobile, pose.spots)
+  residents.map(resident => {
+    :inside(room, _) = resident.place else return :stay
+    goals: List<Int> = if common_rooms.is_empty() { [resident.home] } else { common_rooms }
+    if goals.has(room) { return :stay }
+    :leave(exits_toward(goals, known_ways, mobile.pieces.size)[room] else return :no_way)
+  })
+}
+
+// One minute of a resident who's indoors.
+fn acted(
+  mobile: Mobile,
+  pose: Pose,
+  residents: [Resident],
+  plans: [Plan],
+  number: Int,
+  is_held: Bool,
+) -> Resident {
+  claim can_follow(residents[number].place, result.place)
+  claim result.place == residents[number].place or has_footing(mobile, pose, result.place)
+
+  resident = residents[number]
+  :inside(room, at) = resident.place else return resident
+  :leave(passage) = plans[number] else {
+    own_seat = seat(mobile.pieces[room].kind, number, residents.size)
+    return walked(
+      resident,
+      own_seat,
+      if plans[number] == :stay { :settled } else { :waiting(none) },
+    )
+  }
+
+  is_bridged = passage.link.is_bridged(mobile, pose.spots)
+  threshold = in_line(mobile, passage.from(), passage.side(), 0)
+  is_at_door = room == passage.from().room and at == threshold
+  if is_at_door and is_bridged and not is_held and not is_in_use(passage.link, residents) {
+    return Resident { ..resident, place: :crossing(passage, 0), doing: :walking }
+  }
+
+  ahead = count_ahead(residents, plans, number, threshold)
+  target = in_line(mobile, passage.from(), passage.side(), ahead)
+  walked(resident, target, if is_bridged { :walking } else { :waiting(passage) })
+}
+
+fn walked(resident: Resident, target: Point, on_arrival: Doing) -> Resident {
+  :inside(room, at) = resident.place else return resident
+  doing: Doing = if at == target { on_arrival } else { :walking }
+  Resident { ..resident, place: :inside(room, stepped_toward(at, target)), doing }
+}
+
+// A bridge takes one person at a time.
+fn is_in_use(link: Link, residents: [Resident]) -> Bool {
+  residents.any(other => other.place is :crossing(passage, _) and passage.link == link)
+}
+
+// How many with the same plan are nearer to its doorway. A tie goes to the lower number.
+fn count_ahead(residents: [Resident], plans: [Plan], number: Int, threshold: Point) -> Int {
+  :inside(_, own) = residents[number].place else return 0
+  var ahead = 0
+  for other, resident in residents {
+    :inside(_, at) = resident.place else continue
+    is_nearer =
+      (walking_distance(at, threshold), other) < (walking_distance(own, threshold), number)
+    if is_nearer and plans[other] == plans[number] { ahead += 1 }
+  }
+
+  ahead
+}
