@@ -41,3 +41,13 @@ pub fn Day.new(mobile: Mobile) -> Day {
 
   Day { mobile, scenes }
 }
+
+// The first minute, and each later one whose scene differs from the one before.
+pub fn Day.changes(self) -> List<Int> {
+  var minutes: List<Int> = [0]
+  for minute in 1..=day_length {
+    if @scenes[minute] != @scenes[minute - 1] { minutes.push(minute) }
+  }
+
+  minutes
+}
