@@ -1,6 +1,6 @@
 // What each rope carries.
 import ./mobile { Mobile }
-import ./pieces { resident_weight }
+import ./pieces { Hook, resident_weight }
 
 // Whether the piece `lower` is the piece `upper`, or hangs from it by way of any others.
 pub spec fn hangs_from(mobile: Mobile, lower: Int, upper: Int) -> Bool {
@@ -58,6 +58,10 @@ pub fn rope_loads(mobile: Mobile, whereabouts: [Int]) -> List<Int> {
   }
 
   loads
+}
+
+pub fn load_on(mobile: Mobile, loads: [Int], hook: Hook) -> Int {
+  loads[mobile.piece_on(hook) else return 0]
 }
 
 // Adds a weight to every rope between a piece and the kite.

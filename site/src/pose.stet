@@ -1,5 +1,5 @@
 // How the beams lean under their loads, and where that puts everything.
-import ./loads { rope_loads }
+import ./loads { load_on, rope_loads }
 import ./mobile { Mobile }
 import ./pieces { Hook, Kind, Knot, Piece }
 
@@ -35,10 +35,6 @@ pub fn resting_leans(mobile: Mobile, whereabouts: [Int]) -> List<Int> {
     if piece.kind != :beam { return 0 }
     resting_lean(load_on(mobile, loads, :left(at)), load_on(mobile, loads, :right(at)), piece.knot)
   })
-}
-
-fn load_on(mobile: Mobile, loads: [Int], hook: Hook) -> Int {
-  loads[mobile.piece_on(hook) else return 0]
 }
 
 // A piece's spot is where its rope is tied to it.

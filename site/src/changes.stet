@@ -1,0 +1,86 @@
+// The changes that a player can make. Each hangs the mobile afresh, so its rules check them all.
+import ./mobile { Mobile }
+import ./pieces {
+  Hook, Kind, Knot, Piece, Rope, Span, leftmost_knot, longest_rope, longest_span, rightmost_knot,
+  shortest_rope, shortest_span,
+}
+import ./pose { resting_lean }
+import ./loads { load_on, rope_loads }
+
+// Where a new piece could go. A beam can also go on a hook that's in use.
+pub fn hooks_for(mobile: Mobile, kind: Kind) -> List<Hook> {
+  if kind != :beam { return mobile.free_hooks() }
+  mobile.pieces.map(piece => piece.hook) + mobile.free_hooks()
+}
+
+// If a beam goes on a hook that's in use, what hung there moves to the beam's left end.
+pub fn with_piece(mobile: Mobile, piece: Piece) -> Mobile {
+  at = mobile.piece_on(piece.hook) else return Mobile.of(mobile.lift, mobile.pieces + [piece])
+  var pieces = mobile.pieces.map(other => {
+    rehooked(other, holder => if holder >= at { holder + 1 } else { holder })
+  })
+
+  pieces[at].hook = :left(at)
+  pieces.insert(at, piece)
+  Mobile.of(mobile.lift, pieces)
+}
+
+// Takes a piece down, with everything that hangs from it.
+pub fn without_piece(mobile: Mobile, unwanted: Int) -> Mobile {
+  var kept = List<Piece>(), new_positions = Map<Int, Int>()
+  for at, piece in mobile.pieces {
+    has_lost_holder = piece.hook.holder() is some(holder) and not new_positions.has(holder)
+    if at == unwanted or has_lost_holder { continue }
+    new_positions[at] = kept.size
+    kept.push(
+      rehooked(piece, holder => new_positions.get(holder) else panic("its holder was kept"))
+    )
+  }
+
+  Mobile.of(mobile.lift, kept) catch _ { panic("a part of a sound mobile is sound") }
+}
+
+fn rehooked(piece: Piece, renumber: fn(Int) -> Int) -> Piece {
+  hook: Hook = match piece.hook {
+    :kite => :kite
+    :left(holder) => :left(renumber(holder))
+    :right(holder) => :right(renumber(holder))
+    :under(holder) => :under(renumber(holder))
+  }
+
+  Piece { ..piece, hook }
+}
+
+pub type Setting = rope | span | knot
+
+pub fn Setting.of(self, piece: Piece) -> Int {
+  match self {
+    :rope => piece.rope
+    :span => piece.span
+    :knot => piece.knot
+  }
+}
+
+// A value that's out of range stops at its limit, as a drag should.
+pub fn with_setting(mobile: Mobile, at: Int, setting: Setting, value: Int) -> Mobile {
+  var pieces = mobile.pieces
+  match setting {
+    :rope => pieces[at].rope = value.clamp(shortest_rope, longest_rope)
+    :span => pieces[at].span = value.clamp(shortest_span, longest_span)
+    :knot => pieces[at].knot = value.clamp(leftmost_knot, rightmost_knot)
+  }
+
+  Mobile.of(mobile.lift, pieces) catch _ { panic("no setting changes a hook or a weight") }
+}
+
+// The knot at which a beam would be nearest to level, with the residents in these rooms.
+pub fn levelest_knot(mobile: Mobile, beam: Int, whereabouts: [Int]) -> Knot {
+  loads = rope_loads(mobile, whereabouts)
+  (left, right) = (load_on(mobile, loads, :left(beam)), load_on(mobile, loads, :right(beam)))
+  var best: Knot = leftmost_knot
+  for knot in leftmost_knot..=rightmost_knot {
+    if resting_lean(left, right, knot).abs() < resting_lean(left, right, best).abs() { best = knot }
+  }
+
+  best
+}

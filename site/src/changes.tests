@@ -1,0 +1,66 @@
+import ./mobile { Refusal }
+import ./scene { Scene }
+
+fn branching(lift: Int = 9000) -> Mobile {
+  Mobile.of(lift, [
+    Piece { kind: :beam, hook: :kite },
+    Piece { kind: :cell, hook: :left(0) },
+    Piece { kind: :beam, hook: :right(0) },
+    Piece { kind: :stone, hook: :under(1) },
+    Piece { kind: :garden, hook: :right(2) },
+  ])
+}
+
+fn outline(mobile: Mobile) -> List<(Kind, Hook)> {
+  mobile.pieces.map(piece => (piece.kind, piece.hook))
+}
+
+test "taking a piece down takes what hangs from it, and leaves the rest on their hooks" {
+  expect outline(without_piece(branching(), 1))
+    == [(Kind.beam, Hook.kite), (:beam, :right(0)), (:garden, :right(1))]
+  expect outline(without_piece(branching(), 2))
+    == [(Kind.beam, Hook.kite), (:cell, :left(0)), (:stone, :under(1))]
+  expect without_piece(branching(), 0) == Mobile(9000)
+}
+
+test "a beam on a hook that's in use takes over what hung there" {
+  expect outline(with_piece(branching(), Piece { kind: :beam, hook: :left(0) })) == [
+    (Kind.beam, Hook.kite),
+    (:beam, :left(0)),
+    (:cell, :left(1)),
+    (:beam, :right(0)),
+    (:stone, :under(2)),
+    (:garden, :right(3)),
+  ]
+}
+
+test "only a beam can do that, and only if the kite can lift it" {
+  expect with_piece(branching(), Piece { kind: :cell, hook: :left(0) }) fails Refusal.no_free_hook
+  expect with_piece(branching(2030), Piece { kind: :beam, hook: :kite }) fails Refusal.too_heavy(10)
+}
+
+test "a piece adds its own weight, and taking one down sheds its rope's load" (
+  steps: List<(Kind, u8)>,
+) {
+  var mobile = Mobile(1_000_000)
+  for (kind, choice) in steps {
+    hooks = hooks_for(mobile, kind)
+    grown = with_piece(mobile, Piece { kind, hook: hooks[Int(choice) % hooks.size] })
+    expect grown.burden() == mobile.burden() + kind.burden()
+    mobile = grown
+  }
+
+  in_bed = Scene.at_dawn(mobile).residents.map(resident => resident.home)
+  for at, load in rope_loads(mobile, in_bed) {
+    expect without_piece(mobile, at).burden() == mobile.burden() - load
+  }
+}
+
+test "a setting stops at its limits" {
+  expect with_setting(branching(), 1, :rope, -5).pieces[1].rope == 100
+  expect with_setting(branching(), 2, :span, 99_999).pieces[2].span == 3600
+  expect with_setting(branching(), 0, :knot, 37).pieces[0].knot == 37
+}
+
+// The right end bears 960 of 2,000 kg while both are in bed, and 1,080 once they're in the garden.
+expect levelest_knot(branching(), 0, [1, 1]) == 48 and levelest_knot(branching(), 0, [4, 4]) == 54
