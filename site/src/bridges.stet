@@ -11,7 +11,8 @@ pub const greatest_step = 60
 const hopeful_reach = 560
 const hopeful_step = 260
 
-pub const storey_height = 360
+// A tower's floors are as far apart as those of two cells that hang one right under the other.
+pub const storey_height = 480
 const deck_thickness = 40
 
 // The lowest level is 0.

@@ -1,11 +1,11 @@
 import ./pieces { Piece }
 import ./pose { Pose }
 
-// A level beam with a cell on the left, whose floor is 840 below the beam.
+// A level beam with a cell on the left, whose floor is 1,100 below the beam.
 fn cell_beside(kind: Kind, rope: Int, span: Int) -> Mobile {
   Mobile.of(9000, [
     Piece { kind: :beam, hook: :kite, span },
-    Piece { kind: :cell, hook: :left(0), rope: 500 },
+    Piece { kind: :cell, hook: :left(0), rope: 760 },
     Piece { kind, hook: :right(0), rope },
   ])
 }
@@ -20,18 +20,18 @@ fn to_level(level: Int) -> Link {
 }
 
 test "a bridge takes a step of 60 cm up or down, and no more" {
-  expect bridges_of(cell_beside(:garden, each(440, 500, 560), 800)) == [to_level(0)]
-  expect bridges_of(cell_beside(:garden, each(439, 561), 800)) == []
+  expect bridges_of(cell_beside(:garden, each(700, 760, 820), 800)) == [to_level(0)]
+  expect bridges_of(cell_beside(:garden, each(699, 821), 800)) == []
 }
 
 test "a bridge reaches 4 m, and doesn't join rooms that overlap" {
-  expect bridges_of(cell_beside(:garden, 500, each(480, 880))) == [to_level(0)]
-  expect bridges_of(cell_beside(:garden, 500, each(479, 881))) == []
+  expect bridges_of(cell_beside(:garden, 760, each(480, 880))) == [to_level(0)]
+  expect bridges_of(cell_beside(:garden, 760, each(479, 881))) == []
 }
 
 test "a bell tower has doorways on both of its floors" {
-  expect bridges_of(cell_beside(:tower, 100, 700)) == [to_level(0)]
-  expect bridges_of(cell_beside(:tower, 420, 700)) == [to_level(1)]
+  expect bridges_of(cell_beside(:tower, 200, 700)) == [to_level(0)]
+  expect bridges_of(cell_beside(:tower, 680, 700)) == [to_level(1)]
 }
 
-expect bridges_of(cell_beside(:stone, 710, 500)) == []
+expect bridges_of(cell_beside(:stone, 970, 500)) == []

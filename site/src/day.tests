@@ -48,7 +48,7 @@ fn row_of(kinds: [Kind], ropes: [u8], knots: [u8]) -> Mobile {
     Piece { kind: :beam, hook: :right(0), span: 750, knot: 48 + knots[2] % 5 },
   ]
   for at, kind in [Kind.cell, kinds[0], kinds[1], kinds[2]] {
-    rope = 1000 - kind.height + ropes[at] / 2
+    rope = 1100 - kind.height + ropes[at] / 2
     pieces.push(Piece {
       kind,
       hook: if at % 2 == 0 { :left(1 + at / 2) } else { :right(1 + at / 2) },

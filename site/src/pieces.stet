@@ -8,7 +8,7 @@ pub table Kind | title: Str   | weight: Int | beds: Int | floors: Int | width: I
   cell         | "Cell"       | 600         | 2         | 1           | 400        | 380
   garden       | "Garden"     | 900         | 0         | 1           | 560        | 380
   refectory    | "Refectory"  | 1100        | 0         | 1           | 640        | 420
-  tower        | "Bell tower" | 1000        | 0         | 2           | 400        | 820
+  tower        | "Bell tower" | 1000        | 0         | 2           | 400        | 940
   stone        | "Stone"      | 300         | 0         | 0           | 160        | 170
 }
 
