@@ -1,5 +1,4 @@
 // The things that can be hung. Lengths are in centimeters, and weights in kilograms.
-import json { Json }
 
 pub const resident_weight = 60
 
@@ -43,4 +42,3 @@ pub type Knot = Int where leftmost_knot <= it <= rightmost_knot
 
 // Every piece hangs by a rope of its own. Only a beam has a use for `span` and `knot`.
 pub data Piece { kind: Kind, hook: Hook, rope: Rope = 200, span: Span = 800, knot: Knot = 50 }
-pub Piece is Json
