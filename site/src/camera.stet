@@ -1,0 +1,51 @@
+// Which part of the sky the picture shows.
+import ./day { Day }
+import ./pose { left_arm }
+
+// The kite is drawn at this size, and then enlarged to suit its lift.
+const kite_half_width = 1010.0
+const kite_height = 660.0
+
+const side_margin = 160.0
+const bottom_margin = 200.0
+
+// There's always room to hang something from a bare string.
+const least_depth = 1100.0
+
+pub data Camera { left: F64, top: F64, width: F64, height: F64 }
+
+pub fn kite_scale(lift: Int) -> F64 { 0.85 + F64(lift) / 7500.0 }
+
+// This holds the kite, and every piece wherever the day swings it.
+pub fn Camera.framing(day: Day) -> Camera {
+  scale = kite_scale(day.mobile.lift)
+  var left = -kite_half_width * scale, right = kite_half_width * scale, bottom = least_depth
+  for minute in day.changes() {
+    for at, spot in day.scenes[minute].pose.spots {
+      piece = day.mobile.pieces[at]
+      (west, east) = if piece.kind == :beam {
+        (left_arm(piece), piece.span - left_arm(piece))
+      } else {
+        (piece.kind.width / 2, piece.kind.width / 2)
+      }
+
+      dip = max(west, east) * day.scenes[minute].pose.leans[at].abs() / 1000
+      left = min(left, F64(spot.x - west))
+      right = max(right, F64(spot.x + east))
+      bottom = max(bottom, F64(spot.y + piece.kind.height + dip))
+    }
+  }
+
+  top = -kite_height * scale - 40.0
+  Camera {
+    left: left - side_margin,
+    top,
+    width: right - left + 2.0 * side_margin,
+    height: bottom + bottom_margin - top,
+  }
+}
+
+// How many centimeters a pixel covers, when the picture is fitted into a box of this size.
+pub fn Camera.grain(self, width: F64, height: F64) -> F64 {
+  max(@width / max(width, 1.0), @height / max(height, 1.0))
+}

@@ -1,0 +1,61 @@
+/* The drawings' colors. `--night` runs from 0 at noon to 1 at midnight, and shades them all. */
+
+.app { --night: 0 }
+
+.monastery, .thumbnail {
+  --shade: #1d2150 calc(var(--night) * 46%);
+  --vermilion: color-mix(in oklab, #cf4a32, var(--shade));
+  --indigo: color-mix(in oklab, #2c3e6e, var(--shade));
+  --gold: color-mix(in oklab, #f0b64a, var(--shade));
+  --paper: color-mix(in oklab, #fdf3dc, var(--shade));
+  --timber: color-mix(in oklab, #8a5c3a, var(--shade));
+  --dark-timber: color-mix(in oklab, #5d3c28, var(--shade));
+  --leaf: color-mix(in oklab, #5c9c58, var(--shade));
+  --rope: color-mix(in oklab, #5a4232, #cdbfae calc(var(--night) * 100%));
+}
+
+.vermilion { fill: var(--vermilion) }
+.indigo { fill: var(--indigo) }
+.gold { fill: var(--gold) }
+.paper { fill: var(--paper) }
+.timber { fill: var(--timber) }
+.dark-timber { fill: var(--dark-timber) }
+.leaf, .moss { fill: var(--leaf) }
+.slate { fill: color-mix(in oklab, #47618f, var(--shade)) }
+.jade { fill: color-mix(in oklab, #2f8478, var(--shade)) }
+.bamboo { fill: color-mix(in oklab, #c99a4e, var(--shade)) }
+.rock { fill: color-mix(in oklab, #8b8f98, var(--shade)) }
+.blossom { fill: color-mix(in oklab, #f2a3b3, var(--shade)) }
+.pale-blossom { fill: color-mix(in oklab, #fbd3da, var(--shade)) }
+.wall { fill: color-mix(in oklab, #fbf0d9, #b98a62 calc(var(--night) * 90%)) }
+.window { fill: color-mix(in oklab, #d9c8a6, #ffe08a calc(var(--night) * 100%)); stroke: var(--timber); stroke-width: 7 }
+.lantern { fill: color-mix(in oklab, #e0603c, #ffe9a0 calc(var(--night) * 100%)) }
+.halo { fill: #ffd27a; opacity: calc(var(--night) * 0.28) }
+
+.bridle, .ribs, .spar, .cord, .lattice, .bough, .canes, .vines, .ladder, .rungs, .lashing {
+  fill: none;
+  stroke-linecap: round;
+}
+
+.rope { stroke: var(--rope) }
+.cord { stroke: var(--rope); stroke-width: 5 }
+.bridle { stroke: var(--rope); stroke-width: 2; opacity: 0.75 }
+.ribs { stroke: var(--dark-timber); stroke-width: 3; opacity: 0.45 }
+.spar { stroke: var(--dark-timber); stroke-width: 9 }
+.joints { stroke: var(--timber); stroke-width: 30; stroke-dasharray: 6 130 }
+.lattice { stroke: var(--timber); stroke-width: 5 }
+.bough { stroke: var(--dark-timber); stroke-width: 16 }
+.canes, .vines { stroke: var(--leaf); stroke-width: 9 }
+.ladder { stroke: var(--timber); stroke-width: 6 }
+.rungs { stroke: var(--timber); stroke-width: 44; stroke-dasharray: 6 32; stroke-linecap: butt }
+.lashing { stroke: var(--paper); stroke-width: 7 }
+
+@media (prefers-reduced-motion: no-preference) {
+  .streamer { animation: flutter 2.6s ease-in-out infinite alternate }
+  .streamer.slow { animation-duration: 3.4s }
+}
+
+@keyframes flutter {
+  from { transform: rotate(-9deg) }
+  to { transform: rotate(7deg) }
+}
