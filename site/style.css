@@ -1,5 +1,6 @@
 @import "stet/look";
 @import "./styles/layout.css";
+@import "./styles/backdrop.css";
 @import "./styles/art.css";
 
 @palette { color: #b8412b; gray: warm }

@@ -1,9 +1,46 @@
-import test_tabs { css, open_tab }
+import test_tabs { css, open_tab, wait }
 
 with test_tabs
 
-test "the page opens on the old house" {
+test "the page opens on the old house, with everyone in bed" {
   tab = open_tab("/")
+  tab.type("Time of day", "0")
   expect tab.count(css(".monastery .piece")) == 13 and tab.count(css(".rope")) == 13
   expect tab.count(css(".piece.cell")) == 4 and tab.count(css(".piece.tower")) == 1
+  expect tab.count(css(".person.is-sleeping")) == 8
+}
+
+test "the clock's face says where everyone is at each office" {
+  tab = open_tab("/")
+  for (minute, time, office, roll_call, posture) in [
+    (500, "15:20", "Tending", "8 tending", "tending"),
+    (770, "19:50", "Supper", "8 at supper", "eating"),
+    (1010, "23:50", "Meditation", "8 meditating", "sitting"),
+    (1400, "06:20", "Sleep", "8 at home", "sleeping"),
+  ] {
+    tab.type("Time of day", "{minute}")
+    expect tab.texts(css(".clock-face :is(time, span, .roll-call)")) == [time, office, roll_call]
+    expect tab.count(css(".person.is-{posture}")) == 8
+  }
+}
+
+test "the day passes until it's paused, and faster when it's hurried" {
+  tab = open_tab("/")
+  wait(1050ms)
+  tab.click("Pause")
+  expect tab.texts(css("time")) == ["07:12"]
+  wait(2s)
+  expect tab.texts(css("time")) == ["07:12"]
+  tab.click("Hurry")
+  tab.click("Play")
+  wait(1s)
+  expect tab.texts(css("time")) == ["07:48"]
+}
+
+test "a day that ends well comes round again" {
+  tab = open_tab("/")
+  tab.type("Time of day", "1434")
+  tab.click("Play")
+  wait(1050ms)
+  expect tab.texts(css("time")) == ["07:06"]
 }

@@ -1,5 +1,8 @@
 // What the page calls things.
+import ./bridges { Gap, greatest_step }
 import ./mobile { Mobile }
+import ./report { Activity, activity_of }
+import ./residents { Resident }
 
 // A piece has a number only if there are others of its kind.
 pub fn piece_name(mobile: Mobile, at: Int) -> Text {
@@ -7,3 +10,43 @@ pub fn piece_name(mobile: Mobile, at: Int) -> Text {
   if mobile.pieces.count(piece => piece.kind == kind) == 1 { return kind.title }
   "{kind.title} {mobile.pieces[..at].count(piece => piece.kind == kind) + 1}"
 }
+
+pub fn meters(centimeters: Int) -> Text { "{(F64(centimeters) / 100.0).to_fixed(1)} m" }
+
+// Why there's no bridge. The figure is the whole step or gap, rounded up so that it never looks as
+// if it were within the limit.
+pub fn miss_text(gap: Gap) -> Text {
+  if gap.drop.abs() > greatest_step { return "{meters(gap.drop.abs().ceil_div(10) * 10)} step" }
+  "{meters(gap.across.ceil_div(10) * 10)} gap"
+}
+
+// What everyone is doing, as in "5 at supper, 1 walking, 2 waiting".
+pub fn roll_call(mobile: Mobile, residents: [Resident]) -> Text {
+  if residents.is_empty() { return "Nobody lives here yet" }
+  activities = residents.map(resident => activity_of(mobile, resident))
+  var counts = List<Text>()
+  for activity in all_activities {
+    count = activities.count(other => other == activity)
+    if count > 0 { counts.push("{count} {activity_text(activity)}") }
+  }
+
+  counts.join(", ")
+}
+
+pub const all_activities: List<Activity> = [
+  :settled(:cell), :settled(:garden), :settled(:refectory), :settled(:tower), :walking, :waiting,
+]
+
+pub fn activity_text(activity: Activity) -> Str {
+  match activity {
+    :settled(:garden) => "tending"
+    :settled(:refectory) => "at supper"
+    :settled(:tower) => "meditating"
+    :settled(_) => "at home"
+    :walking => "walking"
+    :waiting => "waiting"
+  }
+}
+
+expect miss_text(Gap { across: 401, drop: -61 }) == "0.7 m step"
+expect miss_text(Gap { across: 401, drop: 60 }) == "4.1 m gap"

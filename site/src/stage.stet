@@ -1,24 +1,31 @@
 // The picture of the monastery. Its units are centimeters.
 import extra/zoomable { Zoomable }
 import ./art/kite { Kite }
+import ./art/people { Bridge, Miss, Person }
 import ./art/rooms
 import ./camera { Camera, kite_scale }
-import ./loads { rope_loads }
+import ./clock
 import ./names { piece_name }
 import ./pose { Pose, degrees, left_arm }
-import ./scene { whereabouts }
+import ./snapshot { Snapshot }
 import ./workshop
 
 pub view Stage() {
   live camera = Camera.framing(workshop.day)
-  live scene = workshop.day.scenes[0]
-  live loads = rope_loads(workshop.mobile, whereabouts(@scene.residents))
+  live now = Snapshot(workshop.day, clock.time)
 
   <Zoomable label="The monastery" fills={true} most={4.0} class="stage">
-    <svg class="monastery" viewBox="{@camera.left} {@camera.top} {@camera.width} {@camera.height}">
+    <svg
+      class="monastery"
+      font-size={(@camera.grain(900.0, 580.0) * 12.0).round()}
+      viewBox="{@camera.left} {@camera.top} {@camera.width} {@camera.height}"
+    >
       <Kite scale={kite_scale(workshop.mobile.lift)}/>
-      for at, load in @loads key at { <Rope at={at} pose={@scene.pose} load={load}/> }
-      for at in 0..workshop.mobile.pieces.size { <HungPiece at={at} pose={@scene.pose}/> }
+      for at, load in @now.loads key at { <Rope at={at} pose={@now.pose} load={load}/> }
+      for at in 0..workshop.mobile.pieces.size { <HungPiece at={at} pose={@now.pose}/> }
+      for way in @now.bridges key way.link { <Bridge way={way}/> }
+      for number, figure in @now.figures key number { <Person figure={figure} number={number}/> }
+      for way in @now.misses key way.link { <Miss way={way}/> }
     </svg>
   </Zoomable>
 }

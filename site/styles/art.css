@@ -50,9 +50,56 @@
 .rungs { stroke: var(--timber); stroke-width: 44; stroke-dasharray: 6 32; stroke-linecap: butt }
 .lashing { stroke: var(--paper); stroke-width: 7 }
 
+.robe-0 { --robe: #f08a24 }
+.robe-1 { --robe: #a8323e }
+.robe-2 { --robe: #e9a820 }
+.robe-3 { --robe: #d4562c }
+.person, .bridge, .miss { pointer-events: none }
+.robe, .head { stroke: #4a2a20; stroke-width: 4 }
+.robe { fill: var(--robe) }
+.head { fill: #f0c49a }
+.robe-1 .head { fill: #c98f62 }
+.robe-2 .head { fill: #9a6542 }
+.aura { fill: #ffd970; opacity: 0.55 }
+.worry { fill: #d81f4b; stroke: white; stroke-width: 5 }
+.sash, .rake, .snore, .worry-mark, .handrail { fill: none; stroke-linecap: round; stroke-linejoin: round }
+.sash { stroke: #fff3d6; stroke-width: 7 }
+.rake { stroke: var(--dark-timber); stroke-width: 6 }
+.snore { stroke: #fffaf0; stroke-width: 5 }
+.worry-mark { stroke: white; stroke-width: 8 }
+
+.handrail { stroke: var(--vermilion); stroke-width: 7 }
+.stringer { stroke: var(--dark-timber); stroke-width: 10 }
+.planks { stroke: var(--gold); stroke-width: 20; stroke-dasharray: 20 8 }
+.miss line { stroke: #d81f4b; stroke-width: 10; stroke-dasharray: 2 22; stroke-linecap: round }
+.miss text { fill: #b3123a }
+
+.monastery text {
+  font-weight: 600;
+  text-anchor: middle;
+  stroke: #fffaf0;
+  stroke-width: 0.32em;
+  stroke-linejoin: round;
+  paint-order: stroke;
+  pointer-events: none;
+  user-select: none;
+}
+
 @media (prefers-reduced-motion: no-preference) {
+  .bridge, .miss { animation: appear 0.25s }
+  .is-walking .body { animation: waddle 0.22s ease-in-out infinite alternate }
+  .is-tending .rake { animation: waddle 0.7s ease-in-out infinite alternate }
   .streamer { animation: flutter 2.6s ease-in-out infinite alternate }
   .streamer.slow { animation-duration: 3.4s }
+}
+
+@keyframes appear {
+  from { opacity: 0 }
+}
+
+@keyframes waddle {
+  from { transform: rotate(-4deg) }
+  to { transform: rotate(4deg) }
 }
 
 @keyframes flutter {

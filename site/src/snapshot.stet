@@ -1,0 +1,76 @@
+// What there is to draw at an instant, which may fall between two of the day's minutes.
+import ./bridges { Gap, Link, doorway, floors, nearby_links }
+import ./day { Day }
+import ./hours { day_length, office_at }
+import ./loads { rope_loads }
+import ./mobile { Mobile }
+import ./pose { Point, Pose }
+import ./residents { Resident }
+import ./scene { whereabouts }
+
+pub type Posture = walking | waiting | tending | eating | sitting | sleeping
+
+pub data Figure { feet: Point, posture: Posture }
+
+// A bridge, or a place where someone is waiting for one. The gap is the one that the rules saw.
+pub data Crossway { link: Link, west: Point, east: Point, gap: Gap }
+
+pub data Snapshot {
+  pose: Pose,
+  loads: List<Int>,
+  figures: List<Figure>,
+  bridges: List<Crossway>,
+  misses: List<Crossway>,
+}
+
+pub fn minute_of(time: F64) -> Int { time.floor().to_int_clamped(0, day_length) }
+
+pub fn Snapshot.new(day: Day, time: F64) -> Snapshot {
+  (mobile, minute) = (day.mobile, minute_of(time))
+  (now, next) = (day.scenes[minute], day.scenes[min(minute + 1, day_length)])
+  part = time - F64(minute)
+  pose = Pose(mobile, List.filled_by(mobile.pieces.size, at => {
+    blend(now.pose.leans[at], next.pose.leans[at], part)
+  }))
+
+  var figures = List<Figure>(), awaited = Set<Link>()
+  for number, resident in now.residents {
+    from = resident.position(mobile, pose.spots)
+    to = next.residents[number].position(mobile, pose.spots)
+    feet = Point { x: blend(from.x, to.x, part), y: blend(from.y, to.y, part) }
+    figures.push(Figure { feet, posture: posture_of(mobile, resident, minute) })
+    if resident.doing is :waiting(some(passage)) { awaited.add(passage.link) }
+  }
+
+  crossways = nearby_links(mobile, now.pose.spots, floors(mobile)).map(link => Crossway {
+    link,
+    west: doorway(mobile, pose.spots, link.west, 1),
+    east: doorway(mobile, pose.spots, link.east, -1),
+    gap: link.gap(mobile, now.pose.spots),
+  })
+
+  Snapshot {
+    pose,
+    loads: rope_loads(mobile, whereabouts(now.residents)),
+    figures,
+    bridges: crossways.filter(way => way.gap.is_bridged()),
+    misses: crossways.filter(way => awaited.has(way.link)),
+  }
+}
+
+fn blend(from: Int, to: Int, part: F64) -> Int {
+  from + (F64(to - from) * part).round().to_int_clamped()
+}
+
+fn posture_of(mobile: Mobile, resident: Resident, minute: Int) -> Posture {
+  match resident.doing {
+    :walking => :walking
+    :waiting(_) => :waiting
+    :settled => match mobile.pieces[resident.room()].kind {
+      :garden => :tending
+      :refectory => :eating
+      :cell if minute == 0 or office_at(minute) == :sleep => :sleeping
+      else => :sitting
+    }
+  }
+}
