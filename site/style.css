@@ -1,5 +1,6 @@
 @import "stet/look";
 @import "./styles/layout.css";
+@import "./styles/panels.css";
 @import "./styles/backdrop.css";
 @import "./styles/art.css";
 

@@ -1,13 +1,27 @@
+import widgets/toasts
+import widgets/tooltips
 import ./art/backdrop { Backdrop }
 import ./clock
 import ./daylight { light_at }
 import ./controls { ClockFace, PlayButtons, TimeSlider }
+import ./lesson_panel { LessonPanel, LessonTabs }
 import ./stage { Stage }
+import ./toolbar { Toolbar }
+import ./tray { LiftGauge, Tray }
+import ./workshop
 
 view Page() {
   <main class="app light">
+    <aside class="side-panel">
+      <header><h1>"The Hanging Monastery"</h1></header>
+      <LessonTabs/>
+      <LessonPanel/>
+      <LiftGauge/>
+    </aside>
     <Sky/>
     <section class="timeline" aria-label="The day"><PlayButtons/><TimeSlider/></section>
+    <toasts.ToastList/>
+    <tooltips.Tooltips/>
   </main>
 }
 
@@ -19,7 +33,26 @@ view Sky() {
 
   <section class="sky" class.is-dark={@night > 0.4} style.--night={@night} aria-label="The sky">
     <Backdrop light={@light} time={clock.time}/>
+    <Tray/>
     <Stage/>
     <ClockFace/>
+    <Toolbar/>
+    <Prompt/>
   </section>
+}
+
+view Prompt() {
+  if workshop.in_hand is some(kind) {
+    <div class="prompt" role="status">
+      <p>"Choose a hook for the {kind.title.lower_ascii()}."</p>
+      <button class="small" on.click={workshop.put_down()}>"Cancel"</button>
+    </div>
+  } else if clock.has_run_out {
+    <div class="prompt" role="status">
+      <p>
+        "The day is over, and {clock.stranded.with_noun("resident", "residents")} never got home."
+      </p>
+      <button class="small" on.click={clock.start_day()}>"Watch it again"</button>
+    </div>
+  }
 }

@@ -4,7 +4,6 @@ with test_tabs
 
 test "the page opens on the old house, with everyone in bed" {
   tab = open_tab("/")
-  tab.type("Time of day", "0")
   expect tab.count(css(".monastery .piece")) == 13 and tab.count(css(".rope")) == 13
   expect tab.count(css(".piece.cell")) == 4 and tab.count(css(".piece.tower")) == 1
   expect tab.count(css(".person.is-sleeping")) == 8
@@ -43,4 +42,20 @@ test "a day that ends well comes round again" {
   tab.click("Play")
   wait(1050ms)
   expect tab.texts(css("time")) == ["07:06"]
+}
+
+test "a lesson opens at dawn, and lists its own goals" {
+  tab = open_tab("/")
+  tab.type("Time of day", "700")
+  tab.click("The Level Beam")
+  expect tab.texts(css("h2")) == ["The Level Beam"] and tab.texts(css("time")) == ["07:00"]
+  expect tab.texts(css(".goal"))
+    == ["Everyone comes to supper", "Everyone sleeps at home", "No beam leans past 4°"]
+
+  // One resident gets across, and is stranded. The right end then bears 1,180 of 1,860 kg, with the
+  // knot at 35, so the lean is 284 in 1,000.
+  expect tab.texts(css(".figure")) == ["1 of 2", "1 of 2", "16.5°"]
+  expect tab.count(css(".is-met")) == 0
+  tab.click("The First Bridge")
+  expect tab.texts(css(".is-met .goal")) == ["Everyone sleeps at home"]
 }

@@ -27,8 +27,9 @@ pub live stranded = workshop.day.scenes[day_length].residents.count(resident => 
 
 pub live has_run_out = @minute == day_length and @stranded > 0
 
+// The day waits while the player is aiming at something, so that it keeps still.
 task pass_time {
-  run while @is_playing and not @has_run_out
+  run while @is_running and workshop.in_hand is none
 
   var last_frame = await Window.next_frame(), pace = busy_pace
   loop {

@@ -1,6 +1,7 @@
 // What the page calls things.
 import ./bridges { Gap, greatest_step }
 import ./mobile { Mobile }
+import ./pieces { Hook, Kind }
 import ./report { Activity, activity_of }
 import ./residents { Resident }
 
@@ -10,6 +11,22 @@ pub fn piece_name(mobile: Mobile, at: Int) -> Text {
   if mobile.pieces.count(piece => piece.kind == kind) == 1 { return kind.title }
   "{kind.title} {mobile.pieces[..at].count(piece => piece.kind == kind) + 1}"
 }
+
+pub fn hook_name(mobile: Mobile, hook: Hook) -> Text {
+  match hook {
+    :kite => "from the kite"
+    :left(holder) => "from the left end of {piece_name(mobile, holder)}"
+    :right(holder) => "from the right end of {piece_name(mobile, holder)}"
+    :under(holder) => "under {piece_name(mobile, holder)}"
+  }
+}
+
+pub fn refusal_text(mobile: Mobile, kind: Kind) -> Text {
+  "The kite can't lift a {kind.title.lower_ascii()}. It would add {kilograms(kind.burden())}, "
+    + "with only {kilograms(mobile.spare_lift())} to spare."
+}
+
+pub fn kilograms(weight: Int) -> Text { "{weight.with_commas()} kg" }
 
 pub fn meters(centimeters: Int) -> Text { "{(F64(centimeters) / 100.0).to_fixed(1)} m" }
 

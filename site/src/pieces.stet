@@ -42,3 +42,8 @@ pub type Knot = Int where leftmost_knot <= it <= rightmost_knot
 
 // Every piece hangs by a rope of its own. Only a beam has a use for `span` and `knot`.
 pub data Piece { kind: Kind, hook: Hook, rope: Rope = 200, span: Span = 800, knot: Knot = 50 }
+
+// What hangs under a room begins on the shortest rope, which makes a tier that a tower can join.
+pub fn new_piece(kind: Kind, hook: Hook) -> Piece {
+  if hook is :under(_) { Piece { kind, hook, rope: shortest_rope } } else { Piece { kind, hook } }
+}

@@ -5,6 +5,7 @@ import ./art/people { Bridge, Miss, Person }
 import ./art/rooms
 import ./camera { Camera, kite_scale }
 import ./clock
+import ./hooks { OfferedHooks }
 import ./names { piece_name }
 import ./pose { Pose, degrees, left_arm }
 import ./snapshot { Snapshot }
@@ -12,12 +13,13 @@ import ./workshop
 
 pub view Stage() {
   live camera = Camera.framing(workshop.day)
+  live text_size = (@camera.grain(900.0, 580.0) * 12.0).round()
   live now = Snapshot(workshop.day, clock.time)
 
   <Zoomable label="The monastery" fills={true} most={4.0} class="stage">
     <svg
       class="monastery"
-      font-size={(@camera.grain(900.0, 580.0) * 12.0).round()}
+      font-size={@text_size}
       viewBox="{@camera.left} {@camera.top} {@camera.width} {@camera.height}"
     >
       <Kite scale={kite_scale(workshop.mobile.lift)}/>
@@ -26,6 +28,9 @@ pub view Stage() {
       for way in @now.bridges key way.link { <Bridge way={way}/> }
       for number, figure in @now.figures key number { <Person figure={figure} number={number}/> }
       for way in @now.misses key way.link { <Miss way={way}/> }
+      if workshop.in_hand is some(kind) {
+        <OfferedHooks kind={kind} pose={@now.pose} size={@text_size}/>
+      }
     </svg>
   </Zoomable>
 }

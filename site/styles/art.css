@@ -3,7 +3,7 @@
 .app { --night: 0 }
 
 .monastery, .thumbnail {
-  --shade: #1d2150 calc(var(--night) * 46%);
+  --shade: #1d2150 calc(var(--night) * 32%);
   --vermilion: color-mix(in oklab, #cf4a32, var(--shade));
   --indigo: color-mix(in oklab, #2c3e6e, var(--shade));
   --gold: color-mix(in oklab, #f0b64a, var(--shade));
@@ -68,11 +68,19 @@
 .snore { stroke: #fffaf0; stroke-width: 5 }
 .worry-mark { stroke: white; stroke-width: 8 }
 
-.handrail { stroke: var(--vermilion); stroke-width: 7 }
+.handrail { stroke: #d9573c; stroke-width: 9 }
 .stringer { stroke: var(--dark-timber); stroke-width: 10 }
-.planks { stroke: var(--gold); stroke-width: 20; stroke-dasharray: 20 8 }
+.planks { stroke: #eab04a; stroke-width: 24; stroke-dasharray: 20 8 }
 .miss line { stroke: #d81f4b; stroke-width: 10; stroke-dasharray: 2 22; stroke-linecap: round }
 .miss text { fill: #b3123a }
+
+.hook { cursor: pointer; outline: none }
+.hook circle { fill: #fffaf0; stroke: #b8412b }
+.hook path { stroke: #b8412b; stroke-linecap: round }
+.hook .ripple { fill: #ffd970; stroke: none; opacity: 0.55 }
+.hook:is(:hover, :focus-visible) circle:not(.ripple) { fill: #ffd970 }
+.preview { opacity: 0; pointer-events: none }
+.offer:has(.hook:is(:hover, :focus-visible)) .preview { opacity: 0.6 }
 
 .monastery text {
   font-weight: 600;
@@ -86,6 +94,7 @@
 }
 
 @media (prefers-reduced-motion: no-preference) {
+  .ripple { animation: appear 0.9s ease-in-out infinite alternate }
   .bridge, .miss { animation: appear 0.25s }
   .is-walking .body { animation: waddle 0.22s ease-in-out infinite alternate }
   .is-tending .rake { animation: waddle 0.7s ease-in-out infinite alternate }

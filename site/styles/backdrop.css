@@ -7,13 +7,13 @@
 }
 
 .backdrop { width: 100%; height: 100% }
-.land { bottom: 0; width: 100%; height: 30% }
+.land { bottom: 0; width: 100%; height: 21% }
 
 .sun { fill: #fffbe6 }
 .moon { fill: #f3efdc }
 .stars { fill: white; opacity: calc(var(--night) * 2 - 1.1) }
-.far-peaks { fill: color-mix(in oklab, #9db4d0, #272d60 calc(var(--night) * 100%)); opacity: 0.6 }
-.near-peaks { fill: color-mix(in oklab, #8199bd, #1d2350 calc(var(--night) * 100%)); opacity: 0.7 }
+.far-peaks { fill: color-mix(in oklab, #c3cfe0, #30366a calc(var(--night) * 100%)) }
+.near-peaks { fill: color-mix(in oklab, #a6b8d3, #242a5a calc(var(--night) * 100%)) }
 .far-mist { fill: var(--mist); opacity: 0.6 }
 .near-mist { fill: var(--mist) }
 

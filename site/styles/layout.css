@@ -1,24 +1,32 @@
 /* Where the page's parts go. */
 
+body { background: #fbf6ea }
+
 .app {
   display: grid;
-  grid-template-rows: 1fr auto;
+  grid-template:
+    "sky      side" minmax(0, 1fr)
+    "timeline side" auto
+    / minmax(0, 1fr) 330px;
   height: 100dvh;
+  min-height: 600px;
+  background: #fbf6ea;
 }
 
+.app :is(h1, h2, h3, p, ul) { margin: 0 }
+
 .sky {
+  grid-area: sky;
   position: relative;
   overflow: hidden;
   color: #22304d;
 }
 
-.sky.is-dark {
-  color: #fffaf0;
-}
+.sky.is-dark { color: #fffaf0 }
 
 .stage {
   position: absolute;
-  inset: 0;
+  inset: 0 0 0 90px;
 }
 
 .monastery {
@@ -29,21 +37,36 @@
 
 .clock-face {
   position: absolute;
-  top: 14px;
-  right: 18px;
+  top: 10px;
+  right: 16px;
+  max-width: 170px;
   text-align: right;
   pointer-events: none;
 }
 
 .clock-face .hour {
-  display: flex;
-  flex-direction: row-reverse;
-  align-items: baseline;
-  gap: 10px;
-  font: 1.25rem var(--font-heading);
+  display: grid;
+  font: 1.25rem / 1.15 var(--font-heading);
 }
 
 .clock-face time {
-  font-size: 1.9rem;
+  font-size: 2.1rem;
   font-variant-numeric: lining-nums tabular-nums;
 }
+
+.timeline {
+  grid-area: timeline;
+  border-top: 1px solid var(--border);
+}
+
+.side-panel {
+  grid-area: side;
+  display: flex;
+  flex-direction: column;
+  gap: 12px;
+  padding: 16px 20px;
+  overflow-y: auto;
+  border-left: 1px solid var(--border);
+}
+
+.side-panel > * { flex-shrink: 0 }

@@ -49,7 +49,7 @@ view Stars() {
 }
 
 view Land() {
-  <svg class="land" viewBox="0 0 1600 260" preserveAspectRatio="xMidYMax slice" aria-hidden="true">
+  <svg class="land" viewBox="0 0 1600 260" preserveAspectRatio="none" aria-hidden="true">
     <path
       class="far-peaks"
       d="M 0 260 V 170 l 90 -50 l 60 30 l 110 -100 l 70 70 l 50 -24 l 130 100 l 120 -40 l 110 50 l 150 -60 l 90 44 l 130 -90 l 60 36 l 100 -106 l 90 96 l 60 -30 l 180 90 V 260 Z"

@@ -1,0 +1,44 @@
+// The hooks that light up while a piece is in hand.
+import ./art/rooms { Drawing }
+import ./changes { hooks_for }
+import ./names { hook_name }
+import ./pieces { Hook, Kind, new_piece }
+import ./pose { Point, Pose }
+import ./workshop
+
+// `size` is a radius that's comfortable to press, at the picture's scale.
+pub view OfferedHooks(kind: Kind, pose: Pose, size: F64) {
+  for at, hook in hooks_for(workshop.mobile, kind) key at {
+    <OfferedHook
+      kind={kind}
+      hook={hook}
+      point={pose.hook_point(workshop.mobile, hook)}
+      size={size}
+    />
+  }
+}
+
+view OfferedHook(kind: Kind, hook: Hook, point: Point, size: F64) {
+  rope = new_piece(kind, hook).rope
+
+  <g class="offer" transform="translate({point.x} {point.y})">
+    <g class="preview">
+      <line class="rope" y2={rope} stroke-width="8"/>
+      <g transform="translate(0 {rope})"><Drawing kind={kind}/></g>
+    </g>
+    <g
+      class="hook"
+      role="button"
+      tabindex="0"
+      aria-label="Hang it {hook_name(workshop.mobile, hook)}"
+      on.pointerdown={event.stop_propagation()}
+      on.click={workshop.hang_on(hook)}
+      on.keydown.enter={workshop.hang_on(hook)}
+      on.keydown.space.prevent={workshop.hang_on(hook)}
+    >
+      <circle class="ripple" r={size * 1.7}/>
+      <circle r={size} stroke-width={size / 6.0}/>
+      <path d="M {-size / 2.0} 0 h {size} M 0 {-size / 2.0} v {size}" stroke-width={size / 5.0}/>
+    </g>
+  </g>
+}

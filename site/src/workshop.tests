@@ -1,0 +1,74 @@
+import test_tabs { BrowserTab, css, open_tab, wait }
+
+with test_tabs
+
+fn open_lesson(title: Str) -> BrowserTab {
+  tab = open_tab("/")
+  tab.click(title)
+  tab.click("Pause")
+  tab
+}
+
+fn lift(tab: BrowserTab) -> List<Text> { tab.texts(css(".lift span")) }
+
+test "a garden is hung on a free hook, and can be undone and redone" {
+  tab = open_lesson("The First Bridge")
+  expect lift(tab) == ["Carrying 760 of 1,700 kg", "940 kg to spare"] and tab.is_disabled("Undo")
+  tab.click("Hang a garden")
+  expect tab.count(css(".hook")) == 2
+  tab.click("Hang it from the right end of Beam")
+  expect lift(tab) == ["Carrying 1,660 of 1,700 kg", "40 kg to spare"]
+  expect tab.count(css(".piece.garden")) == 1 and tab.count(css(".hook")) == 0
+  tab.click("Undo")
+  expect tab.count(css(".piece.garden")) == 0
+  tab.click("Redo")
+  expect tab.count(css(".piece.garden")) == 1 and tab.is_disabled("Redo")
+}
+
+test "a room that the kite can't lift is refused, with the reason" {
+  tab = open_lesson("The First Bridge")
+  tab.click("Hang a bell tower")
+  expect tab.is_visible(
+    "The kite can't lift a bell tower. It would add 1,000 kg, with only 940 kg to spare."
+  )
+  expect tab.count(css(".hook")) == 0 and tab.count(css(".piece")) == 2
+}
+
+test "a piece that takes the very last of the lift is hung" {
+  tab = open_lesson("The First Bridge")
+  tab.click("Hang a garden")
+  tab.click("Hang it under Cell")
+  tab.click("Hang a beam")
+  tab.click("Hang it from the kite")
+  expect lift(tab) == ["Carrying 1,700 of 1,700 kg", "0 kg to spare"]
+}
+
+test "a piece in hand stops the clock, and there are several ways to put it back" {
+  tab = open_lesson("The First Bridge")
+  tab.click("Play")
+  tab.click("Hang a stone")
+  wait(2s)
+  expect tab.texts(css("time")) == ["07:00"] and tab.count(css(".hook")) == 2
+  tab.click(each("Hang a stone", "Cancel", "Hang a refectory", "A Branch", "Start over"))
+  wait(2s)
+  expect tab.texts(css("time")) != ["07:00"] and tab.count(css(".hook")) == 0
+}
+
+test "a solution passes its lesson, and Undo takes it back" {
+  tab = open_lesson("The Tide")
+  tab.click("Show me one way")
+  expect tab.is_visible("Gracefully hung.") and tab.is_visible("Next: A Full House")
+  tab.click("Undo")
+  expect not tab.is_visible("Gracefully hung.")
+}
+
+test "the clock stops at the end of a day that leaves people away from home" {
+  tab = open_lesson("The Tide")
+  tab.type("Time of day", "1435")
+  tab.click("Play")
+  wait(2s)
+  expect tab.is_visible("The day is over, and 2 residents never got home.")
+  tab.click("Watch it again")
+  wait(1050ms)
+  expect tab.texts(css("time")) == ["07:12"]
+}
