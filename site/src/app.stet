@@ -4,6 +4,7 @@ import ./art/backdrop { Backdrop }
 import ./clock
 import ./daylight { light_at }
 import ./controls { ClockFace, PlayButtons, TimeSlider }
+import ./inspector { Inspector }
 import ./lesson_panel { LessonPanel, LessonTabs }
 import ./stage { Stage }
 import ./toolbar { Toolbar }
@@ -17,6 +18,7 @@ view Page() {
       <LessonTabs/>
       <LessonPanel/>
       <LiftGauge/>
+      <Inspector/>
     </aside>
     <Sky/>
     <section class="timeline" aria-label="The day"><PlayButtons/><TimeSlider/></section>

@@ -13,6 +13,7 @@ const bottom_margin = 200.0
 const least_depth = 1100.0
 
 pub data Camera { left: F64, top: F64, width: F64, height: F64 }
+pub Camera is vector
 
 pub fn kite_scale(lift: Int) -> F64 { 0.85 + F64(lift) / 7500.0 }
 

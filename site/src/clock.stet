@@ -29,7 +29,7 @@ pub live has_run_out = @minute == day_length and @stranded > 0
 
 // The day waits while the player is aiming at something, so that it keeps still.
 task pass_time {
-  run while @is_running and workshop.in_hand is none
+  run while @is_running and workshop.in_hand is none and not workshop.is_trying
 
   var last_frame = await Window.next_frame(), pace = busy_pace
   loop {

@@ -6,7 +6,7 @@ import ./plans { mobile_from }
 import ./report { Report }
 
 pub table Lesson | title: Str         | lift: Int {
-  old_house      | "The Old House"    | 7400
+  old_house      | "The Old House"    | 8200
   first_bridge   | "The First Bridge" | 1700
   level_beam     | "The Level Beam"   | 1900
   branch         | "A Branch"         | 2900

@@ -2,6 +2,7 @@
 import ./bridges { Gap, greatest_step }
 import ./mobile { Mobile }
 import ./pieces { Hook, Kind }
+import ./pose { degrees }
 import ./report { Activity, activity_of }
 import ./residents { Resident }
 
@@ -24,6 +25,11 @@ pub fn hook_name(mobile: Mobile, hook: Hook) -> Text {
 pub fn refusal_text(mobile: Mobile, kind: Kind) -> Text {
   "The kite can't lift a {kind.title.lower_ascii()}. It would add {kilograms(kind.burden())}, "
     + "with only {kilograms(mobile.spare_lift())} to spare."
+}
+
+pub fn lean_text(lean: Int) -> Text {
+  if lean == 0 { return "hangs level" }
+  "leans {degrees(lean.abs()).to_fixed(1)}° {if lean < 0 { "left" } else { "right" }}"
 }
 
 pub fn kilograms(weight: Int) -> Text { "{weight.with_commas()} kg" }

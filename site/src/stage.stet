@@ -7,23 +7,46 @@ import ./camera { Camera, kite_scale }
 import ./clock
 import ./hooks { OfferedHooks }
 import ./names { piece_name }
+import ./pieces { Piece }
+import ./pointer
 import ./pose { Pose, degrees, left_arm }
 import ./snapshot { Snapshot }
 import ./workshop
 
+const glide_milliseconds = 450.0
+
+var camera = Camera.framing(workshop.day)
+
+// The camera keeps still during a drag, so that the piece stays under the pointer.
+task follow_monastery {
+  run while not workshop.is_trying
+  restart on workshop.mobile
+
+  (from, to) = (@camera, Camera.framing(workshop.day))
+  if from == to { return }
+  began = await Window.next_frame()
+  var part = 0.0
+  while part < 1.0 {
+    part = min((await Window.next_frame() - began) / glide_milliseconds, 1.0)
+    @camera = to + (from - to) * (1.0 - part).powi(3)
+  }
+}
+
 pub view Stage() {
-  live camera = Camera.framing(workshop.day)
-  live text_size = (@camera.grain(900.0, 580.0) * 12.0).round()
   live now = Snapshot(workshop.day, clock.time)
+  live text_size = (@camera.grain(860.0, 600.0) * 12.0).round()
 
   <Zoomable label="The monastery" fills={true} most={4.0} class="stage">
     <svg
       class="monastery"
-      font-size={@text_size}
       viewBox="{@camera.left} {@camera.top} {@camera.width} {@camera.height}"
+      font-size={@text_size}
+      on.pointermove={pointer.follow(event, @camera.grain(event.width, event.height))}
+      on.pointerup={pointer.release(event)}
+      on.pointercancel={pointer.cancel(event)}
     >
-      <Kite scale={kite_scale(workshop.mobile.lift)}/>
       for at, load in @now.loads key at { <Rope at={at} pose={@now.pose} load={load}/> }
+      <Kite scale={kite_scale(workshop.mobile.lift)}/>
       for at in 0..workshop.mobile.pieces.size { <HungPiece at={at} pose={@now.pose}/> }
       for way in @now.bridges key way.link { <Bridge way={way}/> }
       for number, figure in @now.figures key number { <Person figure={figure} number={number}/> }
@@ -56,14 +79,50 @@ view HungPiece(at: Int, pose: Pose) {
   spot = pose.spots.get(at) else return
 
   <g
+    id="piece-{at}"
     class="piece {piece.kind.name}"
+    class.is-knocking={workshop.report.knocking.has(at)}
+    role="button"
+    tabindex="0"
     aria-label={piece_name(workshop.mobile, at)}
+    aria-pressed={workshop.selected == at}
     transform="translate({spot.x} {spot.y}) rotate({degrees(pose.leans[at]).round_to(2)})"
+    on.pointerdown={pointer.grab(at, event)}
+    on.pointermove={}
+    on.click={if event.click_count == 0 { workshop.select(at) }}
+    on.keydown={pointer.press_key(at, event)}
+    on.keydown.enter={workshop.select(at)}
   >
+    <Grip piece={piece}/>
     if piece.kind == :beam {
       <rooms.Beam left={-left_arm(piece)} right={piece.span - left_arm(piece)}/>
     } else {
       <rooms.Drawing kind={piece.kind}/>
     }
   </g>
+}
+
+// The area that can be pressed, which is also the outline of a selected piece.
+view Grip(piece: Piece) {
+  kind = piece.kind
+
+  if kind == :beam {
+    <rect
+      class="grip"
+      x={-left_arm(piece) - 55}
+      y="-55"
+      width={piece.span + 110}
+      height="110"
+      rx="55"
+    />
+  } else {
+    <rect
+      class="grip"
+      x={-kind.width / 2 - 30}
+      y="-25"
+      width={kind.width + 60}
+      height={kind.height + 50}
+      rx="40"
+    />
+  }
 }

@@ -1,7 +1,7 @@
 // The monastery that's being built, and what the player can do to it.
 import extra/undo
 import widgets/toasts
-import ./changes { with_piece }
+import ./changes { with_piece, without_piece }
 import ./day { Day }
 import ./lessons { Lesson }
 import ./mobile { Mobile }
@@ -15,21 +15,36 @@ var history = undo.History<Mobile>.new()
 
 // The kind of piece that has been picked from the tray, and is waiting for a hook.
 pub var in_hand: Kind? = none
+pub var selected: Int? = none
+
+// A drag is a trial, which shows each change as it's made, and is then kept as one step or dropped.
+pub var before_trial: Mobile? = none
 
 pub live day = Day(@mobile)
 pub live report = Report(@day)
 pub live is_passed = @lesson.is_passed(@report)
+pub live is_trying = @before_trial is not none
 pub live can_undo = @history.can_undo()
 pub live can_redo = @history.can_redo()
 
 pub fn open(chosen: Lesson) {
+  put_down()
   @lesson = chosen
   @mobile = chosen.start()
   @history.clear()
-  put_down()
 }
 
-pub fn put_down() { @in_hand = none }
+// Lets go of whatever is picked, selected or being dragged.
+pub fn put_down() {
+  keep_trial()
+  @in_hand = none
+  @selected = none
+}
+
+pub fn select(at: Int) {
+  put_down()
+  @selected = at
+}
 
 // Picking the same kind again puts it back.
 pub fn pick(kind: Kind) {
@@ -44,14 +59,44 @@ fn refuse(kind: Kind) { toasts.show(refusal_text(@mobile, kind)) }
 pub fn hang_on(hook: Hook) {
   kind = @in_hand else return
   put_down()
+
+  // A beam that takes over a hook also takes the position of the piece that was on it.
+  at = @mobile.piece_on(hook) else @mobile.pieces.size
   change_to(with_piece(@mobile, new_piece(kind, hook)) catch _ { return refuse(kind) })
+  @selected = at
+}
+
+pub fn take_down() {
+  at = @selected else return
+  replace_with(without_piece(@mobile, at))
+}
+
+pub fn replace_with(take other: Mobile) {
+  put_down()
+  change_to(other)
 }
 
 // Makes one step that can be undone.
-fn change_to(take changed: Mobile) {
-  if changed == @mobile { return }
-  @history.record(@mobile)
-  @mobile = changed
+pub fn change_to(take changed: Mobile) {
+  keep_trial()
+  try_out(changed)
+  keep_trial()
+}
+
+pub fn try_out(take changed: Mobile) {
+  if not @is_trying { @before_trial = @mobile }
+  if changed != @mobile { @mobile = changed }
+}
+
+pub fn keep_trial() {
+  before = @before_trial else return
+  if before != @mobile { @history.record(before) }
+  @before_trial = none
+}
+
+pub fn drop_trial() {
+  @mobile = @before_trial else return
+  @before_trial = none
 }
 
 pub fn undo() {
@@ -62,10 +107,4 @@ pub fn undo() {
 pub fn redo() {
   put_down()
   @history.redo(edit @mobile)
-}
-
-// Replaces the whole monastery, as one step.
-pub fn replace_with(take other: Mobile) {
-  put_down()
-  change_to(other)
 }

@@ -1,13 +1,7 @@
-import test_tabs { BrowserTab, css, open_tab, wait }
+import test_tabs { BrowserTab, css, wait }
+import ./helpers { open_lesson }
 
 with test_tabs
-
-fn open_lesson(title: Str) -> BrowserTab {
-  tab = open_tab("/")
-  tab.click(title)
-  tab.click("Pause")
-  tab
-}
 
 fn lift(tab: BrowserTab) -> List<Text> { tab.texts(css(".lift span")) }
 

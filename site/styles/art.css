@@ -65,7 +65,7 @@
 .sash, .rake, .snore, .worry-mark, .handrail { fill: none; stroke-linecap: round; stroke-linejoin: round }
 .sash { stroke: #fff3d6; stroke-width: 7 }
 .rake { stroke: var(--dark-timber); stroke-width: 6 }
-.snore { stroke: #fffaf0; stroke-width: 5 }
+.snore { stroke: var(--indigo); stroke-width: 5 }
 .worry-mark { stroke: white; stroke-width: 8 }
 
 .handrail { stroke: #d9573c; stroke-width: 9 }
@@ -73,6 +73,15 @@
 .planks { stroke: #eab04a; stroke-width: 24; stroke-dasharray: 20 8 }
 .miss line { stroke: #d81f4b; stroke-width: 10; stroke-dasharray: 2 22; stroke-linecap: round }
 .miss text { fill: #b3123a }
+
+.piece { cursor: grab; outline: none }
+.piece :not(.grip) { pointer-events: none }
+.piece:active { cursor: grabbing }
+.grip { fill: transparent; stroke-width: 2; vector-effect: non-scaling-stroke }
+.piece:hover .grip { fill: #ffffff30 }
+.piece[aria-pressed="true"] .grip { fill: #ffe9a84d; stroke: #fff3cf }
+.piece.is-knocking .grip { fill: #d81f4b33; stroke: #d81f4b; stroke-dasharray: 6 4 }
+.piece:focus-visible .grip { stroke: currentColor }
 
 .hook { cursor: pointer; outline: none }
 .hook circle { fill: #fffaf0; stroke: #b8412b }

@@ -49,7 +49,8 @@ h1 {
   padding: 0;
 }
 
-.lesson h2 { font-size: 1.3rem }
+.app :is(h2, h3) { font: 600 1.3rem var(--font-heading); letter-spacing: 0 }
+.app h3 { font-size: 1.15rem }
 .brief { color: #54473b; line-height: 1.45 }
 
 .goals { padding: 0; list-style: none }
@@ -154,3 +155,30 @@ h1 {
 .lift progress { display: block; width: 100%; height: 6px; margin-top: 4px }
 
 .toasts { --toasts-inset: 16px 346px auto auto }
+
+.inspector {
+  display: grid;
+  gap: 6px;
+  padding: 10px 12px 12px;
+  border-radius: 10px;
+  background: #f3ead5;
+}
+
+.inspector header { display: flex; align-items: center; justify-content: space-between }
+.inspector .row { --gap: 8px; margin-top: 2px }
+.inspector .row button { background: #fffaf0 }
+.reading { color: #54473b; font-size: 13px; font-variant-numeric: tabular-nums }
+
+.setting {
+  grid-template-columns: 38px 1fr 46px;
+  align-items: center;
+  gap: 8px;
+  margin: 0;
+}
+
+.setting input { width: 100%; min-width: 0 }
+.setting output { text-align: right; font-variant-numeric: tabular-nums }
+
+.hints { display: grid; gap: 8px; padding: 0; color: #54473b; font-size: 13px; list-style: none }
+.hints li { display: flex; gap: 10px; margin: 0 }
+.hints svg { flex: none; margin-top: 2px; color: #9c3522 }

@@ -1,0 +1,50 @@
+// What dragging a piece, or pressing an arrow key on it, does to the mobile.
+import ./changes { Setting, with_setting }
+import ./mobile { Mobile }
+
+pub type Axis = upright | sideways
+
+// Ropes and spans change in steps of this many centimeters.
+pub const length_step = 10
+
+// Up or down changes a piece's rope. Sideways, a beam slides through its knot, and anything else
+// stretches the beam that it hangs from. `distance` is in centimeters, down or to the right.
+pub fn dragged(mobile: Mobile, at: Int, axis: Axis, distance: F64) -> Mobile {
+  piece = mobile.pieces[at]
+  if axis == :upright {
+    return shifted(mobile, at, :rope, in_steps(distance, length_step))
+  }
+
+  if piece.kind == :beam {
+    return shifted(mobile, at, :knot, in_steps(-distance * 100.0 / F64(piece.span), 1))
+  }
+
+  // An end moves by only its own arm's share of a change in the span.
+  (holder, share) = match piece.hook {
+    :left(beam) => (beam, -mobile.pieces[beam].knot)
+    :right(beam) => (beam, 100 - mobile.pieces[beam].knot)
+    else => return mobile
+  }
+
+  shifted(mobile, holder, :span, in_steps(distance * 100.0 / F64(share), length_step))
+}
+
+// The smallest move along an axis. `direction` is 1 for down or right, and -1 for up or left.
+pub fn nudged(mobile: Mobile, at: Int, axis: Axis, direction: Int) -> Mobile {
+  piece = mobile.pieces[at]
+  if axis == :upright { return shifted(mobile, at, :rope, direction * length_step) }
+  if piece.kind == :beam { return shifted(mobile, at, :knot, -direction) }
+  match piece.hook {
+    :left(beam) => shifted(mobile, beam, :span, -direction * length_step)
+    :right(beam) => shifted(mobile, beam, :span, direction * length_step)
+    else => mobile
+  }
+}
+
+fn in_steps(amount: F64, step: Int) -> Int {
+  (amount / F64(step)).round().to_int_clamped(-10_000, 10_000) * step
+}
+
+fn shifted(mobile: Mobile, at: Int, setting: Setting, change: Int) -> Mobile {
+  with_setting(mobile, at, setting, setting.of(mobile.pieces[at]) + change)
+}

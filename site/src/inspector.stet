@@ -1,0 +1,101 @@
+// The selected piece's figures and settings.
+import icons { Icon }
+import ./changes { Setting, levelest_knot, with_setting }
+import ./clock
+import ./drags { length_step }
+import ./loads { rope_loads }
+import ./names { kilograms, lean_text, meters, piece_name }
+import ./pieces {
+  leftmost_knot, longest_rope, longest_span, rightmost_knot, shortest_rope, shortest_span,
+}
+import ./scene { whereabouts }
+import ./workshop
+
+pub view Inspector() {
+  <section class="inspector" aria-label="Selected piece">
+    if workshop.selected is some(at) {
+      <Details key={at} at={at}/>
+    } else {
+      <ul class="hints">
+        <li><Icon name={icons.move_vertical}/>"Drag a piece up or down to change its rope."</li>
+        <li>
+          <Icon name={icons.move_horizontal}/>
+          "Drag a beam sideways to move its knot, or a room to stretch its beam."
+        </li>
+        <li>
+          <Icon name={icons.footprints}/>
+          "A bridge can cross a gap of 4 m, with a step of up to 0.6 m."
+        </li>
+      </ul>
+    }
+  </section>
+}
+
+view Details(at: Int) {
+  live rooms = whereabouts(clock.scene.residents)
+
+  fn level_beam() {
+    knot = levelest_knot(workshop.mobile, at, @rooms)
+    workshop.change_to(with_setting(workshop.mobile, at, :knot, knot))
+  }
+
+  piece = workshop.mobile.pieces.get(at) else return
+
+  <header>
+    <h3>{piece_name(workshop.mobile, at)}</h3>
+    <button class="icon ghost small" aria-label="Close" on.click={workshop.put_down()}>
+      <Icon name={icons.x}/>
+    </button>
+  </header>
+  <p class="reading">
+    "Its rope carries {kilograms(rope_loads(workshop.mobile, @rooms)[at])}."
+    if piece.kind == :beam { " It {lean_text(clock.scene.pose.leans[at])}." }
+  </p>
+  <Slider at={at} setting={:rope} label="Rope" low={shortest_rope} high={longest_rope}/>
+  if piece.kind == :beam {
+    <Slider at={at} setting={:span} label="Span" low={shortest_span} high={longest_span}/>
+    <Slider at={at} setting={:knot} label="Knot" low={leftmost_knot} high={rightmost_knot}/>
+  }
+  <div class="row">
+    if piece.kind == :beam {
+      <button
+        class="small"
+        data-tip="Moves the knot to suit where everyone is now"
+        on.click={level_beam()}
+      >
+        "Level it"
+      </button>
+    }
+    <button
+      class="small"
+      data-tip="What hangs from it comes down too"
+      on.click={workshop.take_down()}
+    >
+      "Take it down"
+    </button>
+  </div>
+}
+
+view Slider(at: Int, setting: Setting, label: Str, low: Int, high: Int) {
+  piece = workshop.mobile.pieces.get(at) else return
+  amount = setting.of(piece)
+  shown = if setting == :knot { "{amount}%" } else { meters(amount) }
+
+  <label class="setting">
+    <span>{label}</span>
+    <input
+      type="range"
+      aria-label={label}
+      aria-valuetext={shown}
+      min={low}
+      max={high}
+      step={if setting == :knot { 1 } else { length_step }}
+      value={amount}
+      on.input={workshop.try_out(with_setting(workshop.mobile, at, setting, value))}
+      on.change={workshop.keep_trial()}
+      on.pointerup={workshop.keep_trial()}
+      on.blur={workshop.keep_trial()}
+    />
+    <output>{shown}</output>
+  </label>
+}

@@ -1,0 +1,50 @@
+import test_tabs { BrowserTab, css, wait }
+import ./helpers { open_lesson }
+
+with test_tabs
+
+// The pointer is pressed on the garden, and then moved down by a quarter of its height, with its
+// outline, of 430 cm.
+fn start_drag(tab: BrowserTab) {
+  wait(1s)
+  box = tab.bounding_box(css(".garden .grip"))
+  tab.point_at(css(".garden .grip"), box.width / 2.0, box.height / 2.0)
+  tab.pointer_down()
+  tab.point_at(css(".garden .grip"), box.width / 2.0, box.height * 0.75)
+}
+
+fn rope(tab: BrowserTab) -> List<Text> {
+  tab.click("Garden")
+  tab.texts(css("output"))
+}
+
+test "a room follows the pointer at any zoom, and a drag is one step to undo" {
+  tab = open_lesson("A Branch")
+  tab.resize(1280, 800)
+  if each(false, true) {
+    tab.click("Zoom in")
+    tab.press_in("The monastery", "down")
+    tab.press_in("The monastery", "down")
+  }
+
+  start_drag(tab)
+  tab.pointer_up()
+  expect tab.texts(css("output")) == ["6.8 m"]
+  tab.click("Undo")
+  expect tab.is_disabled("Undo") and rope(tab) == ["5.7 m"]
+}
+
+test "a click selects a piece, and changes nothing" {
+  tab = open_lesson("A Branch")
+  expect rope(tab) == ["5.7 m"] and tab.is_disabled("Undo")
+}
+
+test "the arrow keys move the piece that has the focus" {
+  tab = open_lesson("A Branch")
+  tab.press_in("Garden", "shift+down")
+  tab.press_in("Garden", "up")
+  expect tab.texts(css("output")) == ["6.1 m"]
+  tab.press_in("Garden", "right")
+  tab.press_in("Beam", "left")
+  expect tab.texts(css("output")) == ["2.0 m", "8.1 m", "56%"]
+}
