@@ -1,6 +1,7 @@
 @import "stet/look";
 @import "./styles/layout.css";
 @import "./styles/panels.css";
+@import "./styles/timeline.css";
 @import "./styles/backdrop.css";
 @import "./styles/art.css";
 

@@ -3,10 +3,10 @@ import widgets/tooltips
 import ./art/backdrop { Backdrop }
 import ./clock
 import ./daylight { light_at }
-import ./controls { ClockFace, PlayButtons, TimeSlider }
 import ./inspector { Inspector }
 import ./lesson_panel { LessonPanel, LessonTabs }
 import ./stage { Stage }
+import ./timeline { Timeline }
 import ./toolbar { Toolbar }
 import ./tray { LiftGauge, Tray }
 import ./workshop
@@ -21,7 +21,7 @@ view Page() {
       <Inspector/>
     </aside>
     <Sky/>
-    <section class="timeline" aria-label="The day"><PlayButtons/><TimeSlider/></section>
+    <Timeline/>
     <toasts.ToastList/>
     <tooltips.Tooltips/>
   </main>
@@ -37,7 +37,6 @@ view Sky() {
     <Backdrop light={@light} time={clock.time}/>
     <Tray/>
     <Stage/>
-    <ClockFace/>
     <Toolbar/>
     <Prompt/>
   </section>

@@ -43,6 +43,11 @@ pub fn light_at(minute: Int) -> Light {
   }
 }
 
+// A plain blend of blue and peach is gray, so the middle of the sky gets some more blue by day.
+pub fn Light.middle(self) -> Color {
+  (@zenith + @horizon) / 2.0 + Color { red: 0.0, green: 6.0, blue: 22.0 } * (1.0 - @night)
+}
+
 // Where a light that rises at one minute and sets at another is, as percentages from the left and
 // the top of the sky. It's none while the light is down.
 pub fn arc_position(time: F64, rises: F64, sets: F64) -> (F64, F64)? {

@@ -1,9 +1,10 @@
 // What the page calls things.
-import ./bridges { Gap, greatest_step }
+import ./bridges { Floor, Gap, Link, greatest_step }
+import ./hours { clock_time, day_length }
 import ./mobile { Mobile }
 import ./pieces { Hook, Kind }
 import ./pose { degrees }
-import ./report { Activity, activity_of }
+import ./report { Activity, Stretch, activity_of }
 import ./residents { Resident }
 
 // A piece has a number only if there are others of its kind.
@@ -69,6 +70,30 @@ pub fn activity_text(activity: Activity) -> Str {
     :walking => "walking"
     :waiting => "waiting"
   }
+}
+
+const resident_names: List<Text> = [
+  "Aster", "Bede", "Cirro", "Dove", "Eyrie", "Finch", "Gale", "Halo", "Ibis", "Juno", "Kestrel",
+  "Lark", "Mistral", "Nimbus", "Oriel", "Pipit", "Quill", "Rook", "Swift", "Tern", "Umber",
+  "Vesper", "Wren", "Xanthe", "Yarrow", "Zephyr", "Alto", "Bora", "Corvo", "Dunlin", "Egret",
+  "Foehn",
+]
+
+// There are names for as many as the largest kite can lift.
+pub fn resident_name(number: Int) -> Str { resident_names[number % resident_names.size] }
+
+pub fn bridge_name(mobile: Mobile, link: Link) -> Text {
+  "{floor_name(mobile, link.west)} – {floor_name(mobile, link.east)}"
+}
+
+fn floor_name(mobile: Mobile, floor: Floor) -> Text {
+  name = piece_name(mobile, floor.room)
+  if floor.level > 0 { name.replace("Bell tower", "Belfry") } else { name }
+}
+
+pub fn stretches_text<T>(stretches: [Stretch<T>]) -> Text {
+  if stretches.any(stretch => stretch.to - stretch.from == day_length) { return "all day" }
+  stretches.map(stretch => "{clock_time(stretch.from)} to {clock_time(stretch.to)}").join(", ")
 }
 
 expect miss_text(Gap { across: 401, drop: -61 }) == "0.7 m step"

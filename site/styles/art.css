@@ -3,7 +3,7 @@
 .app { --night: 0 }
 
 .monastery, .thumbnail {
-  --shade: #1d2150 calc(var(--night) * 32%);
+  --shade: #1d2150 calc(var(--night) * 24%);
   --vermilion: color-mix(in oklab, #cf4a32, var(--shade));
   --indigo: color-mix(in oklab, #2c3e6e, var(--shade));
   --gold: color-mix(in oklab, #f0b64a, var(--shade));
@@ -71,7 +71,7 @@
 .handrail { stroke: #d9573c; stroke-width: 9 }
 .stringer { stroke: var(--dark-timber); stroke-width: 10 }
 .planks { stroke: #eab04a; stroke-width: 24; stroke-dasharray: 20 8 }
-.miss line { stroke: #d81f4b; stroke-width: 10; stroke-dasharray: 2 22; stroke-linecap: round }
+.miss line { stroke: #ff3d68; stroke-width: 17; stroke-dasharray: 4 30; stroke-linecap: round }
 .miss text { fill: #b3123a }
 
 .piece { cursor: grab; outline: none }

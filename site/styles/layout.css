@@ -35,30 +35,6 @@ body { background: #fbf6ea }
   overflow: visible;
 }
 
-.clock-face {
-  position: absolute;
-  top: 10px;
-  right: 16px;
-  max-width: 170px;
-  text-align: right;
-  pointer-events: none;
-}
-
-.clock-face .hour {
-  display: grid;
-  font: 1.25rem / 1.15 var(--font-heading);
-}
-
-.clock-face time {
-  font-size: 2.1rem;
-  font-variant-numeric: lining-nums tabular-nums;
-}
-
-.timeline {
-  grid-area: timeline;
-  border-top: 1px solid var(--border);
-}
-
 .side-panel {
   grid-area: side;
   display: flex;

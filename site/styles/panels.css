@@ -156,6 +156,9 @@ h1 {
 
 .toasts { --toasts-inset: 16px 346px auto auto }
 
+/* In a short window, the settings stay in view and the lesson scrolls behind them. */
+.inspector:has(.setting) { position: sticky; bottom: -4px; box-shadow: 0 0 0 8px #fbf6ea }
+
 .inspector {
   display: grid;
   gap: 6px;
@@ -170,13 +173,15 @@ h1 {
 .reading { color: #54473b; font-size: 13px; font-variant-numeric: tabular-nums }
 
 .setting {
+  display: grid;
   grid-template-columns: 38px 1fr 46px;
   align-items: center;
   gap: 8px;
   margin: 0;
 }
 
-.setting input { width: 100%; min-width: 0 }
+.setting > * { grid-column: auto }
+.setting input { width: 100%; height: 26px; min-height: 0; min-width: 0 }
 .setting output { text-align: right; font-variant-numeric: tabular-nums }
 
 .hints { display: grid; gap: 8px; padding: 0; color: #54473b; font-size: 13px; list-style: none }

@@ -1,16 +1,12 @@
 // All that's behind the monastery: the sun and moon, the stars, and the land far below.
-import ../daylight { Light, arc_position }
+import ../daylight { Color, Light, arc_position }
 
 pub view Backdrop(light: Light, time: F64) {
-  (top, low) = (light.zenith, light.horizon)
-
   <svg class="backdrop" aria-hidden="true">
     <linearGradient id="air" x2="0" y2="1">
-      <stop offset="0" stop-color="rgb({top.red.round()} {top.green.round()} {top.blue.round()})"/>
-      <stop
-        offset="0.92"
-        stop-color="rgb({low.red.round()} {low.green.round()} {low.blue.round()})"
-      />
+      <Stop offset={0.0} color={light.zenith}/>
+      <Stop offset={0.5} color={light.middle()}/>
+      <Stop offset={0.92} color={light.horizon}/>
     </linearGradient>
     <radialGradient id="glow">
       <stop offset="0.2" stop-color="#fff6d8" stop-opacity="0.7"/>
@@ -33,6 +29,13 @@ pub view Backdrop(light: Light, time: F64) {
       <path d="M 14 58 a 13 13 0 0 1 2 -26 h 22 a 22 22 0 0 1 38 -12 a 28 28 0 0 1 52 6 a 18 18 0 0 1 30 10 h 30 a 7 7 0 0 1 0 14 h 44 a 4 4 0 0 1 0 8 Z"/>
     </svg>
   }
+}
+
+view Stop(offset: F64, color: Color) {
+  <stop
+    offset={offset}
+    stop-color="rgb({color.red.round()} {color.green.round()} {color.blue.round()})"
+  />
 }
 
 // Squaring each star's number scatters them, with no need for random numbers.

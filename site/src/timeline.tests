@@ -1,0 +1,57 @@
+import test_tabs { BrowserTab, css }
+import ./helpers { open_lesson }
+
+with test_tabs
+
+// The garden hangs 40 cm below the cell. Bede has the nearer bed, 85 cm from the threshold, and so
+// steps out in the third minute. Halfway over, at 07:07, Bede's weight begins to lower the garden.
+// The bridge holds until Bede steps off at 07:11, and then parts for good.
+fn stranding() -> BrowserTab {
+  tab = open_lesson("A Branch")
+  tab.click("Garden")
+  tab.type("Rope", "640")
+  tab
+}
+
+fn in_lane(number: Int, part: Str) -> Text { ".lanes .lane:nth-child({number}) {part}" }
+
+test "each resident's lane shows when they wait" {
+  tab = stranding()
+  expect tab.texts(css(".lanes .lane > span")) == ["Aster", "Bede"]
+  expect tab.attribute(css(in_lane(1, "svg")), "aria-label") == "Aster waits 07:11 to 16:01"
+
+  // Bede is back at the garden's threshold 6 minutes after the supper bell, and stays there.
+  expect tab.attribute(css(in_lane(2, "rect:last-child")), "x") == "549"
+  expect tab.attribute(css(in_lane(2, "rect:last-child")), "fill") == "#d81f4b"
+  expect tab.is_visible("Harmony 25%")
+}
+
+test "a bridge's lane shows when it stands, and each crossing" {
+  tab = stranding()
+  tab.click("Bridges")
+  expect tab.attribute(css(in_lane(1, "svg")), "aria-label")
+    == "Cell – Garden stands 07:00 to 07:11"
+  expect tab.attribute(css("rect.standing"), "width") == "11"
+  expect tab.attribute(css("rect.crossing"), "x") == "3"
+}
+
+test "the picture has a bridge just while the chart says that it stands" {
+  tab = stranding()
+  tab.type("Time of day", "10")
+  expect tab.count(css(".bridge")) == 1
+  tab.type("Time of day", "11")
+  expect tab.count(css(".bridge")) == 0
+}
+
+test "pressing a lane moves the clock there" {
+  tab = stranding()
+  tab.click(css(in_lane(1, "svg")))
+  expect tab.texts(css("time")) == ["19:00"]
+}
+
+test "an empty sky says what the chart is waiting for" {
+  tab = open_lesson("Open Sky")
+  expect tab.is_visible("Hang a cell, and two residents will move in.")
+  tab.click("Bridges")
+  expect tab.is_visible("No two doorways come level all day.") and tab.is_visible("Harmony 0%")
+}
