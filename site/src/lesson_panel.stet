@@ -22,14 +22,17 @@ pub view LessonTabs() {
     on.select={go_to(value)}
   >
     view label(lesson) {
-      <span class="seal" data-tip={lesson.title} aria-hidden="true">
+      is_passed = lesson != :old_house and workshop.progress.has_passed(lesson)
+      <span class="seal" class.is-passed={is_passed} data-tip={lesson.title} aria-hidden="true">
         match lesson {
           :old_house => <Icon name={icons.house}/>
           :open_sky => <Icon name={icons.wind}/>
           else => "{Int(lesson)}"
         }
       </span>
-      <span class="sr-only">{lesson.title}</span>
+      <span class="sr-only">
+        {lesson.title} if is_passed { ", passed" }
+      </span>
     }
   </tabs.Tabs>
 }

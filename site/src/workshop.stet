@@ -1,4 +1,5 @@
 // The monastery that's being built, and what the player can do to it.
+import storage
 import extra/undo
 import widgets/toasts
 import ./changes { with_piece, without_piece }
@@ -7,10 +8,14 @@ import ./lessons { Lesson }
 import ./mobile { Mobile }
 import ./names { refusal_text }
 import ./pieces { Hook, Kind, new_piece }
+import ./progress { Progress }
 import ./report { Report }
 
-pub var lesson = Lesson.old_house
-pub var mobile = Lesson.old_house.start()
+live saved = storage.slot("hanging-monastery", Progress {}, on.outside_change: follow_other_tab())
+pub live progress = @saved.value
+
+pub var lesson = @saved.value.latest
+pub var mobile = @saved.value.mobile_for(@lesson)
 var history = undo.History<Mobile>.new()
 
 // The kind of piece that has been picked from the tray, and is waiting for a hook.
@@ -30,7 +35,23 @@ pub live can_redo = @history.can_redo()
 pub fn open(chosen: Lesson) {
   put_down()
   @lesson = chosen
-  @mobile = chosen.start()
+  @mobile = @progress.mobile_for(chosen)
+  @history.clear()
+  @saved.change(it => it.latest = chosen)
+}
+
+fn save() {
+  (this_lesson, this_mobile, passes) = (@lesson, @mobile, @is_passed)
+  @saved.change(it => it.record(this_lesson, this_mobile, passes))
+}
+
+// Undo would erase what the other tab did, so the history goes.
+fn follow_other_tab() {
+  theirs = @progress.mobile_for(@lesson)
+  if theirs == (@before_trial else @mobile) { return }
+  drop_trial()
+  put_down()
+  @mobile = theirs
   @history.clear()
 }
 
@@ -90,8 +111,10 @@ pub fn try_out(take changed: Mobile) {
 
 pub fn keep_trial() {
   before = @before_trial else return
-  if before != @mobile { @history.record(before) }
   @before_trial = none
+  if before == @mobile { return }
+  @history.record(before)
+  save()
 }
 
 pub fn drop_trial() {
@@ -101,10 +124,10 @@ pub fn drop_trial() {
 
 pub fn undo() {
   put_down()
-  @history.undo(edit @mobile)
+  if @history.undo(edit @mobile) { save() }
 }
 
 pub fn redo() {
   put_down()
-  @history.redo(edit @mobile)
+  if @history.redo(edit @mobile) { save() }
 }

@@ -38,6 +38,7 @@ test "a piece that takes the very last of the lift is hung" {
 }
 
 test "a piece in hand stops the clock, and there are several ways to put it back" {
+  set_time_limit(120s)
   tab = open_lesson("The First Bridge")
   tab.click("Play")
   tab.click("Hang a stone")

@@ -36,6 +36,8 @@ h1 {
   color: #5d4a38;
 }
 
+.seal.is-passed { border-color: #27794a; background: #d5e9c8; color: #1f5a37 }
+
 [aria-selected="true"] > .seal {
   border-color: var(--primary);
   background: var(--primary);

@@ -1,0 +1,27 @@
+// What's kept in the browser between visits.
+import json { Json }
+import ./lessons { Lesson }
+import ./mobile { Mobile }
+import ./plans { mobile_from, plan_of }
+
+data Draft { lesson: Lesson, plan: Text, is_passed: Bool = false }
+
+pub data Progress { latest: Lesson = :old_house, drafts: List<Draft> = [] }
+pub Progress is Json
+
+// A saved plan is hung afresh, so one that has been tampered with can't break a rule.
+pub fn Progress.mobile_for(self, lesson: Lesson) -> Mobile {
+  draft = @drafts.first_where(draft => draft.lesson == lesson) else return lesson.start()
+  mobile_from(draft.plan, lesson.lift) else lesson.start()
+}
+
+pub fn Progress.has_passed(self, lesson: Lesson) -> Bool {
+  @drafts.any(draft => draft.lesson == lesson and draft.is_passed)
+}
+
+// A lesson that has been passed stays passed, whatever is done to its monastery afterward.
+pub fn Progress.record(edit self, lesson: Lesson, mobile: Mobile, passes: Bool) {
+  is_passed = passes or @has_passed(lesson)
+  @drafts.retain(draft => draft.lesson != lesson)
+  @drafts.push(Draft { lesson, plan: plan_of(mobile), is_passed })
+}

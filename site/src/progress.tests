@@ -1,0 +1,51 @@
+import test_tabs { css, open_tab }
+import ./helpers { open_lesson }
+
+with test_tabs
+
+test "each lesson keeps its own monastery, across a reload" {
+  tab = open_lesson("A Branch")
+  tab.click("Show me one way")
+  tab.click("Open Sky")
+  tab.click("Hang a cell")
+  tab.click("Hang it from the kite")
+  tab.reload()
+  expect tab.texts(css("h2")) == ["Open Sky"] and tab.count(css(".piece")) == 1
+  tab.click("A Branch, passed")
+  expect tab.count(css(".piece")) == 5 and tab.is_disabled("Undo")
+}
+
+test "an undo is saved too, and a lesson stays passed" {
+  tab = open_lesson("A Branch")
+  tab.click("Show me one way")
+  tab.click("Undo")
+  tab.reload()
+  expect tab.count(css(".piece")) == 3 and tab.count(css(".seal.is-passed")) == 1
+}
+
+test "a second tab follows the first, and can't undo its work" {
+  first = open_lesson("A Branch")
+  second = open_tab("/")
+  second.press_in("Garden", "down")
+  first.click("Garden")
+  expect first.texts(css("output")) == ["5.8 m"]
+  first.click("Take it down")
+  expect second.count(css(".piece")) == 2 and second.is_disabled("Undo")
+  expect second.count(css("output")) == 0
+}
+
+test "a saved plan that's too heavy for its kite isn't hung" {
+  tab = open_tab("/")
+  plan = "tower.kite.200_tower.under0.200"
+  saved = `{"latest":"first_bridge","drafts":[{"lesson":"first_bridge","plan":"PLAN"}]}`
+  tab.store(:local, "hanging-monastery", saved.replace("PLAN", plan))
+  tab.reload()
+  expect tab.is_visible("Carrying 760 of 1,700 kg")
+}
+
+test "building goes on when the browser has no room to save" {
+  tab = open_lesson("A Branch")
+  tab.set_storage_full(true)
+  tab.click("Show me one way")
+  expect tab.count(css(".piece")) == 5
+}
