@@ -17,7 +17,7 @@ pub view LessonTabs() {
     id="lessons"
     class="lesson-tabs"
     aria-label="Lessons"
-    items={Lesson.all}
+    items={workshop.progress.lessons()}
     selected={workshop.lesson}
     on.select={go_to(value)}
   >
@@ -27,6 +27,7 @@ pub view LessonTabs() {
         match lesson {
           :old_house => <Icon name={icons.house}/>
           :open_sky => <Icon name={icons.wind}/>
+          :visit => <Icon name={icons.mail}/>
           else => "{Int(lesson)}"
         }
       </span>

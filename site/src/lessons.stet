@@ -1,24 +1,28 @@
-// The skies that a player can build in: a monastery to admire, six lessons, and an empty sky.
+// The skies that a player can build in: a monastery to admire, six lessons, an empty sky, and one
+// for whatever a friend has sent.
 import json { Json }
 import ./goals { Goal }
 import ./mobile { Mobile }
 import ./plans { mobile_from }
 import ./report { Report }
 
-pub table Lesson | title: Str         | lift: Int {
-  old_house      | "The Old House"    | 8200
-  first_bridge   | "The First Bridge" | 1700
-  level_beam     | "The Level Beam"   | 1900
-  branch         | "A Branch"         | 2900
-  bell_tower     | "The Bell Tower"   | 4600
-  tide           | "The Tide"         | 5400
-  full_house     | "A Full House"     | 7200
-  open_sky       | "Open Sky"         | 12000
+pub table Lesson | title: Str             | lift: Int {
+  old_house      | "The Old House"        | 8200
+  first_bridge   | "The First Bridge"     | 1700
+  level_beam     | "The Level Beam"       | 1900
+  branch         | "A Branch"             | 2900
+  bell_tower     | "The Bell Tower"       | 4600
+  tide           | "The Tide"             | 5400
+  full_house     | "A Full House"         | 7200
+  open_sky       | "Open Sky"             | 12000
+  visit          | "A Friend's Monastery" | 12000
 }
 
 pub Lesson is Json
 
-pub fn Lesson.next(self) -> Lesson? { Lesson.all.get(Int(self) + 1) }
+pub fn Lesson.next(self) -> Lesson? {
+  if self is :open_sky | :visit { none } else { Lesson.all[Int(self) + 1] }
+}
 
 pub fn Lesson.is_passed(self, report: Report) -> Bool { @goals().all(goal => goal.is_met(report)) }
 
@@ -36,7 +40,7 @@ pub fn Lesson.goals(self) -> List<Goal> {
     :bell_tower => [:house(4)] + whole_day
     :tide => [:house(6)] + whole_day + [:ride_the_tilt]
     :full_house => [:house(8)] + whole_day
-    :open_sky => whole_day
+    :open_sky | :visit => whole_day
   }
 }
 
@@ -70,6 +74,8 @@ pub fn Lesson.brief(self) -> Text {
     :open_sky =>
       "Here is the order's largest kite, and nobody to tell you what to hang from it. How "
         + "many can you house in perfect harmony?"
+    :visit => "Someone hung this, and sent it to you. This copy is yours to change, until you open "
+      + "another link."
   }
 }
 
@@ -93,15 +99,14 @@ pub fn Lesson.start(self) -> Mobile {
       "refectory.left2.160", "cell.right2.250", "tower.right1.480", "beam.right0.160.660.43",
       "cell.left6.530", "cell.under7.130", "garden.right6.530",
     ]
-    :full_house => []
-    :open_sky => []
+    :full_house | :open_sky | :visit => []
   })
 }
 
 // One way to pass, for a player who's stuck.
 pub fn Lesson.solution(self) -> Mobile? {
   @built(match self {
-    :old_house | :open_sky => return none
+    :old_house | :open_sky | :visit => return none
     :first_bridge => ["beam.kite.200.800.55", "cell.left0.400", "garden.right0.370"]
     :level_beam => ["beam.kite.200.860.63", "cell.left0.400", "refectory.right0.360"]
     :branch => [

@@ -15,6 +15,12 @@ pub fn Progress.mobile_for(self, lesson: Lesson) -> Mobile {
   mobile_from(draft.plan, lesson.lift) else lesson.start()
 }
 
+// A friend's monastery is offered only once there has been one.
+pub fn Progress.lessons(self) -> List<Lesson> {
+  has_visited = @latest == :visit or @drafts.any(draft => draft.lesson == :visit)
+  Lesson.all.filter(lesson => lesson != :visit or has_visited)
+}
+
 pub fn Progress.has_passed(self, lesson: Lesson) -> Bool {
   @drafts.any(draft => draft.lesson == lesson and draft.is_passed)
 }

@@ -1,34 +1,28 @@
 // Buttons that act on the whole monastery.
 import icons { Icon }
+import ./sharing { ShareDialog }
 import ./workshop
 
 pub view Toolbar() {
+  var is_sharing = false
+
   <div class="toolbar" role="group" aria-label="Monastery">
-    <button
-      class="icon ghost"
-      aria-label="Undo"
-      data-tip="Undo"
-      disabled={not workshop.can_undo}
-      on.click={workshop.undo()}
-    >
+    <Tool label="Undo" disabled={not workshop.can_undo} on.click={workshop.undo()}>
       <Icon name={icons.undo_2}/>
-    </button>
-    <button
-      class="icon ghost"
-      aria-label="Redo"
-      data-tip="Redo"
-      disabled={not workshop.can_redo}
-      on.click={workshop.redo()}
-    >
+    </Tool>
+    <Tool label="Redo" disabled={not workshop.can_redo} on.click={workshop.redo()}>
       <Icon name={icons.redo_2}/>
-    </button>
-    <button
-      class="icon ghost"
-      aria-label="Start over"
-      data-tip="Start over"
-      on.click={workshop.replace_with(workshop.lesson.start())}
-    >
+    </Tool>
+    <Tool label="Start over" on.click={workshop.replace_with(workshop.lesson.start())}>
       <Icon name={icons.rotate_ccw}/>
-    </button>
+    </Tool>
+    <Tool label="Share" on.click={@is_sharing = true}><Icon name={icons.share_2}/></Tool>
   </div>
+  if @is_sharing { <ShareDialog on.close={@is_sharing = false}/> }
+}
+
+view Tool(label: Str, children: view(), ...button) {
+  <button class="icon ghost" aria-label={label} data-tip={label} data-tip-side="top" ...>
+    children()
+  </button>
 }

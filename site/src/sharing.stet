@@ -1,0 +1,52 @@
+// A monastery can be sent to a friend, as a link that holds its plan.
+import browser
+import router
+import widgets/dialog
+import widgets/toasts
+import ./lessons { Lesson }
+import ./plans { mobile_from, plan_of }
+import ./workshop
+
+// A friend's monastery gets a sky of its own, so that it replaces none of the player's work.
+task open_link {
+  plan = router.query("plan") else return
+
+  // Otherwise a reload would undo any changes to it.
+  router.replace("/")
+  mobile = mobile_from(plan, Lesson.visit.lift)
+    else return toasts.show("That link doesn't hold a monastery that can be hung.", kind: :warning)
+
+  workshop.open(:visit)
+  workshop.replace_with(mobile)
+}
+
+pub view ShareDialog(on.close) {
+  var link = "{window.location.origin}/?plan={plan_of(workshop.mobile)}"
+  var outcome = ""
+
+  <dialog.Dialog class="stack" aria-label="Share this monastery" on.close={on.close()}>
+    <h2>"Share this monastery"</h2>
+    <label>
+      "Link"
+      <textarea readonly value={@link}></textarea>
+    </label>
+    <p>"Whoever opens it gets a copy to watch and to change."</p>
+    <div class="row">
+      <p role="status">{@outcome}</p>
+      <button class="end" on.click={on.close()}>"Done"</button>
+      <button
+        class="primary"
+        autofocus
+        on.click={
+          @outcome = if await Clipboard.write(@link) {
+            "Copied."
+          } else {
+            "Please copy it by hand."
+          }
+        }
+      >
+        "Copy the link"
+      </button>
+    </div>
+  </dialog.Dialog>
+}

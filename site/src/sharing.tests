@@ -1,0 +1,33 @@
+import test_tabs { css, open_tab }
+import ./helpers { open_lesson }
+
+with test_tabs
+
+const branch_link = "/?plan=beam.kite.200.800.55_cell.left0.600_garden.right0.570"
+
+test "the link that's copied holds the monastery on show" {
+  tab = open_lesson("A Branch")
+  tab.click("Share")
+  tab.click("Copy the link")
+  expect tab.is_visible("Copied.") and (tab.copied() else "").ends_with(branch_link)
+}
+
+test "a link opens beside the player's own work, and changes to it outlast a reload" {
+  tab = open_lesson("Open Sky")
+  tab.click("Hang a stone")
+  tab.click("Hang it from the kite")
+  tab.visit(branch_link)
+  expect tab.texts(css("h2")) == ["A Friend's Monastery"] and tab.count(css(".piece")) == 3
+  tab.press_in("Garden", "enter")
+  tab.click("Take it down")
+  tab.reload()
+  expect tab.count(css(".piece")) == 2
+  tab.click("Open Sky")
+  expect tab.count(css(".piece")) == 1 and tab.count(css(".piece.stone")) == 1
+}
+
+test "a broken link says so, and opens the page as usual" {
+  tab = open_tab("/?plan=cell.left7.200")
+  expect tab.is_visible("That link doesn't hold a monastery that can be hung.")
+  expect tab.texts(css("h2")) == ["The Old House"] and tab.count(css(".seal")) == 8
+}
