@@ -2,6 +2,7 @@ import widgets/toasts
 import widgets/tooltips
 import ./art/backdrop { Backdrop }
 import ./clock
+import ./commands
 import ./daylight { light_at }
 import ./inspector { Inspector }
 import ./lesson_panel { LessonPanel, LessonTabs }
@@ -12,7 +13,7 @@ import ./tray { LiftGauge, Tray }
 import ./workshop
 
 view Page() {
-  <main class="app light">
+  <main class="app light" on.keydown={commands.press_key(event)}>
     <aside class="side-panel">
       <header><h1>"The Hanging Monastery"</h1></header>
       <LessonTabs/>
@@ -22,6 +23,7 @@ view Page() {
     </aside>
     <Sky/>
     <Timeline/>
+    <commands.Help/>
     <toasts.ToastList/>
     <tooltips.Tooltips/>
   </main>

@@ -6,6 +6,12 @@ import ./pieces { Hook, Kind, new_piece }
 import ./pose { Point, Pose }
 import ./workshop
 
+// The hook is about to go, so the focus moves to the new piece, ready for the arrow keys.
+fn hang_on(hook: Hook) {
+  workshop.hang_on(hook)
+  if workshop.selected is some(at) { Window.focus("piece-{at}") }
+}
+
 // `size` is a radius that's comfortable to press, at the picture's scale.
 pub view OfferedHooks(kind: Kind, pose: Pose, size: F64) {
   for at, hook in hooks_for(workshop.mobile, kind) key at {
@@ -14,11 +20,12 @@ pub view OfferedHooks(kind: Kind, pose: Pose, size: F64) {
       hook={hook}
       point={pose.hook_point(workshop.mobile, hook)}
       size={size}
+      is_first={at == 0}
     />
   }
 }
 
-view OfferedHook(kind: Kind, hook: Hook, point: Point, size: F64) {
+view OfferedHook(kind: Kind, hook: Hook, point: Point, size: F64, is_first: Bool) {
   rope = new_piece(kind, hook).rope
 
   <g class="offer" transform="translate({point.x} {point.y})">
@@ -30,11 +37,12 @@ view OfferedHook(kind: Kind, hook: Hook, point: Point, size: F64) {
       class="hook"
       role="button"
       tabindex="0"
+      autofocus={is_first}
       aria-label="Hang it {hook_name(workshop.mobile, hook)}"
       on.pointerdown={event.stop_propagation()}
-      on.click={workshop.hang_on(hook)}
-      on.keydown.enter={workshop.hang_on(hook)}
-      on.keydown.space.prevent={workshop.hang_on(hook)}
+      on.click={hang_on(hook)}
+      on.keydown.enter={hang_on(hook)}
+      on.keydown.space.prevent={hang_on(hook)}
     >
       <circle class="ripple" r={size * 1.7}/>
       <circle r={size} stroke-width={size / 6.0}/>

@@ -48,3 +48,25 @@ test "the arrow keys move the piece that has the focus" {
   tab.press_in("Beam", "left")
   expect tab.texts(css("output")) == ["2.0 m", "8.1 m", "56%"]
 }
+
+test "Escape drops a drag, and the pointer then moves nothing" {
+  tab = open_lesson("A Branch")
+  start_drag(tab)
+  expect tab.texts(css("output")) == ["6.8 m"]
+  tab.press("escape")
+  tab.point_at(css(".garden .grip"), 30.0, 30.0)
+  tab.pointer_up()
+  expect tab.texts(css("output")) == ["5.7 m"] and tab.is_disabled("Undo")
+}
+
+test "a piece can be taken down in the middle of a drag" {
+  tab = open_lesson("A Branch")
+  start_drag(tab)
+  tab.press("delete")
+  tab.point_at(css(".cell .grip"), 30.0, 30.0)
+  tab.pointer_up()
+  expect tab.count(css(".piece")) == 2
+  tab.click("Play")
+  wait(1050ms)
+  expect tab.texts(css("time")) != ["07:00"]
+}

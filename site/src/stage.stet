@@ -6,7 +6,7 @@ import ./art/rooms
 import ./camera { Camera, kite_scale }
 import ./clock
 import ./hooks { OfferedHooks }
-import ./names { piece_name }
+import ./names { kilograms, piece_name }
 import ./pieces { Piece }
 import ./pointer
 import ./pose { Pose, degrees, left_arm }
@@ -16,6 +16,10 @@ import ./workshop
 const glide_milliseconds = 450.0
 
 var camera = Camera.framing(workshop.day)
+
+pub var shows_loads = false
+
+pub fn switch_loads() { @shows_loads = not @shows_loads }
 
 // The camera keeps still during a drag, so that the piece stays under the pointer.
 task follow_monastery {
@@ -51,6 +55,9 @@ pub view Stage() {
       for way in @now.bridges key way.link { <Bridge way={way}/> }
       for number, figure in @now.figures key number { <Person figure={figure} number={number}/> }
       for way in @now.misses key way.link { <Miss way={way}/> }
+      if @shows_loads {
+        for at, load in @now.loads key at { <LoadLabel at={at} pose={@now.pose} load={load}/> }
+      }
       if workshop.in_hand is some(kind) {
         <OfferedHooks kind={kind} pose={@now.pose} size={@text_size}/>
       }
@@ -72,6 +79,13 @@ view Rope(at: Int, pose: Pose, load: Int) {
     y2={spot.y}
     stroke-width={thickness}
   />
+}
+
+view LoadLabel(at: Int, pose: Pose, load: Int) {
+  piece = workshop.mobile.pieces.get(at) else return
+  spot = pose.spots.get(at) else return
+
+  <text class="load" x={spot.x} y={spot.y - piece.rope / 2} dy="0.35em">{kilograms(load)}</text>
 }
 
 view HungPiece(at: Int, pose: Pose) {

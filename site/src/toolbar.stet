@@ -1,6 +1,8 @@
 // Buttons that act on the whole monastery.
 import icons { Icon }
+import ./commands
 import ./sharing { ShareDialog }
+import ./stage
 import ./workshop
 
 pub view Toolbar() {
@@ -16,7 +18,13 @@ pub view Toolbar() {
     <Tool label="Start over" on.click={workshop.replace_with(workshop.lesson.start())}>
       <Icon name={icons.rotate_ccw}/>
     </Tool>
+    <Tool label="Show loads" aria-pressed={stage.shows_loads} on.click={stage.switch_loads()}>
+      <Icon name={icons.weight}/>
+    </Tool>
     <Tool label="Share" on.click={@is_sharing = true}><Icon name={icons.share_2}/></Tool>
+    <Tool label="How it works" on.click={commands.show_help()}>
+      <Icon name={icons.circle_help}/>
+    </Tool>
   </div>
   if @is_sharing { <ShareDialog on.close={@is_sharing = false}/> }
 }

@@ -72,6 +72,7 @@
 .stringer { stroke: var(--dark-timber); stroke-width: 10 }
 .planks { stroke: #eab04a; stroke-width: 24; stroke-dasharray: 20 8 }
 .miss line { stroke: #ff3d68; stroke-width: 17; stroke-dasharray: 4 30; stroke-linecap: round }
+.load { fill: #22304d }
 .miss text { fill: #b3123a }
 
 .piece { cursor: grab; outline: none }

@@ -189,3 +189,7 @@ h1 {
 .hints { display: grid; gap: 8px; padding: 0; color: #54473b; font-size: 13px; list-style: none }
 .hints li { display: flex; gap: 10px; margin: 0 }
 .hints svg { flex: none; margin-top: 2px; color: #9c3522 }
+
+dialog { background: #fbf6ea }
+.help { width: min(780px, 100vw - 32px); max-width: none }
+.help .columns { --column-width: 280px; margin: 14px 0 }

@@ -1,0 +1,74 @@
+// The keyboard's shortcuts, and the page of help that lists them.
+import widgets/dialog
+import widgets/shortcuts { Command }
+import ./clock
+import ./stage
+import ./workshop
+
+type Action = play | earlier | later | let_go | take_down | undo | redo | loads | help
+
+const commands: List<Command<Action>> = [
+  Command { id: :play, label: "Play or pause", keys: "p" },
+  Command { id: :earlier, label: "Ten minutes earlier", keys: "," },
+  Command { id: :later, label: "Ten minutes later", keys: "." },
+  Command { id: :let_go, label: "Cancel a drag, or let go of a piece", keys: "escape" },
+  Command { id: :take_down, label: "Take the selected piece down", keys: "delete" },
+  Command { id: :undo, label: "Undo", keys: "mod+z" },
+  Command { id: :redo, label: "Redo", keys: "mod+shift+z" },
+  Command { id: :loads, label: "Show each rope's load", keys: "l" },
+  Command { id: :help, label: "How it works", keys: "?" },
+]
+
+var listener = shortcuts.Listener()
+var is_helping = false
+
+pub fn show_help() { @is_helping = true }
+
+pub fn press_key(event: KeyEvent) {
+  chosen = @listener.press(event, commands) else return
+  match chosen {
+    :play => clock.play_or_pause()
+    :earlier => clock.stop_at(clock.minute - 10)
+    :later => clock.stop_at(clock.minute + 10)
+    :let_go => if workshop.is_trying { workshop.drop_trial() } else { workshop.put_down() }
+    :take_down => workshop.take_down()
+    :undo => workshop.undo()
+    :redo => workshop.redo()
+    :loads => stage.switch_loads()
+    :help => show_help()
+  }
+}
+
+pub view Help() {
+  if not @is_helping { return }
+  <dialog.Dialog class="help" aria-label="How it works" on.close={@is_helping = false}>
+    <h2>"How it works"</h2>
+    <div class="columns">
+      <div class="stack">
+        <p>
+          <strong>"Ropes. "</strong>
+          "Each carries exactly the weight below it, people included. The kite refuses any piece that it couldn't lift."
+        </p>
+        <p>
+          <strong>"Beams. "</strong>
+          "A beam leans toward the end with more leverage, so a room sinks as people gather in it."
+        </p>
+        <p>
+          <strong>"Bridges. "</strong>
+          "One forms wherever two doorways are within 4 m across and 0.6 m in height. It takes one resident at a time, and holds the mobile still rather than drop them. With no bridge, they wait."
+        </p>
+        <p>
+          <strong>"The day. "</strong>
+          "It always begins at 07:00, with everyone in bed. Each change that you make replays it up to the hour on the clock. If there's no room for an office, it's spent at home."
+        </p>
+      </div>
+      <div class="stack">
+        <shortcuts.Sheet commands={commands}/>
+        <p class="muted">
+          "The arrow keys move the piece that has the focus, and go further with Shift."
+        </p>
+      </div>
+    </div>
+    <button class="primary" autofocus on.click={@is_helping = false}>"Back to the sky"</button>
+  </dialog.Dialog>
+}

@@ -1,0 +1,54 @@
+import test_tabs { css }
+import ./helpers { open_lesson }
+
+with test_tabs
+
+test "keys take a piece down, undo that and redo it" {
+  tab = open_lesson("A Branch")
+  tab.press("delete")
+  expect tab.count(css(".piece")) == 3
+  tab.press_in("Garden", "enter")
+  tab.press("delete")
+  tab.press("delete")
+  expect tab.count(css(".piece")) == 2
+  tab.press("ctrl+z")
+  expect tab.count(css(".piece")) == 3
+  tab.press("ctrl+shift+z")
+  expect tab.count(css(".piece")) == 2
+}
+
+test "a piece can be hung and adjusted with the keyboard alone" {
+  tab = open_lesson("The First Bridge")
+  tab.press_in("Hang a garden", "enter")
+  expect tab.is_focused("Hang it from the right end of Beam")
+  tab.press("enter")
+  tab.press("shift+down")
+  expect tab.is_focused("Garden") and tab.texts(css("output")) == ["2.5 m"]
+}
+
+test "keys move the clock, which stops at dawn" {
+  tab = open_lesson("A Branch")
+  for key in [",", ".", ".", ".", ","] { tab.press(key) }
+  expect tab.texts(css("time")) == ["07:20"]
+  tab.press("p")
+  expect tab.is_visible("Pause")
+}
+
+test "every rope shows its load, which follows the residents" {
+  tab = open_lesson("A Branch")
+  expect tab.texts(css(".load")) == []
+  tab.click("Show loads")
+  expect tab.texts(css(".load")) == ["1,660 kg", "720 kg", "900 kg"]
+  tab.type("Time of day", "10")
+  expect tab.texts(css(".load")) == ["1,660 kg", "660 kg", "960 kg"]
+  tab.type("Time of day", "300")
+  expect tab.texts(css(".load")) == ["1,660 kg", "600 kg", "1,020 kg"]
+}
+
+test "the help opens and closes" {
+  tab = open_lesson("A Branch")
+  tab.press("?")
+  expect tab.is_visible("Back to the sky")
+  tab.press("escape")
+  expect not tab.is_visible("Back to the sky")
+}
