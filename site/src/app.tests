@@ -59,3 +59,15 @@ test "a lesson opens at dawn, and lists its own goals" {
   tab.click("The First Bridge")
   expect tab.texts(css(".is-met .goal")) == ["Everyone sleeps at home"]
 }
+
+test "the bell swings as an office begins, and its sound can be switched on" {
+  tab = open_tab("/")
+  expect tab.attribute("Sound the bell", "aria-pressed") == "false"
+  tab.click("Sound the bell")
+  expect tab.attribute("Sound the bell", "aria-pressed") == "true"
+  tab.type("Time of day", "535")
+  expect tab.count(css(".is-ringing")) == 0
+  tab.click("Play")
+  wait(1s)
+  expect tab.count(css(".is-ringing")) == 1
+}

@@ -1,5 +1,6 @@
 // The clock's face, and the controls that move it.
 import icons { Icon }
+import ./bell
 import ./clock
 import ./hours { clock_time, day_length }
 import ./names { roll_call }
@@ -24,10 +25,20 @@ pub view PlayButtons() {
     <button
       class="icon ghost"
       aria-label="Hurry"
+      data-tip="Hurry"
       aria-pressed={clock.is_hurrying}
       on.click={clock.switch_pace()}
     >
       <Icon name={icons.fast_forward}/>
+    </button>
+    <button
+      class="icon ghost"
+      aria-label="Sound the bell"
+      data-tip="Sound the bell"
+      aria-pressed={bell.is_on}
+      on.click={bell.switch()}
+    >
+      <Icon name={if bell.is_on { icons.bell_ring } else { icons.bell_off }}/>
     </button>
   </div>
 }

@@ -1,4 +1,4 @@
-import test_tabs { BrowserTab, css }
+import test_tabs { BrowserTab, css, wait }
 import ./helpers { open_lesson }
 
 with test_tabs
@@ -9,6 +9,7 @@ test "the first lesson is passed by following its words" {
   tab = open_lesson("The First Bridge")
   tab.click("Hang a garden")
   tab.click("Hang it from the right end of Beam")
+  wait(2s)  // Nobody is shown until the beam has stopped swinging.
   tab.type("Time of day", "100")
 
   // The garden's rope is 2 m shorter than the cell's, and the beam is all but level.

@@ -4,7 +4,7 @@ import ./day { Day }
 import ./hours { day_length, office_at }
 import ./loads { rope_loads }
 import ./mobile { Mobile }
-import ./pose { Point, Pose }
+import ./pose { Point, Pose, full_lean }
 import ./residents { Resident }
 import ./scene { whereabouts }
 
@@ -25,12 +25,14 @@ pub data Snapshot {
 
 pub fn minute_of(time: F64) -> Int { time.floor().to_int_clamped(0, day_length) }
 
-pub fn Snapshot.new(day: Day, time: F64) -> Snapshot {
+// `sway` is added to the leans of as many pieces as it covers.
+pub fn Snapshot.new(day: Day, time: F64, sway: [Int]) -> Snapshot {
   (mobile, minute) = (day.mobile, minute_of(time))
   (now, next) = (day.scenes[minute], day.scenes[min(minute + 1, day_length)])
   part = time - F64(minute)
   pose = Pose(mobile, List.filled_by(mobile.pieces.size, at => {
-    blend(now.pose.leans[at], next.pose.leans[at], part)
+    lean = blend(now.pose.leans[at], next.pose.leans[at], part) + (sway.get(at) else 0)
+    lean.clamp(-full_lean, full_lean)
   }))
 
   var figures = List<Figure>(), awaited = Set<Link>()

@@ -3,9 +3,10 @@ import extra/zoomable { Zoomable }
 import ./art/kite { Kite }
 import ./art/people { Bridge, Miss, Person }
 import ./art/rooms
-import ./camera { Camera, kite_scale }
+import ./camera { kite_scale }
 import ./clock
 import ./hooks { OfferedHooks }
+import ./motion
 import ./names { kilograms, piece_name }
 import ./pieces { Piece }
 import ./pointer
@@ -13,36 +14,21 @@ import ./pose { Pose, degrees, left_arm }
 import ./snapshot { Snapshot }
 import ./workshop
 
-const glide_milliseconds = 450.0
-
-var camera = Camera.framing(workshop.day)
-
 pub var shows_loads = false
 
 pub fn switch_loads() { @shows_loads = not @shows_loads }
 
-// The camera keeps still during a drag, so that the piece stays under the pointer.
-task follow_monastery {
-  run while not workshop.is_trying
-  restart on workshop.mobile
-
-  (from, to) = (@camera, Camera.framing(workshop.day))
-  if from == to { return }
-  began = await Window.next_frame()
-  var part = 0.0
-  while part < 1.0 {
-    part = min((await Window.next_frame() - began) / glide_milliseconds, 1.0)
-    @camera = to + (from - to) * (1.0 - part).powi(3)
-  }
-}
-
 pub view Stage() {
-  live now = Snapshot(workshop.day, clock.time)
+  live camera = motion.camera
+  live now = Snapshot(workshop.day, clock.time, motion.sway)
   live text_size = (@camera.grain(860.0, 600.0) * 12.0).round()
 
   <Zoomable label="The monastery" fills={true} most={4.0} class="stage">
     <svg
       class="monastery"
+      class.is-ringing={clock.minute - clock.office.begins < 30}
+      class.is-paused={not clock.is_running}
+      class.is-swinging={not motion.sway.is_empty()}
       viewBox="{@camera.left} {@camera.top} {@camera.width} {@camera.height}"
       font-size={@text_size}
       on.pointermove={pointer.follow(event, @camera.grain(event.width, event.height))}

@@ -55,6 +55,11 @@
 .robe-2 { --robe: #e9a820 }
 .robe-3 { --robe: #d4562c }
 .person, .bridge, .miss { pointer-events: none }
+
+/* The day is being replayed while a beam swings, so nobody is shown until it has settled. */
+.person, .bridge, .miss { transition: opacity 0.3s }
+.is-swinging :is(.person, .bridge, .miss) { visibility: hidden; opacity: 0; transition: none }
+
 .robe, .head { stroke: #4a2a20; stroke-width: 4 }
 .robe { fill: var(--robe) }
 .head { fill: #f0c49a }
@@ -108,6 +113,8 @@
   .bridge, .miss { animation: appear 0.25s }
   .is-walking .body { animation: waddle 0.22s ease-in-out infinite alternate }
   .is-tending .rake { animation: waddle 0.7s ease-in-out infinite alternate }
+  .is-ringing .bell { animation: peal 0.45s ease-in-out infinite alternate }
+  .monastery.is-paused :is(.body, .rake, .bell) { animation: none }
   .streamer { animation: flutter 2.6s ease-in-out infinite alternate }
   .streamer.slow { animation-duration: 3.4s }
 }
@@ -119,6 +126,11 @@
 @keyframes waddle {
   from { transform: rotate(-4deg) }
   to { transform: rotate(4deg) }
+}
+
+@keyframes peal {
+  from { transform: rotate(-20deg) }
+  to { transform: rotate(20deg) }
 }
 
 @keyframes flutter {
