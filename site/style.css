@@ -4,6 +4,7 @@
 @import "./styles/timeline.css";
 @import "./styles/backdrop.css";
 @import "./styles/art.css";
+@import "./styles/narrow.css";
 
 @palette { color: #b8412b; gray: warm }
 

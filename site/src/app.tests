@@ -71,3 +71,10 @@ test "the bell swings as an office begins, and its sound can be switched on" {
   wait(1s)
   expect tab.count(css(".is-ringing")) == 1
 }
+
+test "the page fits a phone" {
+  tab = open_tab("/")
+  tab.resize(360, 740)
+  tab.click("Beam 1")
+  expect not tab.overflows_horizontally(css("html"))
+}

@@ -19,13 +19,16 @@ const commands: List<Command<Action>> = [
   Command { id: :help, label: "How it works", keys: "?" },
 ]
 
+// A Mac's delete key is a backspace.
+const unlisted: List<Command<Action>> = [Command { id: :take_down, label: "", keys: "backspace" }]
+
 var listener = shortcuts.Listener()
 var is_helping = false
 
 pub fn show_help() { @is_helping = true }
 
 pub fn press_key(event: KeyEvent) {
-  chosen = @listener.press(event, commands) else return
+  chosen = @listener.press(event, commands + unlisted) else return
   match chosen {
     :play => clock.play_or_pause()
     :earlier => clock.stop_at(clock.minute - 10)

@@ -45,7 +45,7 @@ pub fn light_at(minute: Int) -> Light {
 
 // A plain blend of blue and peach is gray, so the middle of the sky gets some more blue by day.
 pub fn Light.middle(self) -> Color {
-  (@zenith + @horizon) / 2.0 + Color { red: 0.0, green: 6.0, blue: 22.0 } * (1.0 - @night)
+  (@zenith + @horizon) / 2.0 + Color { red: 0.0, green: 3.0, blue: 13.0 } * (1.0 - @night)
 }
 
 // Where a light that rises at one minute and sets at another is, as percentages from the left and

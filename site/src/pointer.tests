@@ -1,4 +1,4 @@
-import test_tabs { BrowserTab, css, wait }
+import test_tabs { BrowserTab, css, open_blank_tab, wait }
 import ./helpers { open_lesson }
 
 with test_tabs
@@ -69,4 +69,28 @@ test "a piece can be taken down in the middle of a drag" {
   tab.click("Play")
   wait(1050ms)
   expect tab.texts(css("time")) != ["07:00"]
+}
+
+test "a press on the empty sky lets go of the selection" {
+  tab = open_lesson("A Branch")
+  expect rope(tab) == ["5.7 m"]
+  tab.point_at(css(".monastery"), 20.0, 20.0)
+  tab.pointer_down()
+  tab.pointer_up()
+  expect tab.count(css("output")) == 0
+}
+
+test "a finger drags a room on a phone" {
+  tab = open_blank_tab()
+  tab.add_touch_screen()
+  tab.resize(390, 800)
+  tab.visit("/")
+  tab.click("A Branch")
+  tab.click("Pause")
+  wait(1s)
+  box = tab.bounding_box(css(".garden .grip"))
+  tab.finger_down(css(".garden .grip"), box.width / 2.0, box.height / 2.0)
+  tab.finger_move(css(".garden .grip"), box.width / 2.0, box.height * 0.75)
+  tab.finger_up()
+  expect tab.texts(css("output")) == ["6.8 m"]
 }

@@ -23,7 +23,7 @@ pub view Stage() {
   live now = Snapshot(workshop.day, clock.time, motion.sway)
   live text_size = (@camera.grain(860.0, 600.0) * 12.0).round()
 
-  <Zoomable label="The monastery" fills={true} most={4.0} class="stage">
+  <Zoomable key={workshop.lesson} label="The monastery" fills={true} most={4.0} class="stage">
     <svg
       class="monastery"
       class.is-ringing={clock.minute - clock.office.begins < 30}
@@ -31,6 +31,7 @@ pub view Stage() {
       class.is-swinging={not motion.sway.is_empty()}
       viewBox="{@camera.left} {@camera.top} {@camera.width} {@camera.height}"
       font-size={@text_size}
+      on.pointerdown={workshop.select_nothing()}
       on.pointermove={pointer.follow(event, @camera.grain(event.width, event.height))}
       on.pointerup={pointer.release(event)}
       on.pointercancel={pointer.cancel(event)}

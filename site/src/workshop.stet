@@ -67,6 +67,11 @@ pub fn select(at: Int) {
   @selected = at
 }
 
+// A press on the empty sky may be the start of a pan, so a piece in hand stays there.
+pub fn select_nothing() {
+  if not @is_trying { @selected = none }
+}
+
 // Picking the same kind again puts it back.
 pub fn pick(kind: Kind) {
   was_in_hand = @in_hand == kind

@@ -18,7 +18,7 @@ body { background: #fbf6ea }
 .sky {
   grid-area: sky;
   position: relative;
-  overflow: hidden;
+  overflow: clip;
   color: #22304d;
 }
 
@@ -29,10 +29,13 @@ body { background: #fbf6ea }
   inset: 0 0 0 90px;
 }
 
+.stage .zoomable-frame { overflow: visible }
+
 .monastery {
   width: 100%;
   height: 100%;
   overflow: visible;
+  touch-action: none;
 }
 
 .side-panel {

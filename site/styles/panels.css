@@ -126,7 +126,7 @@ h1 {
 .tray small { color: #6b5d4d; font-size: 11px }
 .tray .is-too-heavy .thumbnail { filter: grayscale(0.8); opacity: 0.55 }
 .tray .is-too-heavy small { text-decoration: line-through }
-.thumbnail { --night: 0; width: 56px; height: 40px }
+.thumbnail { --night: 0; width: 56px; height: clamp(20px, (100dvh - 510px) / 6, 40px) }
 
 .toolbar {
   bottom: 12px;
