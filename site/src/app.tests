@@ -78,3 +78,11 @@ test "the page fits a phone" {
   tab.click("Beam 1")
   expect not tab.overflows_horizontally(css("html"))
 }
+
+test "pressing things at random breaks nothing" {
+  set_time_limit(180s)
+  tab = open_tab("/")
+  tab.set_frame_rate(4)
+  tab.click(each("The Old House", "A Branch", "Open Sky"))
+  tab.run_random_steps(60)
+}

@@ -1,3 +1,4 @@
+import ./bridges { storey_height }
 import ./hours { Office }
 import ./pieces { Kind, Piece }
 import ./scene { whereabouts }
@@ -74,5 +75,27 @@ test "skipping the quiet minutes changes nothing, and a bridge takes one at a ti
     })
 
     expect Set.of(in_use).size == in_use.size
+  }
+}
+
+test "nobody waits at a bridge that stands, or strays outside their room" (
+  kinds: [Kind; 3],
+  ropes: [u8; 4],
+  knots: [u8; 3],
+) {
+  set_time_limit(120s)
+  day = Day(row_of(kinds, ropes, knots))
+  for minute in day.changes() {
+    scene = day.scenes[minute]
+    expect scene.residents.size == day.mobile.beds()
+    for resident in scene.residents {
+      if resident.doing is :waiting(some(passage)) {
+        expect not passage.link.is_bridged(day.mobile, scene.pose.spots)
+      }
+
+      :inside(room, at) = resident.place else continue
+      kind = day.mobile.pieces[room].kind
+      expect at.x.abs() < kind.width / 2 and 0 <= -at.y <= (kind.floors - 1) * storey_height
+    }
   }
 }

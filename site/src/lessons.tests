@@ -1,3 +1,5 @@
+import ./changes { with_piece, with_setting }
+import ./pieces { Piece }
 import ./day { Day }
 import ./hours { day_length }
 
@@ -16,4 +18,17 @@ test "the old house is in perfect harmony, and ends its day as it began" {
 
 test "an empty sky passes nothing" {
   expect not Lesson.open_sky.is_passed(Report(Day(Lesson.open_sky.start())))
+}
+
+// A lesson's words name one thing to do, so that has to be enough.
+test "the bell tower's lesson is passed by hanging a tower and setting its rope" {
+  tower = Piece { kind: :tower, hook: :right(1), rope: 160 }
+  expect Lesson.bell_tower.is_passed(Report(Day(with_piece(Lesson.bell_tower.start(), tower))))
+}
+
+test "the branch's lesson is passed with a beam on the garden's hook" {
+  var mobile = with_piece(Lesson.branch.start(), Piece { kind: :beam, hook: :right(0), knot: 54 })
+  mobile = with_piece(mobile, Piece { kind: :refectory, hook: :right(2), rope: 360 })
+  mobile = with_setting(with_setting(mobile, 0, :span, 1150), 0, :knot, 74)
+  expect Lesson.branch.is_passed(Report(Day(with_setting(mobile, 3, :rope, 380))))
 }

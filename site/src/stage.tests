@@ -1,0 +1,40 @@
+import test_tabs { BrowserTab, css }
+import ./helpers { open_lesson }
+
+with test_tabs
+
+// In "A Branch" the beam is 8 m long, with its knot at 55%. Once both residents are in the garden
+// it leans by 76 in 1,000, so its left end is 33 cm above the knot and its right end 27 cm below.
+fn at_noon() -> BrowserTab {
+  tab = open_lesson("A Branch")
+  tab.type("Time of day", "300")
+  tab
+}
+
+fn attributes(tab: BrowserTab, selector: Str, names: [Str]) -> List<Text> {
+  names.map(name => tab.attribute(css(selector), name) else "")
+}
+
+test "the ropes run from the beam's ends to the rooms" {
+  tab = at_noon()
+  expect tab.attribute("Beam", "transform") == "translate(0 200) rotate(4.36)"
+  expect attributes(tab, ".rope:nth-of-type(2)", ["x1", "y1", "y2"]) == ["-438", "167", "767"]
+  expect attributes(tab, ".rope:nth-of-type(3)", ["x1", "y1", "y2"]) == ["358", "227", "797"]
+  expect tab.attribute("Cell", "transform") == "translate(-438 767) rotate(0)"
+  expect tab.attribute("Garden", "transform") == "translate(358 797) rotate(0)"
+}
+
+test "the bridge joins the two doorways, and the residents stand on the garden's floor" {
+  tab = at_noon()
+  expect tab.attribute(css(".planks"), "d") == "M -238 1116 L 78 1146"
+  expect tab.attribute(css(".person.robe-0"), "transform") == "translate(233 1137)"
+  expect tab.attribute(css(".person.robe-1"), "transform") == "translate(483 1137)"
+}
+
+test "rooms that knock together are marked" {
+  tab = at_noon()
+  expect tab.count(css(".is-knocking")) == 0
+  tab.click("Beam")
+  tab.type("Span", "400")
+  expect tab.count(css(".is-knocking")) == 2 and tab.is_visible("2 do")
+}
