@@ -64,7 +64,7 @@ pub fn Lesson.brief(self) -> Text {
     :bell_tower =>
       "A bell tower has doorways on two floors, with a ladder between. Hang one where it "
         + "can reach both the refectory and the cell beneath it."
-    :tide => "This tower meets its neighbors nicely at dawn, when nobody needs it. Move the clock "
+    :tide => "Every bridge here stands at dawn, and still the tower is hung wrong. Move the clock "
       + "to an hour when someone is waiting, and mend the day from there. A bridge only has "
       + "to stand while it's wanted."
     :full_house =>
@@ -91,13 +91,13 @@ pub fn Lesson.start(self) -> Mobile {
     :level_beam => ["beam.kite.200.860.35", "cell.left0.400", "refectory.right0.200"]
     :branch => ["beam.kite.200.800.55", "cell.left0.600", "garden.right0.570"]
     :bell_tower => [
-      "beam.kite.150.1290.55", "beam.left0.150.620.65", "cell.left1.260", "beam.right0.150.840.36",
-      "refectory.left3.100", "cell.under4.100", "garden.right3.110",
+      "beam.kite.200.1230.56", "beam.left0.230.750.69", "cell.left1.300", "beam.right0.180.800.33",
+      "refectory.left3.300", "cell.under4.140", "garden.right3.310",
     ]
     :tide => [
-      "beam.kite.150.1530.44", "beam.left0.150.1030.35", "beam.left1.300.710.38",
-      "refectory.left2.160", "cell.right2.250", "tower.right1.480", "beam.right0.160.660.43",
-      "cell.left6.530", "cell.under7.130", "garden.right6.530",
+      "beam.kite.200.1520.50", "beam.left0.160.980.40", "beam.left1.340.890.41",
+      "refectory.left2.200", "cell.right2.300", "tower.right1.600", "beam.right0.340.770.49",
+      "cell.left6.520", "cell.under7.140", "garden.right6.550",
     ]
     :full_house | :open_sky | :visit => []
   })
@@ -114,13 +114,13 @@ pub fn Lesson.solution(self) -> Mobile? {
       "refectory.right2.360",
     ]
     :bell_tower => [
-      "beam.kite.150.1290.55", "beam.left0.150.620.65", "cell.left1.260", "tower.right1.160",
-      "beam.right0.150.840.36", "refectory.left4.100", "cell.under5.100", "garden.right4.110",
+      "beam.kite.200.1230.56", "beam.left0.230.750.69", "cell.left1.300", "tower.right1.290",
+      "beam.right0.180.800.33", "refectory.left4.300", "cell.under5.140", "garden.right4.310",
     ]
     :tide => [
-      "beam.kite.150.1530.44", "beam.left0.150.1030.35", "beam.left1.300.710.38",
-      "refectory.left2.160", "cell.right2.250", "tower.right1.440", "beam.right0.160.660.43",
-      "cell.left6.530", "cell.under7.130", "garden.right6.530",
+      "beam.kite.200.1520.50", "beam.left0.160.980.40", "beam.left1.340.890.41",
+      "refectory.left2.200", "cell.right2.300", "tower.right1.560", "beam.right0.340.770.49",
+      "cell.left6.520", "cell.under7.140", "garden.right6.550",
     ]
     :full_house => [
       "beam.kite.190.2110.26", "beam.left0.300.1170.74", "garden.left1.160",

@@ -22,7 +22,7 @@ test "an empty sky passes nothing" {
 
 // A lesson's words name one thing to do, so that has to be enough.
 test "the bell tower's lesson is passed by hanging a tower and setting its rope" {
-  tower = Piece { kind: :tower, hook: :right(1), rope: 160 }
+  tower = Piece { kind: :tower, hook: :right(1), rope: 10 * each(26..=31) }
   expect Lesson.bell_tower.is_passed(Report(Day(with_piece(Lesson.bell_tower.start(), tower))))
 }
 
@@ -31,4 +31,10 @@ test "the branch's lesson is passed with a beam on the garden's hook" {
   mobile = with_piece(mobile, Piece { kind: :refectory, hook: :right(2), rope: 360 })
   mobile = with_setting(with_setting(mobile, 0, :span, 1150), 0, :knot, 74)
   expect Lesson.branch.is_passed(Report(Day(with_setting(mobile, 3, :rope, 380))))
+}
+
+test "the tide's bridges all stand at dawn, and raising its tower a little passes it" {
+  start = Lesson.tide.start()
+  expect Report(Day(start)).bridges.map(bridge => bridge.stands[0].state) == List.filled(5, true)
+  expect Lesson.tide.is_passed(Report(Day(with_setting(start, 5, :rope, 10 * each(55..=58)))))
 }
