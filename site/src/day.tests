@@ -1,4 +1,7 @@
 import ./bridges { storey_height }
+import ./changes { with_setting }
+import ./lessons { Lesson }
+import ./pose { resting_leans, swung_toward }
 import ./hours { Office }
 import ./pieces { Kind, Piece }
 import ./scene { whereabouts }
@@ -98,4 +101,21 @@ test "nobody waits at a bridge that stands, or strays outside their room" (
       expect at.x.abs() < kind.width / 2 and 0 <= -at.y <= (kind.floors - 1) * storey_height
     }
   }
+}
+
+test "nobody sets out while a bridge is holding the mobile still" {
+  var held_minutes = 0
+  for rope in 400..=700 by 20 {
+    day = Day(with_setting(Lesson.old_house.start(), 12, :rope, rope))
+    for minute in 1..=day_length {
+      (before, now) = (day.scenes[minute - 1], day.scenes[minute])
+      resting = resting_leans(day.mobile, whereabouts(now.residents))
+      if now.pose.leans == swung_toward(before.pose.leans, resting) { continue }
+      held_minutes += 1
+      expect now.pose == before.pose
+      expect not now.residents.any(resident => resident.place is :crossing(_, 0))
+    }
+  }
+
+  expect held_minutes > 0
 }

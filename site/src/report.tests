@@ -36,3 +36,10 @@ test "rooms knock only if they overlap" {
 }
 
 expect Report(Day(Mobile(0))).harmony() == 0
+
+test "a night in someone else's cell isn't a night at home" {
+  mobile =
+    Mobile.of(2000, [Piece { kind: :cell, hook: :kite }, Piece { kind: :cell, hook: :under(0) }])
+  expect is_attending(mobile, Resident { home: 1, place: :inside(1, Point {}) }, :sleep)
+  expect not is_attending(mobile, Resident { home: 1, place: :inside(0, Point {}) }, :sleep)
+}

@@ -55,3 +55,11 @@ test "an empty sky says what the chart is waiting for" {
   tab.click("Bridges")
   expect tab.is_visible("No two doorways come level all day.") and tab.is_visible("Harmony 0%")
 }
+
+test "a bridge is named for its rooms, and a tower's upper floor is its belfry" {
+  tab = open_lesson("The Bell Tower")
+  tab.click("Show me one way")
+  tab.click("Bridges")
+  expect tab.texts(css(".lanes .lane > span"))
+    == ["Cell 1 – Belfry", "Bell tower – Cell 2", "Belfry – Refectory", "Refectory – Garden"]
+}
