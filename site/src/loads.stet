@@ -40,14 +40,12 @@ pub fn rope_loads(mobile: Mobile, whereabouts: [Int]) -> List<Int> {
 
   var loads = List.filled(mobile.pieces.size, 0)
   for at, piece in mobile.pieces {
-    invariant loads.size == mobile.pieces.size
     invariant every rope, load in loads { load == pieces_below(mobile, rope, at) }
 
     bear(mobile, edit loads, at, piece.kind.weight)
   }
 
   for at, room in whereabouts {
-    invariant loads.size == mobile.pieces.size
     invariant every rope, load in loads {
       load
         == pieces_below(mobile, rope, mobile.pieces.size)
@@ -87,7 +85,6 @@ pub proof fn kite_is_never_overloaded(mobile: Mobile, whereabouts: [Int]) {
   }
 
   weights_add_up(mobile, mobile.pieces.size)
-  prove people_below(mobile, 0, whereabouts) == whereabouts.size
 }
 
 proof fn hangs_from_top(mobile: Mobile, at: Int) {
