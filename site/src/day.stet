@@ -1,7 +1,7 @@
 // A whole day. It follows from the mobile alone, so the page can show any minute of it at once.
 import ./hours { day_length, office_at }
 import ./mobile { Mobile }
-import ./scene { Scene, can_follow, has_footing }
+import ./scene { Scene, can_follow }
 
 // There's a scene for each minute, from one morning bell to the next. Quiet minutes share theirs.
 pub type Day { pub readonly mobile: Mobile, pub readonly scenes: List<Frozen<Scene>> }
@@ -11,8 +11,14 @@ pub type Day { pub readonly mobile: Mobile, pub readonly scenes: List<Frozen<Sce
   // Nobody appears, vanishes, or gets to another room without crossing a bridge.
   claim every minute in 1..@scenes.size { is_sequel(@scenes[minute - 1], @scenes[minute]) }
 
+// This measures the gap for itself, and doesn't take the word of the test that the residents use.
 spec fn is_safe(mobile: Mobile, scene: Scene) -> Bool {
-  scene.residents.all(resident => has_footing(mobile, scene.pose, resident.place))
+  every resident in scene.residents {
+    if resident.place is :crossing(passage, _) {
+      gap = passage.link.gap(mobile, scene.pose.spots)
+      0 <= gap.across <= 400 and -60 <= gap.drop <= 60
+    }
+  }
 }
 
 spec fn is_sequel(before: Scene, after: Scene) -> Bool {

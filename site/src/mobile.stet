@@ -38,6 +38,8 @@ pub fn Mobile.burden(self) -> Int { @pieces.sum(piece => piece.kind.burden()) }
 pub fn Mobile.spare_lift(self) -> Int { @lift - @burden() }
 
 pub fn Mobile.is_free(self, hook: Hook) -> Bool {
+  claim result == (has_hook(@pieces, hook) and not any piece in @pieces { piece.hook == hook })
+
   has_hook(@pieces, hook) and @pieces.all(piece => piece.hook != hook)
 }
 
