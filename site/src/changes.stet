@@ -5,7 +5,7 @@ import ./pieces {
   shortest_rope, shortest_span,
 }
 import ./pose { resting_lean }
-import ./loads { load_on, rope_loads }
+import ./loads { hangs_from, load_on, rope_loads }
 
 // Where a new piece could go. A beam can also go on a hook that's in use.
 pub fn hooks_for(mobile: Mobile, kind: Kind) -> List<Hook> {
@@ -15,6 +15,15 @@ pub fn hooks_for(mobile: Mobile, kind: Kind) -> List<Hook> {
 
 // If a beam goes on a hook that's in use, what hung there moves to the beam's left end.
 pub fn with_piece(mobile: Mobile, piece: Piece) -> Mobile {
+  claim if succeeds { result.lift == mobile.lift }
+  claim if succeeds { result.burden() == mobile.burden() + piece.kind.burden() }
+  claim if succeeds and mobile.is_free(piece.hook) { result.pieces == mobile.pieces + [piece] }
+
+  // On any hook that's offered for it, a piece is refused exactly when it's too heavy.
+  spec is_offered = mobile.is_free(piece.hook)
+    or (piece.kind == :beam and any other in mobile.pieces { other.hook == piece.hook })
+  claim succeeds == (is_offered and mobile.burden() + piece.kind.burden() <= mobile.lift)
+
   at = mobile.piece_on(piece.hook) else return Mobile.of(mobile.lift, mobile.pieces + [piece])
   var pieces = mobile.pieces.map(other => {
     rehooked(other, holder => if holder >= at { holder + 1 } else { holder })
@@ -27,8 +36,17 @@ pub fn with_piece(mobile: Mobile, piece: Piece) -> Mobile {
 
 // Takes a piece down, with everything that hangs from it.
 pub fn without_piece(mobile: Mobile, unwanted: Int) -> Mobile {
+  claim result.lift == mobile.lift
+  claim result.burden() == burden_apart_from(mobile, unwanted, mobile.pieces.size)
+
   var kept = List<Piece>(), new_positions = Map<Int, Int>()
   for at, piece in mobile.pieces {
+    invariant every other: Int {
+      new_positions.has(other) == (0 <= other < at and not hangs_from(mobile, other, unwanted))
+    }
+
+    invariant kept.sum(other => other.kind.burden()) == burden_apart_from(mobile, unwanted, at)
+
     has_lost_holder = piece.hook.holder() is some(holder) and not new_positions.has(holder)
     if at == unwanted or has_lost_holder { continue }
     new_positions[at] = kept.size
@@ -38,6 +56,15 @@ pub fn without_piece(mobile: Mobile, unwanted: Int) -> Mobile {
   }
 
   Mobile.of(mobile.lift, kept) catch _ { panic("a part of a sound mobile is sound") }
+}
+
+// The burden of those of the first `count` pieces that don't hang from `top`.
+pub spec fn burden_apart_from(mobile: Mobile, top: Int, count: Int) -> Int {
+  require 0 <= count <= mobile.pieces.size
+
+  range_list(0, count).sum(at => {
+    if hangs_from(mobile, at, top) { 0 } else { mobile.pieces[at].kind.burden() }
+  })
 }
 
 fn rehooked(piece: Piece, renumber: fn(Int) -> Int) -> Piece {
@@ -61,8 +88,20 @@ pub fn Setting.of(self, piece: Piece) -> Int {
   }
 }
 
+// The same kite, with the same pieces on the same hooks. Only ropes, spans and knots may differ.
+pub spec fn is_adjusted(before: Mobile, after: Mobile) -> Bool {
+  after.lift == before.lift
+    and after.pieces.size == before.pieces.size
+    and every at, piece in after.pieces {
+      piece.kind == before.pieces[at].kind and piece.hook == before.pieces[at].hook
+    }
+}
+
 // A value that's out of range stops at its limit, as a drag should.
 pub fn with_setting(mobile: Mobile, at: Int, setting: Setting, value: Int) -> Mobile {
+  claim is_adjusted(mobile, result)
+  claim every other, piece in mobile.pieces { other == at or result.pieces[other] == piece }
+
   var pieces = mobile.pieces
   match setting {
     :rope => pieces[at].rope = value.clamp(shortest_rope, longest_rope)

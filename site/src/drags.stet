@@ -1,5 +1,5 @@
 // What dragging a piece, or pressing an arrow key on it, does to the mobile.
-import ./changes { Setting, with_setting }
+import ./changes { Setting, is_adjusted, with_setting }
 import ./mobile { Mobile }
 
 pub type Axis = upright | sideways
@@ -10,6 +10,8 @@ pub const length_step = 10
 // Up or down changes a piece's rope. Sideways, a beam slides through its knot, and anything else
 // stretches the beam that it hangs from. `distance` is in centimeters, down or to the right.
 pub fn dragged(mobile: Mobile, at: Int, axis: Axis, distance: F64) -> Mobile {
+  claim is_adjusted(mobile, result)
+
   piece = mobile.pieces[at]
   if axis == :upright {
     return shifted(mobile, at, :rope, in_steps(distance, length_step))
@@ -31,6 +33,8 @@ pub fn dragged(mobile: Mobile, at: Int, axis: Axis, distance: F64) -> Mobile {
 
 // The smallest move along an axis. `direction` is 1 for down or right, and -1 for up or left.
 pub fn nudged(mobile: Mobile, at: Int, axis: Axis, direction: Int) -> Mobile {
+  claim is_adjusted(mobile, result)
+
   piece = mobile.pieces[at]
   if axis == :upright { return shifted(mobile, at, :rope, direction * length_step) }
   if piece.kind == :beam { return shifted(mobile, at, :knot, -direction) }

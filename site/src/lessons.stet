@@ -80,6 +80,8 @@ pub fn Lesson.brief(self) -> Text {
 }
 
 pub fn Lesson.start(self) -> Mobile {
+  claim result.lift == @lift
+
   @built(match self {
     :old_house => [
       "beam.kite.290.2400.34", "beam.left0.210.1250.61", "cell.left1.520", "garden.under2.100",
@@ -105,6 +107,8 @@ pub fn Lesson.start(self) -> Mobile {
 
 // One way to pass, for a player who's stuck.
 pub fn Lesson.solution(self) -> Mobile? {
+  claim if result is some(mobile) { mobile.lift == @lift }
+
   @built(match self {
     :old_house | :open_sky | :visit => return none
     :first_bridge => ["beam.kite.200.800.55", "cell.left0.400", "garden.right0.370"]

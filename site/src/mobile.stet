@@ -23,9 +23,18 @@ fn has_hook(pieces: [Piece], hook: Hook) -> Bool {
 
 pub fn Mobile.new(lift: Size) -> Mobile { Mobile { lift, pieces: [] } }
 
+// Whether these pieces would keep a mobile's three rules.
+pub spec fn can_hang(lift: Int, pieces: [Piece]) -> Bool {
+  pieces.sum(piece => piece.kind.burden()) <= lift and every at, piece in pieces {
+    has_hook(pieces[..at], piece.hook)
+      and every earlier in 0..at { pieces[earlier].hook != piece.hook }
+  }
+}
+
 // Hangs the pieces in order, and fails at the first that's refused.
 pub fn Mobile.of(lift: Int, pieces: [Piece]) -> Mobile {
   require lift >= 0
+  claim succeeds == can_hang(lift, pieces)
   claim if succeeds { result.lift == lift and result.pieces == pieces }
 
   var mobile = Mobile { lift, pieces: [] }
@@ -33,7 +42,12 @@ pub fn Mobile.of(lift: Int, pieces: [Piece]) -> Mobile {
   mobile
 }
 
-pub fn Mobile.burden(self) -> Int { @pieces.sum(piece => piece.kind.burden()) }
+pub fn Mobile.burden(self) -> Int {
+  // This is spelled out, since the claims about the lift all rely on it.
+  claim result == @pieces.sum(piece => piece.kind.weight + piece.kind.beds * 60)
+
+  @pieces.sum(piece => piece.kind.burden())
+}
 
 pub fn Mobile.spare_lift(self) -> Int { @lift - @burden() }
 

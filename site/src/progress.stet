@@ -11,6 +11,8 @@ pub Progress is Json
 
 // A saved plan is hung afresh, so one that has been tampered with can't break a rule.
 pub fn Progress.mobile_for(self, lesson: Lesson) -> Mobile {
+  claim result.lift == lesson.lift
+
   draft = @drafts.first_where(draft => draft.lesson == lesson) else return lesson.start()
   mobile_from(draft.plan, lesson.lift) else lesson.start()
 }

@@ -18,6 +18,9 @@ pub var lesson = @saved.value.latest
 pub var mobile = @saved.value.mobile_for(@lesson)
 var history = undo.History<Mobile>.new()
 
+// Whatever the player does, the kite on show is the lesson's own.
+tested claim @mobile.lift == @lesson.lift
+
 // The kind of piece that has been picked from the tray, and is waiting for a hook.
 pub var in_hand: Kind? = none
 pub var selected: Int? = none
