@@ -3,6 +3,7 @@ import ./changes { with_setting }
 import ./lessons { Lesson }
 import ./pose { resting_leans, swung_toward }
 import ./hours { Office }
+import ./monasteries { drawn_monastery }
 import ./pieces { Kind, Piece }
 import ./scene { whereabouts }
 
@@ -63,16 +64,15 @@ fn row_of(kinds: [Kind], ropes: [u8], knots: [u8]) -> Mobile {
   Mobile.of(9000, pieces)
 }
 
-test "skipping the quiet minutes changes nothing, and a bridge takes one at a time" (
-  kinds: [Kind; 3],
-  ropes: [u8; 4],
-  knots: [u8; 3],
-) {
-  set_time_limit(120s)
-  day = Day(row_of(kinds, ropes, knots))
+fn expect_no_minute_skipped(day: Day) {
   for minute in 0..day_length {
     scene = day.scenes[minute]
     expect Frozen.of(scene.next(day.mobile, office_at(minute))) == day.scenes[minute + 1]
+  }
+}
+
+fn expect_one_at_a_time(day: Day) {
+  for scene in day.scenes {
     in_use = scene.residents.filter_map(resident => {
       if resident.place is :crossing(passage, _) { passage.link } else { none }
     })
@@ -81,13 +81,7 @@ test "skipping the quiet minutes changes nothing, and a bridge takes one at a ti
   }
 }
 
-test "nobody waits at a bridge that stands, or strays outside their room" (
-  kinds: [Kind; 3],
-  ropes: [u8; 4],
-  knots: [u8; 3],
-) {
-  set_time_limit(120s)
-  day = Day(row_of(kinds, ropes, knots))
+fn expect_no_idling_or_straying(day: Day) {
   for minute in day.changes() {
     scene = day.scenes[minute]
     expect scene.residents.size == day.mobile.beds()
@@ -101,6 +95,34 @@ test "nobody waits at a bridge that stands, or strays outside their room" (
       expect at.x.abs() < kind.width / 2 and 0 <= -at.y <= (kind.floors - 1) * storey_height
     }
   }
+}
+
+test "skipping the quiet minutes changes nothing, and a bridge takes one at a time" (
+  kinds: [Kind; 3],
+  ropes: [u8; 4],
+  knots: [u8; 3],
+) {
+  set_time_limit(120s)
+  day = Day(row_of(kinds, ropes, knots))
+  expect_no_minute_skipped(day)
+  expect_one_at_a_time(day)
+}
+
+test "nobody waits at a bridge that stands, or strays outside their room" (
+  kinds: [Kind; 3],
+  ropes: [u8; 4],
+  knots: [u8; 3],
+) {
+  set_time_limit(120s)
+  expect_no_idling_or_straying(Day(row_of(kinds, ropes, knots)))
+}
+
+test "those rules hold in a monastery of any shape" (seed: Int) {
+  set_time_limit(120s)
+  day = Day(drawn_monastery(seed))
+  expect_no_minute_skipped(day)
+  expect_one_at_a_time(day)
+  expect_no_idling_or_straying(day)
 }
 
 test "nobody sets out while a bridge is holding the mobile still" {
