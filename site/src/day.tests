@@ -1,11 +1,12 @@
 import ./bridges { storey_height }
 import ./changes { with_setting }
 import ./lessons { Lesson }
-import ./pose { resting_leans, swung_toward }
+import ./plans { mobile_from }
+import ./pose { Pose, resting_leans, swung_toward }
 import ./hours { Office }
 import ./monasteries { drawn_monastery }
 import ./pieces { Kind, Piece }
-import ./scene { whereabouts }
+import ./scene { has_footing, whereabouts }
 
 // A cell and a garden on one beam. At dawn the garden's end bears 920 of 1,660 kg, so the beam is
 // level, to within 4 cm. Each resident who crosses then lowers the garden by another 29 cm.
@@ -97,6 +98,27 @@ fn expect_no_idling_or_straying(day: Day) {
   }
 }
 
+// The mobile is still while anyone whose bridge would have parted is on it, and otherwise swings.
+fn expect_holds_to_last(day: Day) {
+  var endangered = List<Int>()
+  for minute in 1..=day_length {
+    (before, now) = (day.scenes[minute - 1], day.scenes[minute])
+    resting = resting_leans(day.mobile, whereabouts(now.residents))
+    swung = Pose(day.mobile, swung_toward(before.pose.leans, resting))
+    endangered.retain(number => now.residents[number].place is :crossing(_, _))
+    for number, resident in now.residents {
+      if not has_footing(day.mobile, swung, resident.place) { endangered.push(number) }
+    }
+
+    if endangered.is_empty() {
+      expect now.pose == swung
+    } else {
+      expect now.pose == before.pose
+      expect not now.residents.any(resident => resident.place is :crossing(_, 0))
+    }
+  }
+}
+
 test "skipping the quiet minutes changes nothing, and a bridge takes one at a time" (
   kinds: [Kind; 3],
   ropes: [u8; 4],
@@ -123,6 +145,7 @@ test "those rules hold in a monastery of any shape" (seed: Int) {
   expect_no_minute_skipped(day)
   expect_one_at_a_time(day)
   expect_no_idling_or_straying(day)
+  expect_holds_to_last(day)
 }
 
 test "nobody sets out while a bridge is holding the mobile still" {
@@ -140,4 +163,11 @@ test "nobody sets out while a bridge is holding the mobile still" {
   }
 
   expect held_minutes > 0
+}
+
+// Partway over, a weight moves to the far room, after which the swing would be safe again.
+test "a bridge holds the mobile until its resident is across, even once the danger has passed" {
+  plan = "beam.kite.100.1575.86_cell.left0.966_beam.right0.100.1283.78_beam.right2.100.540.75_"
+    + "tower.right3.275_refectory.under4.508_cell.left3.832_garden.left2.898"
+  expect_holds_to_last(Day(mobile_from(plan, 12_000) else panic("the plan is sound")))
 }

@@ -15,7 +15,9 @@ pub type Place = inside(room: Int, at: Point) | crossing(passage: Passage, minut
 // Someone who's waiting has a doorway to wait at, unless they can see no way at all.
 pub type Doing = settled | walking | waiting(Passage?)
 
-pub data Resident { home: Int, place: Place, doing: Doing = :settled }
+// Someone whose bridge would have parted under them is holding the mobile still, until they're
+// across.
+pub data Resident { home: Int, place: Place, doing: Doing = :settled, is_holding: Bool = false }
 
 // The room whose rope bears a resident. On a bridge, that's the nearer one.
 pub fn Resident.room(self) -> Int {
@@ -37,7 +39,8 @@ pub fn Resident.further_across(self, mobile: Mobile) -> Resident {
   }
 
   floor = passage.to()
-  Resident { ..self, place: :inside(floor.room, in_line(mobile, floor, -passage.side(), 0)) }
+  threshold = in_line(mobile, floor, -passage.side(), 0)
+  Resident { ..self, place: :inside(floor.room, threshold), is_holding: false }
 }
 
 // Where to stand at a doorway, with this many others ahead.

@@ -57,7 +57,11 @@ pub fn Scene.next(self, mobile: Mobile, office: Office) -> Scene {
 
   // A bridge with someone on it holds the mobile still, rather than part. Nobody else sets out
   // until it lets go, or a procession could hold a bridge for ever.
-  is_held = not residents.all(resident => has_footing(mobile, swung, resident.place))
+  for edit resident in residents {
+    if not has_footing(mobile, swung, resident.place) { resident.is_holding = true }
+  }
+
+  is_held = residents.any(resident => resident.is_holding)
   pose = if is_held { @pose } else { swung }
 
   plans = plans_for(mobile, pose, residents, office)
