@@ -1,7 +1,7 @@
 // Where bridges form. Every floor of a room has a doorway on each side.
 import ./mobile { Mobile }
 import ./pieces { Kind }
-import ./pose { Point }
+import ./pose { Point, are_placed, spot_of }
 
 // A bridge stands while its doorways are no further apart than this, across and in height.
 pub const longest_bridge = 400
@@ -23,6 +23,31 @@ pub data Link { west: Floor, east: Floor }
 
 // The way from a link's west doorway to its east one.
 pub data Gap { across: Int, drop: Int }
+
+pub spec fn is_floor(mobile: Mobile, floor: Floor) -> Bool {
+  0 <= floor.room < mobile.pieces.size and 0 <= floor.level < mobile.pieces[floor.room].kind.floors
+}
+
+pub spec fn joins_floors(mobile: Mobile, link: Link) -> Bool {
+  is_floor(mobile, link.west) and is_floor(mobile, link.east)
+}
+
+// The rule for a bridge. It measures from the ropes and the leans, and takes the word of neither a
+// pose's spots nor `Link.gap`.
+pub spec fn stands(mobile: Mobile, leans: [Int], link: Link) -> Bool {
+  opaque
+
+  claim if result { joins_floors(mobile, link) }
+
+  if leans.size != mobile.pieces.size or not joins_floors(mobile, link) { return false }
+  (west, east) = (mobile.pieces[link.west.room].kind, mobile.pieces[link.east.room].kind)
+  (west_x, west_y) = spot_of(mobile, leans, link.west.room)
+  (east_x, east_y) = spot_of(mobile, leans, link.east.room)
+  across = (east_x - east.width / 2) - (west_x + west.width / 2)
+  west_floor = west_y + west.height - link.west.level * 480
+  east_floor = east_y + east.height - link.east.level * 480
+  0 <= across <= 400 and -60 <= east_floor - west_floor <= 60
+}
 
 pub fn Gap.is_bridged(self) -> Bool {
   claim result == (0 <= @across <= 400 and -60 <= @drop <= 60)
@@ -51,13 +76,31 @@ pub fn Link.gap(self, mobile: Mobile, spots: [Point]) -> Gap {
 }
 
 pub fn Link.is_bridged(self, mobile: Mobile, spots: [Point]) -> Bool {
+  claim every leans: List<Int> {
+    if joins_floors(mobile, self) and are_placed(mobile, leans, spots) {
+      result == stands(mobile, leans, self)
+    }
+  }
+
   @gap(mobile, spots).is_bridged()
 }
 
 pub fn floors(mobile: Mobile) -> List<Floor> {
+  claim every floor: Floor { result.has(floor) == is_floor(mobile, floor) }
+
   var found = List<Floor>()
   for room, piece in mobile.pieces {
-    for level in 0..piece.kind.floors { found.push(Floor { room, level }) }
+    invariant every floor: Floor {
+      found.has(floor) == (is_floor(mobile, floor) and floor.room < room)
+    }
+
+    for level in 0..piece.kind.floors {
+      invariant every floor: Floor {
+        found.has(floor) == (is_floor(mobile, floor) and (floor.room, floor.level) < (room, level))
+      }
+
+      found.push(Floor { room, level })
+    }
   }
 
   found
@@ -71,6 +114,8 @@ pub fn nearby_links(mobile: Mobile, spots: [Point], floors: [Floor]) -> List<Lin
       if Link { west, east }.is_bridged(mobile, spots) { result.has(Link { west, east }) }
     }
   }
+
+  claim every link in result { floors.has(link.west) and floors.has(link.east) }
 
   var links = List<Link>()
   for west in floors {

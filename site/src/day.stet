@@ -1,31 +1,17 @@
 // A whole day. It follows from the mobile alone, so the page can show any minute of it at once.
 import ./hours { day_length, office_at }
 import ./mobile { Mobile }
-import ./scene { Scene, can_follow }
+import ./rules { is_sequel, is_sound }
+import ./scene { Scene }
 
 // There's a scene for each minute, from one morning bell to the next. Quiet minutes share theirs.
 pub type Day { pub readonly mobile: Mobile, pub readonly scenes: List<Frozen<Scene>> }
   claim @scenes.size == day_length + 1
-  // Nobody is ever on a bridge whose ends aren't close enough at that minute.
-  claim every scene in @scenes { is_safe(@mobile, scene) }
+  // Everything is where its ropes put it. Everyone is in a real room, or on a bridge whose ends are
+  // close enough at that minute.
+  claim every scene in @scenes { is_sound(@mobile, scene) }
   // Nobody appears, vanishes, or gets to another room without crossing a bridge.
   claim every minute in 1..@scenes.size { is_sequel(@scenes[minute - 1], @scenes[minute]) }
-
-// This measures the gap for itself, and doesn't take the word of the test that the residents use.
-spec fn is_safe(mobile: Mobile, scene: Scene) -> Bool {
-  every resident in scene.residents {
-    if resident.place is :crossing(passage, _) {
-      gap = passage.link.gap(mobile, scene.pose.spots)
-      0 <= gap.across <= 400 and -60 <= gap.drop <= 60
-    }
-  }
-}
-
-spec fn is_sequel(before: Scene, after: Scene) -> Bool {
-  after.residents.size == before.residents.size and every number, resident in after.residents {
-    can_follow(before.residents[number].place, resident.place)
-  }
-}
 
 pub fn Day.new(mobile: Mobile) -> Day {
   var scenes = [Frozen.of(Scene.at_dawn(mobile))].list()

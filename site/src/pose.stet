@@ -40,9 +40,54 @@ pub fn resting_leans(mobile: Mobile, whereabouts: [Int]) -> List<Int> {
 // A piece's spot is where its rope is tied to it.
 pub data Pose { leans: List<Int>, spots: List<Point> }
 
+// Where the ropes and these leans put a piece: straight below its hook, by the length of its rope.
+// This finds the hook for itself, and not by `hook_point`.
+pub spec fn spot_of(mobile: Mobile, leans: [Int], at: Int) -> (Int, Int) {
+  require 0 <= at < mobile.pieces.size == leans.size
+  decreases at
+
+  piece = mobile.pieces[at]
+  match piece.hook {
+    :kite => (0, piece.rope)
+    :under(room) => {
+      (x, y) = spot_of(mobile, leans, room)
+      (x, y + mobile.pieces[room].kind.height + piece.rope)
+    }
+    :left(beam) | :right(beam) => {
+      (x, y) = spot_of(mobile, leans, beam)
+      (span, knot, lean) = (mobile.pieces[beam].span, mobile.pieces[beam].knot, leans[beam])
+      arm = (if piece.hook is :right(_) { span } else { 0 }) - span * knot / 100
+      (x + arm * run_at(lean) / 1000, y + arm * lean / 1000 + piece.rope)
+    }
+  }
+}
+
+// How far a leaning beam reaches across, in thousandths of its length.
+spec fn run_at(lean: Int) -> Int {
+  if -1000 <= lean <= 1000 { (1_000_000 - lean * lean).isqrt() } else { 0 }
+}
+
+pub spec fn are_placed(mobile: Mobile, leans: [Int], spots: [Point]) -> Bool {
+  leans.size == mobile.pieces.size
+    and spots.size == mobile.pieces.size
+    and every at, spot in spots { (spot.x, spot.y) == spot_of(mobile, leans, at) }
+}
+
+pub spec fn is_hung(mobile: Mobile, pose: Pose) -> Bool {
+  are_placed(mobile, pose.leans, pose.spots)
+}
+
 pub fn Pose.new(mobile: Mobile, take leans: List<Int>) -> Pose {
+  proved require leans.size == mobile.pieces.size
+  claim result.leans == leans and is_hung(mobile, result)
+
   var pose = Pose { leans, spots: [] }
-  for piece in mobile.pieces {
+  for at, piece in mobile.pieces {
+    invariant pose.leans == old leans and pose.spots.size == at
+    invariant every done, spot in pose.spots {
+      (spot.x, spot.y) == spot_of(mobile, pose.leans, done)
+    }
+
     spot = pose.hook_point(mobile, piece.hook).moved(0, piece.rope)
     pose.spots.push(spot)
   }
@@ -63,7 +108,7 @@ pub fn Pose.hook_point(self, mobile: Mobile, hook: Hook) -> Point {
 pub fn left_arm(beam: Piece) -> Int { beam.span * beam.knot / 100 }
 
 fn along_beam(knot: Point, lean: Int, distance: Int) -> Point {
-  run = F64(full_lean * full_lean - lean * lean).sqrt().to_int_clamped(0, full_lean)
+  run = max(full_lean * full_lean - lean * lean, 0).isqrt()
   knot.moved(distance * run / full_lean, distance * lean / full_lean)
 }
 

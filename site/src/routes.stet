@@ -1,5 +1,5 @@
 // How a resident chooses the way to a room.
-import ./bridges { Floor, Gap, Link, floors, nearby_links }
+import ./bridges { Floor, Gap, Link, floors, joins_floors, nearby_links }
 import ./mobile { Mobile }
 import ./pose { Point }
 
@@ -11,6 +11,10 @@ pub fn Passage.from(self) -> Floor {
 }
 
 pub fn Passage.to(self) -> Floor {
+  // The rules rely on a passage's two ends being its link's.
+  claim (@from(), result) == (@link.west, @link.east)
+    or (result, @from()) == (@link.west, @link.east)
+
   if @is_eastward { @link.east } else { @link.west }
 }
 
@@ -28,6 +32,8 @@ fn effort_of(gap: Gap) -> Int {
 }
 
 pub fn ways(mobile: Mobile, spots: [Point]) -> List<Way> {
+  claim every way in result { joins_floors(mobile, way.passage.link) }
+
   var found = List<Way>()
   for link in nearby_links(mobile, spots, floors(mobile)) {
     effort = effort_of(link.gap(mobile, spots))
@@ -42,6 +48,13 @@ pub fn ways(mobile: Mobile, spots: [Point]) -> List<Way> {
 // For each room, the passage to leave by for the easiest of the goals to reach. It's none for a
 // goal, and for a room that's cut off from them all.
 pub fn exits_toward(goals: [Int], ways: [Way], piece_count: Size) -> List<Passage?> {
+  claim result.size == piece_count
+  claim every room, exit in result {
+    if exit is some(passage) {
+      passage.from().room == room and any way in ways { way.passage == passage }
+    }
+  }
+
   var efforts = List<Int?>.filled_by(piece_count, room => if goals.has(room) { 0 } else { none })
   var exits = List<Passage?>.filled(piece_count, none)
   var has_improved = true

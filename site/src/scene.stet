@@ -1,16 +1,18 @@
 // The monastery at one minute of the day, and how that becomes the next minute.
-import ./bridges { Link }
+import ./bridges { Link, joins_floors }
 import ./hours { Office }
 import ./mobile { Mobile }
 import ./pose { Point, Pose, resting_leans, swung_toward }
 import ./residents { Doing, Place, Resident, in_line, seat, stepped_toward, walking_distance }
 import ./routes { Passage, exits_toward, ways }
+import ./rules { can_follow, is_safe, is_sequel, is_sound }
 
 pub data Scene { pose: Pose, residents: List<Resident> }
 
 // Everyone is in bed, and the mobile is at rest.
 pub fn Scene.at_dawn(mobile: Mobile) -> Scene {
   claim result.residents.all(resident => resident.place is :inside(_, _))
+  claim is_sound(mobile, result)
 
   var residents = List<Resident>()
   for home, piece in mobile.pieces {
@@ -34,38 +36,34 @@ pub fn has_footing(mobile: Mobile, pose: Pose, place: Place) -> Bool {
   }
 }
 
-// The only way from one room to another is by a bridge between them.
-pub spec fn can_follow(before: Place, after: Place) -> Bool {
-  match (before, after) {
-    (:inside(left, _), :inside(reached, _)) => left == reached
-    (:inside(room, _), :crossing(passage, _)) => passage.from().room == room
-    (:crossing(passage, _), :crossing(same, _)) => passage == same
-    (:crossing(passage, _), :inside(room, _)) => passage.to().room == room
-  }
-}
-
 pub fn Scene.next(self, mobile: Mobile, office: Office) -> Scene {
-  proved require @residents.all(resident => has_footing(mobile, @pose, resident.place))
-  claim result.residents.size == @residents.size
-  claim every number, resident in result.residents {
-    has_footing(mobile, result.pose, resident.place)
-      and can_follow(@residents[number].place, resident.place)
-  }
+  proved require is_sound(mobile, self)
+  claim is_sound(mobile, result)
+  claim is_sequel(self, result)
 
   var residents = @residents.map(resident => resident.further_across(mobile))
   swung = Pose(mobile, swung_toward(@pose.leans, resting_leans(mobile, whereabouts(residents))))
 
   // A bridge with someone on it holds the mobile still, rather than part. Nobody else sets out
   // until it lets go, or a procession could hold a bridge for ever.
-  for edit resident in residents {
-    if not has_footing(mobile, swung, resident.place) { resident.is_holding = true }
-  }
-
+  residents = residents.map(resident => braced(mobile, swung, resident))
   is_held = residents.any(resident => resident.is_holding)
   pose = if is_held { @pose } else { swung }
 
   plans = plans_for(mobile, pose, residents, office)
   for number in 0..residents.size {
+    invariant residents.size == @residents.size
+    invariant every resident in residents { is_safe(mobile, pose.leans, resident.place) }
+    invariant every other, resident in residents {
+      can_follow(@residents[other].place, resident.place)
+    }
+
+    invariant every other in number..residents.size {
+      if @residents[other].place is :inside(_, _) {
+        residents[other].place == @residents[other].place
+      }
+    }
+
     if @residents[number].place is :crossing(_, _) { continue }
     residents[number] = acted(mobile, pose, residents, plans, number, is_held)
   }
@@ -73,10 +71,23 @@ pub fn Scene.next(self, mobile: Mobile, office: Office) -> Scene {
   Scene { pose, residents }
 }
 
+fn braced(mobile: Mobile, swung: Pose, resident: Resident) -> Resident {
+  if has_footing(mobile, swung, resident.place) {
+    resident
+  } else {
+    Resident { ..resident, is_holding: true }
+  }
+}
+
 type Plan = stay | leave(Passage) | no_way
 
 // If the monastery has no room for an office, everyone spends it in their own cell.
 fn plans_for(mobile: Mobile, pose: Pose, residents: [Resident], office: Office) -> List<Plan> {
+  claim result.size == residents.size
+  claim every plan in result {
+    if plan is :leave(passage) { joins_floors(mobile, passage.link) }
+  }
+
   var common_rooms = List<Int>()
   for room, piece in mobile.pieces {
     if office != :sleep and piece.kind == office.room { common_rooms.push(room) }
@@ -102,6 +113,9 @@ fn acted(
 ) -> Resident {
   claim can_follow(residents[number].place, result.place)
   claim result.place == residents[number].place or has_footing(mobile, pose, result.place)
+  claim if result.place != residents[number].place and result.place is :crossing(passage, _) {
+    plans[number] == :leave(passage)
+  }
 
   resident = residents[number]
   :inside(room, at) = resident.place else return resident

@@ -1,0 +1,36 @@
+// What has to be true of every scene, and of each step from one to the next. None of this runs. It
+// measures for itself, so that a slip in the code can't change the rule too.
+import ./bridges { stands }
+import ./mobile { Mobile }
+import ./pose { is_hung }
+import ./residents { Place }
+import ./scene { Scene }
+
+pub spec fn is_sound(mobile: Mobile, scene: Scene) -> Bool {
+  is_hung(mobile, scene.pose)
+    and every resident in scene.residents { is_safe(mobile, scene.pose.leans, resident.place) }
+}
+
+// A room that exists, or a bridge that stands between two floors that do.
+pub spec fn is_safe(mobile: Mobile, leans: [Int], place: Place) -> Bool {
+  match place {
+    :inside(room, _) => 0 <= room < mobile.pieces.size and mobile.pieces[room].kind.floors > 0
+    :crossing(passage, _) => stands(mobile, leans, passage.link)
+  }
+}
+
+// The only way from one room to another is by a bridge between them.
+pub spec fn can_follow(before: Place, after: Place) -> Bool {
+  match (before, after) {
+    (:inside(left, _), :inside(reached, _)) => left == reached
+    (:inside(room, _), :crossing(passage, _)) => passage.from().room == room
+    (:crossing(passage, _), :crossing(same, _)) => passage == same
+    (:crossing(passage, _), :inside(room, _)) => passage.to().room == room
+  }
+}
+
+pub spec fn is_sequel(before: Scene, after: Scene) -> Bool {
+  after.residents.size == before.residents.size and every number, resident in after.residents {
+    can_follow(before.residents[number].place, resident.place)
+  }
+}
