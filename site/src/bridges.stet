@@ -1,7 +1,7 @@
 // Where bridges form. Every floor of a room has a doorway on each side.
 import ./mobile { Mobile }
 import ./pieces { Kind }
-import ./pose { Point, are_placed, spot_of }
+import ./pose { Point, Pose, are_placed, is_hung, spot_of }
 
 // A bridge stands while its doorways are no further apart than this, across and in height.
 pub const longest_bridge = 400
@@ -71,21 +71,21 @@ pub fn doorway(mobile: Mobile, spots: [Point], floor: Floor, side: Int) -> Point
 }
 
 pub fn Link.gap(self, mobile: Mobile, spots: [Point]) -> Gap {
+  claim every leans: List<Int> {
+    if joins_floors(mobile, self) and are_placed(mobile, leans, spots) {
+      stands(mobile, leans, self) == (0 <= result.across <= 400 and -60 <= result.drop <= 60)
+    }
+  }
+
   (from, to) = (doorway(mobile, spots, @west, 1), doorway(mobile, spots, @east, -1))
   Gap { across: to.x - from.x, drop: to.y - from.y }
 }
 
 pub fn Link.is_bridged(self, mobile: Mobile, spots: [Point]) -> Bool {
-  claim every leans: List<Int> {
-    if joins_floors(mobile, self) and are_placed(mobile, leans, spots) {
-      result == stands(mobile, leans, self)
-    }
-  }
-
   @gap(mobile, spots).is_bridged()
 }
 
-pub fn floors(mobile: Mobile) -> List<Floor> {
+fn floors(mobile: Mobile) -> List<Floor> {
   claim every floor: Floor { result.has(floor) == is_floor(mobile, floor) }
 
   var found = List<Floor>()
@@ -107,21 +107,34 @@ pub fn floors(mobile: Mobile) -> List<Floor> {
 }
 
 // The links that have a bridge now, and those that nearly do.
-pub fn nearby_links(mobile: Mobile, spots: [Point], floors: [Floor]) -> List<Link> {
-  // No bridge is ever overlooked.
-  claim every west in floors {
-    every east in floors {
-      if Link { west, east }.is_bridged(mobile, spots) { result.has(Link { west, east }) }
-    }
+pub fn nearby_links(mobile: Mobile, pose: Pose) -> List<Link> {
+  proved require is_hung(mobile, pose)
+
+  // No bridge is ever overlooked, and no link is to a floor that isn't there.
+  claim every link: Link {
+    if stands(mobile, pose.leans, link) { result.has(link) }
   }
 
-  claim every link in result { floors.has(link.west) and floors.has(link.east) }
+  claim every link in result { joins_floors(mobile, link) }
 
+  all_floors = floors(mobile)
   var links = List<Link>()
-  for west in floors {
-    for east in floors {
+  for done, west in all_floors {
+    invariant every link: Link {
+      if stands(mobile, pose.leans, link) and all_floors[..done].has(link.west) { links.has(link) }
+    }
+
+    spec earlier = links
+    for tried, east in all_floors {
+      invariant every link in earlier { links.has(link) }
+      invariant every other in all_floors[..tried] {
+        if stands(mobile, pose.leans, Link { west, east: other }) {
+          links.has(Link { west, east: other })
+        }
+      }
+
       link = Link { west, east }
-      if link.gap(mobile, spots).is_hopeful() { links.push(link) }
+      if link.gap(mobile, pose.spots).is_hopeful() { links.push(link) }
     }
   }
 

@@ -11,8 +11,8 @@ fn cell_beside(kind: Kind, rope: Int, span: Int) -> Mobile {
 }
 
 fn bridges_of(mobile: Mobile) -> List<Link> {
-  spots = Pose(mobile, [0, 0, 0]).spots
-  nearby_links(mobile, spots, floors(mobile)).filter(link => link.is_bridged(mobile, spots))
+  pose = Pose(mobile, [0, 0, 0])
+  nearby_links(mobile, pose).filter(link => link.is_bridged(mobile, pose.spots))
 }
 
 fn to_level(level: Int) -> Link {

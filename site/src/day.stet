@@ -1,8 +1,9 @@
 // A whole day. It follows from the mobile alone, so the page can show any minute of it at once.
 import ./hours { day_length, office_at }
+import ./loads { kite_is_never_overloaded, rope_loads }
 import ./mobile { Mobile }
-import ./rules { is_sequel, is_sound }
-import ./scene { Scene }
+import ./rules { is_dawn, is_sequel, is_sound }
+import ./scene { Scene, whereabouts }
 
 // There's a scene for each minute, from one morning bell to the next. Quiet minutes share theirs.
 pub type Day { pub readonly mobile: Mobile, pub readonly scenes: List<Frozen<Scene>> }
@@ -10,6 +11,8 @@ pub type Day { pub readonly mobile: Mobile, pub readonly scenes: List<Frozen<Sce
   // Everything is where its ropes put it. Everyone is in a real room, or on a bridge whose ends are
   // close enough at that minute.
   claim every scene in @scenes { is_sound(@mobile, scene) }
+  // It begins with two residents at home in each cell.
+  claim is_dawn(@mobile, @scenes[0])
   // Nobody appears, vanishes, or gets to another room without crossing a bridge.
   claim every minute in 1..@scenes.size { is_sequel(@scenes[minute - 1], @scenes[minute]) }
 
@@ -32,6 +35,17 @@ pub fn Day.new(mobile: Mobile) -> Day {
   }
 
   Day { mobile, scenes }
+}
+
+// At every minute, the kite's string carries all the pieces and residents, and that's within its
+// lift.
+pub proof fn kite_holds_all_day(day: Day, minute: Int) {
+  require day.mobile.pieces.size > 0 and 0 <= minute <= day_length
+
+  spec rooms = whereabouts(day.scenes[minute].residents)
+  claim rope_loads(day.mobile, rooms)[0] == day.mobile.burden() <= day.mobile.lift
+
+  kite_is_never_overloaded(day.mobile, rooms)
 }
 
 // The first minute, and each later one whose scene differs from the one before.

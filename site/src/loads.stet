@@ -26,17 +26,19 @@ spec fn people_below(mobile: Mobile, rope: Int, whereabouts: [Int]) -> Int {
   whereabouts.count(room => hangs_from(mobile, room, rope))
 }
 
+// All the weight that hangs below a rope, including people.
+pub spec fn weight_below(mobile: Mobile, rope: Int, whereabouts: [Int]) -> Int {
+  pieces_below(mobile, rope, mobile.pieces.size)
+    + people_below(mobile, rope, whereabouts) * resident_weight
+}
+
 // The load on each piece's rope. `whereabouts` has the room that bears each resident.
 pub fn rope_loads(mobile: Mobile, whereabouts: [Int]) -> List<Int> {
   require whereabouts.all(room => 0 <= room < mobile.pieces.size)
   claim result.size == mobile.pieces.size
 
   // Each rope carries exactly the weight that hangs below it, including people.
-  claim every rope, load in result {
-    load
-      == pieces_below(mobile, rope, mobile.pieces.size)
-        + people_below(mobile, rope, whereabouts) * resident_weight
-  }
+  claim every rope, load in result { load == weight_below(mobile, rope, whereabouts) }
 
   var loads = List.filled(mobile.pieces.size, 0)
   for at, piece in mobile.pieces {
@@ -46,11 +48,7 @@ pub fn rope_loads(mobile: Mobile, whereabouts: [Int]) -> List<Int> {
   }
 
   for at, room in whereabouts {
-    invariant every rope, load in loads {
-      load
-        == pieces_below(mobile, rope, mobile.pieces.size)
-          + people_below(mobile, rope, whereabouts[..at]) * resident_weight
-    }
+    invariant every rope, load in loads { load == weight_below(mobile, rope, whereabouts[..at]) }
 
     bear(mobile, edit loads, room, resident_weight)
   }

@@ -1,5 +1,5 @@
 // What a day came to: who got where, which bridges stood, and how the mobile behaved.
-import ./bridges { Link, floors, nearby_links }
+import ./bridges { Link, nearby_links }
 import ./day { Day }
 import ./hours { Office, day_length }
 import ./mobile { Mobile }
@@ -32,7 +32,7 @@ pub fn Report.new(day: Day) -> Report {
     pose = day.scenes[minute].pose
     for lean in pose.leans { steepest = max(steepest, lean.abs()) }
     for piece in knocking_pieces(day.mobile, pose.spots) { knocking.add(piece) }
-    for link in nearby_links(day.mobile, pose.spots, floors(day.mobile)) {
+    for link in nearby_links(day.mobile, pose) {
       if link.is_bridged(day.mobile, pose.spots) { links.add(link) }
     }
   }

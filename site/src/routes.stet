@@ -1,7 +1,7 @@
 // How a resident chooses the way to a room.
-import ./bridges { Floor, Gap, Link, floors, joins_floors, nearby_links }
+import ./bridges { Floor, Gap, Link, joins_floors, nearby_links }
 import ./mobile { Mobile }
-import ./pose { Point }
+import ./pose { Pose, is_hung }
 
 // A link, taken in one direction.
 pub data Passage { link: Link, is_eastward: Bool }
@@ -31,12 +31,13 @@ fn effort_of(gap: Gap) -> Int {
   if gap.is_bridged() { 1 } else { 100 + gap.drop.abs() / 10 }
 }
 
-pub fn ways(mobile: Mobile, spots: [Point]) -> List<Way> {
+pub fn ways(mobile: Mobile, pose: Pose) -> List<Way> {
+  proved require is_hung(mobile, pose)
   claim every way in result { joins_floors(mobile, way.passage.link) }
 
   var found = List<Way>()
-  for link in nearby_links(mobile, spots, floors(mobile)) {
-    effort = effort_of(link.gap(mobile, spots))
+  for link in nearby_links(mobile, pose) {
+    effort = effort_of(link.gap(mobile, pose.spots))
     for is_eastward in [true, false] {
       found.push(Way { passage: Passage { link, is_eastward }, effort })
     }

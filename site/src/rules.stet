@@ -3,11 +3,12 @@
 import ./bridges { stands }
 import ./mobile { Mobile }
 import ./pose { is_hung }
-import ./residents { Place }
+import ./residents { Place, Resident, crossing_minutes }
 import ./scene { Scene }
 
 pub spec fn is_sound(mobile: Mobile, scene: Scene) -> Bool {
   is_hung(mobile, scene.pose)
+    and scene.residents.size == mobile.pieces.sum(piece => piece.kind.beds)
     and every resident in scene.residents { is_safe(mobile, scene.pose.leans, resident.place) }
 }
 
@@ -17,6 +18,33 @@ pub spec fn is_safe(mobile: Mobile, leans: [Int], place: Place) -> Bool {
     :inside(room, _) => 0 <= room < mobile.pieces.size and mobile.pieces[room].kind.floors > 0
     :crossing(passage, _) => stands(mobile, leans, passage.link)
   }
+}
+
+// The room whose rope bears each resident. On a bridge, that's the nearer one.
+pub spec fn bearers(residents: [Resident]) -> [Int] {
+  residents.map(resident => bearer(resident.place))
+}
+
+pub spec fn bearer(place: Place) -> Int {
+  match place {
+    :inside(room, _) => room
+    :crossing(passage, minutes) => if minutes < crossing_minutes - minutes {
+      passage.from().room
+    } else {
+      passage.to().room
+    }
+  }
+}
+
+// Everyone is at home, and each cell has as many as it has beds.
+pub spec fn is_dawn(mobile: Mobile, scene: Scene) -> Bool {
+  (every resident in scene.residents {
+    resident.place is :inside(room, _) and room == resident.home
+  }) and every room, piece in mobile.pieces { housed_in(scene.residents, room) == piece.kind.beds }
+}
+
+pub spec fn housed_in(residents: [Resident], room: Int) -> Int {
+  residents.count(resident => resident.home == room)
 }
 
 // The only way from one room to another is by a bridge between them.
@@ -31,6 +59,7 @@ pub spec fn can_follow(before: Place, after: Place) -> Bool {
 
 pub spec fn is_sequel(before: Scene, after: Scene) -> Bool {
   after.residents.size == before.residents.size and every number, resident in after.residents {
-    can_follow(before.residents[number].place, resident.place)
+    resident.home == before.residents[number].home
+      and can_follow(before.residents[number].place, resident.place)
   }
 }

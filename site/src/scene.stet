@@ -2,21 +2,29 @@
 import ./bridges { Link, joins_floors }
 import ./hours { Office }
 import ./mobile { Mobile }
-import ./pose { Point, Pose, resting_leans, swung_toward }
+import ./pose { Point, Pose, is_hung, resting_leans, swung_toward }
 import ./residents { Doing, Place, Resident, in_line, seat, stepped_toward, walking_distance }
 import ./routes { Passage, exits_toward, ways }
-import ./rules { can_follow, is_safe, is_sequel, is_sound }
+import ./rules { bearers, can_follow, housed_in, is_dawn, is_safe, is_sequel, is_sound }
 
 pub data Scene { pose: Pose, residents: List<Resident> }
 
 // Everyone is in bed, and the mobile is at rest.
 pub fn Scene.at_dawn(mobile: Mobile) -> Scene {
-  claim result.residents.all(resident => resident.place is :inside(_, _))
-  claim is_sound(mobile, result)
+  claim is_sound(mobile, result) and is_dawn(mobile, result)
 
   var residents = List<Resident>()
   for home, piece in mobile.pieces {
+    invariant every room in 0..mobile.pieces.size {
+      housed_in(residents, room) == if room < home { mobile.pieces[room].kind.beds } else { 0 }
+    }
+
+    spec earlier = residents
     for bed in 0..piece.kind.beds {
+      invariant every room in 0..mobile.pieces.size {
+        housed_in(residents, room) == housed_in(earlier, room) + if room == home { bed } else { 0 }
+      }
+
       residents.push(Resident { home, place: :inside(home, seat(piece.kind, bed, mobile.beds())) })
     }
   }
@@ -25,6 +33,8 @@ pub fn Scene.at_dawn(mobile: Mobile) -> Scene {
 }
 
 pub fn whereabouts(residents: [Resident]) -> List<Int> {
+  claim result == bearers(residents)
+
   residents.map(resident => resident.room())
 }
 
@@ -55,7 +65,8 @@ pub fn Scene.next(self, mobile: Mobile, office: Office) -> Scene {
     invariant residents.size == @residents.size
     invariant every resident in residents { is_safe(mobile, pose.leans, resident.place) }
     invariant every other, resident in residents {
-      can_follow(@residents[other].place, resident.place)
+      resident.home == @residents[other].home
+        and can_follow(@residents[other].place, resident.place)
     }
 
     invariant every other in number..residents.size {
@@ -83,6 +94,7 @@ type Plan = stay | leave(Passage) | no_way
 
 // If the monastery has no room for an office, everyone spends it in their own cell.
 fn plans_for(mobile: Mobile, pose: Pose, residents: [Resident], office: Office) -> List<Plan> {
+  proved require is_hung(mobile, pose)
   claim result.size == residents.size
   claim every plan in result {
     if plan is :leave(passage) { joins_floors(mobile, passage.link) }
@@ -93,7 +105,7 @@ fn plans_for(mobile: Mobile, pose: Pose, residents: [Resident], office: Office) 
     if office != :sleep and piece.kind == office.room { common_rooms.push(room) }
   }
 
-  known_ways = ways(mobile, pose.spots)
+  known_ways = ways(mobile, pose)
   residents.map(resident => {
     :inside(room, _) = resident.place else return :stay
     goals: List<Int> = if common_rooms.is_empty() { [resident.home] } else { common_rooms }
@@ -111,6 +123,7 @@ fn acted(
   number: Int,
   is_held: Bool,
 ) -> Resident {
+  claim result.home == residents[number].home
   claim can_follow(residents[number].place, result.place)
   claim result.place == residents[number].place or has_footing(mobile, pose, result.place)
   claim if result.place != residents[number].place and result.place is :crossing(passage, _) {

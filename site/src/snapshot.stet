@@ -1,11 +1,12 @@
 // What there is to draw at an instant, which may fall between two of the day's minutes.
-import ./bridges { Gap, Link, doorway, floors, nearby_links }
+import ./bridges { Gap, Link, doorway, nearby_links, stands }
 import ./day { Day }
 import ./hours { day_length, office_at }
-import ./loads { rope_loads }
+import ./loads { rope_loads, weight_below }
 import ./mobile { Mobile }
 import ./pose { Point, Pose, full_lean }
 import ./residents { Resident }
+import ./rules { bearers }
 import ./scene { whereabouts }
 
 pub type Posture = walking | waiting | tending | eating | sitting | sleeping
@@ -27,6 +28,22 @@ pub fn minute_of(time: F64) -> Int { time.floor().to_int_clamped(0, day_length) 
 
 // `sway` is added to the leans of as many pieces as it covers.
 pub fn Snapshot.new(day: Day, time: F64, sway: [Int]) -> Snapshot {
+  spec scene = day.scenes[minute_of(time)]
+
+  // The loads on show are those of this minute's residents, whatever the blend or the sway.
+  claim result.loads.size == day.mobile.pieces.size
+  claim every rope, load in result.loads {
+    load == weight_below(day.mobile, rope, bearers(scene.residents))
+  }
+
+  // The bridges on show are exactly those that stand.
+  claim every way in result.bridges { stands(day.mobile, scene.pose.leans, way.link) }
+  claim every link: Link {
+    if stands(day.mobile, scene.pose.leans, link) {
+      any way in result.bridges { way.link == link }
+    }
+  }
+
   (mobile, minute) = (day.mobile, minute_of(time))
   (now, next) = (day.scenes[minute], day.scenes[min(minute + 1, day_length)])
   part = time - F64(minute)
@@ -44,7 +61,7 @@ pub fn Snapshot.new(day: Day, time: F64, sway: [Int]) -> Snapshot {
     if resident.doing is :waiting(some(passage)) { awaited.add(passage.link) }
   }
 
-  crossways = nearby_links(mobile, now.pose.spots, floors(mobile)).map(link => Crossway {
+  crossways = nearby_links(mobile, now.pose).map(link => Crossway {
     link,
     west: doorway(mobile, pose.spots, link.west, 1),
     east: doorway(mobile, pose.spots, link.east, -1),
