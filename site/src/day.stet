@@ -2,7 +2,7 @@
 import ./hours { day_length, office_at }
 import ./loads { kite_is_never_overloaded, rope_loads }
 import ./mobile { Mobile }
-import ./rules { is_dawn, is_sequel, is_sound }
+import ./rules { beams_follow_loads, is_dawn, is_sequel, is_sound }
 import ./scene { Scene, whereabouts }
 
 // There's a scene for each minute, from one morning bell to the next. Quiet minutes share theirs.
@@ -15,6 +15,10 @@ pub type Day { pub readonly mobile: Mobile, pub readonly scenes: List<Frozen<Sce
   claim is_dawn(@mobile, @scenes[0])
   // Nobody appears, vanishes, or gets to another room without crossing a bridge.
   claim every minute in 1..@scenes.size { is_sequel(@scenes[minute - 1], @scenes[minute]) }
+  // The beams move as the ropes' loads say, except while a bridge holds them.
+  claim every minute in 1..@scenes.size {
+    beams_follow_loads(@mobile, @scenes[minute - 1], @scenes[minute])
+  }
 
 pub fn Day.new(mobile: Mobile) -> Day {
   var scenes = [Frozen.of(Scene.at_dawn(mobile))].list()

@@ -28,6 +28,8 @@ spec fn people_below(mobile: Mobile, rope: Int, whereabouts: [Int]) -> Int {
 
 // All the weight that hangs below a rope, including people.
 pub spec fn weight_below(mobile: Mobile, rope: Int, whereabouts: [Int]) -> Int {
+  claim result >= 0
+
   pieces_below(mobile, rope, mobile.pieces.size)
     + people_below(mobile, rope, whereabouts) * resident_weight
 }
@@ -54,6 +56,12 @@ pub fn rope_loads(mobile: Mobile, whereabouts: [Int]) -> List<Int> {
   }
 
   loads
+}
+
+// All the weight that hangs from a hook.
+pub spec fn weight_on(mobile: Mobile, hook: Hook, whereabouts: [Int]) -> Int {
+  rope = mobile.pieces.find_where(piece => piece.hook == hook) else return 0
+  weight_below(mobile, rope, whereabouts)
 }
 
 pub fn load_on(mobile: Mobile, loads: [Int], hook: Hook) -> Int {

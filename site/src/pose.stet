@@ -1,5 +1,5 @@
 // How the beams lean under their loads, and where that puts everything.
-import ./loads { load_on, rope_loads }
+import ./loads { load_on, rope_loads, weight_on }
 import ./mobile { Mobile }
 import ./pieces { Hook, Kind, Knot, Piece }
 
@@ -11,6 +11,27 @@ pub fn Point.moved(self, x: Int, y: Int) -> Point { Point { x: @x + x, y: @y + y
 // A lean is how far a beam drops toward its right end, in thousandths of its length.
 pub const full_lean = 1000
 
+// How far a beam's center of weight is to the right of its knot, in thousandths of its length. The
+// beam's own weight is at its middle.
+spec fn offset_of_weight(left: Int, right: Int, knot: Int) -> Int {
+  require left >= 0 and right >= 0
+
+  (tie, own) = (knot * 10, Kind.beam.weight)
+  (left * (0 - tie) + own * (500 - tie) + right * (1000 - tie)) / (left + own + right)
+}
+
+// The lean that a piece comes to rest at, by the weight that hangs from its ends.
+pub spec fn lean_at_rest(mobile: Mobile, at: Int, whereabouts: [Int]) -> Int {
+  opaque
+
+  require 0 <= at < mobile.pieces.size
+
+  if mobile.pieces[at].kind != :beam { return 0 }
+  (left, right) =
+    (weight_on(mobile, :left(at), whereabouts), weight_on(mobile, :right(at), whereabouts))
+  offset_of_weight(left, right, mobile.pieces[at].knot)
+}
+
 // A beam comes to rest with a lean that's in proportion to how far its center of weight is from its
 // knot. `left` and `right` are the loads on its ends.
 pub fn resting_lean(left: Size, right: Size, knot: Knot) -> Int {
@@ -20,6 +41,10 @@ pub fn resting_lean(left: Size, right: Size, knot: Knot) -> Int {
   // A beam never dips toward the side that has less leverage, so one that's in balance is level.
   claim if result > 0 { clockwise > counterclockwise }
   claim if result < 0 { clockwise < counterclockwise }
+  claim result == offset_of_weight(left, right, knot)
+
+  // However it's loaded, it never hangs upright or turns over.
+  claim -900 <= result <= 900
 
   total = left + right + Kind.beam.weight
   turning = right * 100 + Kind.beam.weight * 50 - total * knot
@@ -29,6 +54,9 @@ pub fn resting_lean(left: Size, right: Size, knot: Knot) -> Int {
 // The lean that each piece would settle at if the residents stayed in these rooms. All but the
 // beams hang upright.
 pub fn resting_leans(mobile: Mobile, whereabouts: [Int]) -> List<Int> {
+  claim result.size == mobile.pieces.size
+  claim every at, lean in result { lean == lean_at_rest(mobile, at, whereabouts) }
+
   loads = rope_loads(mobile, whereabouts)
   List.filled_by(mobile.pieces.size, at => {
     piece = mobile.pieces[at]
@@ -114,8 +142,21 @@ fn along_beam(knot: Point, lean: Int, distance: Int) -> Point {
 
 pub fn degrees(lean: Int) -> F64 { (F64(lean) / F64(full_lean)).asin().to_degrees() }
 
-// The leans a minute later. Each closes a third of its gap, rounded up so that it does arrive.
+// In a minute, a lean closes a third of its gap, rounded up so that it does arrive.
+pub spec fn a_minute_nearer(lean: Int, resting: Int) -> Int {
+  // It never stops short of its rest, or swings past.
+  claim if lean == resting { result == lean }
+  claim if lean < resting { lean < result <= resting }
+  claim if lean > resting { resting <= result < lean }
+
+  if lean < resting { lean + (resting - lean + 2) / 3 } else { lean - (lean - resting + 2) / 3 }
+}
+
+// The leans a minute later.
 pub fn swung_toward(leans: [Int], resting: [Int]) -> List<Int> {
+  claim result.size == leans.size
+  claim every at, lean in result { lean == a_minute_nearer(leans[at], resting[at]) }
+
   List.filled_by(leans.size, at => {
     gap = resting[at] - leans[at]
     leans[at] + if gap > 0 { gap.ceil_div(3) } else { gap.floor_div(3) }

@@ -2,14 +2,17 @@
 // measures for itself, so that a slip in the code can't change the rule too.
 import ./bridges { stands }
 import ./mobile { Mobile }
-import ./pose { is_hung }
+import ./pose { a_minute_nearer, is_hung, lean_at_rest }
 import ./residents { Place, Resident, crossing_minutes }
 import ./scene { Scene }
 
 pub spec fn is_sound(mobile: Mobile, scene: Scene) -> Bool {
   is_hung(mobile, scene.pose)
     and scene.residents.size == mobile.pieces.sum(piece => piece.kind.beds)
-    and every resident in scene.residents { is_safe(mobile, scene.pose.leans, resident.place) }
+    and every resident in scene.residents {
+      is_safe(mobile, scene.pose.leans, resident.place)
+        and if resident.is_holding { resident.place is :crossing(_, _) } else { true }
+    }
 }
 
 // A room that exists, or a bridge that stands between two floors that do.
@@ -36,11 +39,23 @@ pub spec fn bearer(place: Place) -> Int {
   }
 }
 
-// Everyone is at home, and each cell has as many as it has beds.
+// Everyone is at home, each cell has as many as it has beds, and the beams are at rest.
 pub spec fn is_dawn(mobile: Mobile, scene: Scene) -> Bool {
-  (every resident in scene.residents {
-    resident.place is :inside(room, _) and room == resident.home
-  }) and every room, piece in mobile.pieces { housed_in(scene.residents, room) == piece.kind.beds }
+  everyone_is_home = every resident in scene.residents { is_in_bed(mobile, resident) }
+  everyone_is_home
+    and scene.pose.leans.size == mobile.pieces.size
+    and every at, piece in mobile.pieces {
+      housed_in(scene.residents, at) == piece.kind.beds
+        and scene.pose.leans[at] == lean_at_rest(mobile, at, bearers(scene.residents))
+    }
+}
+
+pub spec fn is_in_bed(mobile: Mobile, resident: Resident) -> Bool {
+  :inside(room, _) = resident.place else return false
+  room == resident.home
+    and not resident.is_holding
+    and 0 <= room < mobile.pieces.size
+    and mobile.pieces[room].kind == :cell
 }
 
 pub spec fn housed_in(residents: [Resident], room: Int) -> Int {
@@ -62,4 +77,35 @@ pub spec fn is_sequel(before: Scene, after: Scene) -> Bool {
     resident.home == before.residents[number].home
       and can_follow(before.residents[number].place, resident.place)
   }
+}
+
+// The leans after a minute's swing under the weight of residents in these rooms.
+pub spec fn swung_leans(mobile: Mobile, leans: [Int], rooms: [Int]) -> [Int] {
+  require leans.size == mobile.pieces.size
+
+  range_list(0, leans.size).map(at => a_minute_nearer(leans[at], lean_at_rest(mobile, at, rooms)))
+}
+
+pub spec fn is_held(residents: [Resident]) -> Bool {
+  any resident in residents { resident.is_holding }
+}
+
+// The beams swing toward where that minute's loads would rest them, unless someone is holding them.
+// That's whoever the swing would drop, from then until they're across.
+pub spec fn beams_follow_loads(mobile: Mobile, before: Scene, after: Scene) -> Bool {
+  if before.pose.leans.size != mobile.pieces.size or before.residents.size != after.residents.size {
+    return false
+  }
+
+  swung = swung_leans(mobile, before.pose.leans, bearers(after.residents))
+  after.pose.leans == (if is_held(after.residents) { before.pose.leans[..] } else { swung })
+    and every number, resident in after.residents {
+      resident.is_holding == has_to_hold(mobile, swung, before.residents[number], resident.place)
+    }
+}
+
+pub spec fn has_to_hold(mobile: Mobile, swung: [Int], before: Resident, after: Place) -> Bool {
+  before.place is :crossing(_, _)
+    and after is :crossing(passage, _)
+    and (before.is_holding or not stands(mobile, swung, passage.link))
 }

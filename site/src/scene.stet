@@ -5,7 +5,10 @@ import ./mobile { Mobile }
 import ./pose { Point, Pose, is_hung, resting_leans, swung_toward }
 import ./residents { Doing, Place, Resident, in_line, seat, stepped_toward, walking_distance }
 import ./routes { Passage, exits_toward, ways }
-import ./rules { bearers, can_follow, housed_in, is_dawn, is_safe, is_sequel, is_sound }
+import ./rules {
+  beams_follow_loads, bearer, bearers, can_follow, housed_in, is_dawn, is_in_bed, is_safe,
+  is_sequel, is_sound, swung_leans,
+}
 
 pub data Scene { pose: Pose, residents: List<Resident> }
 
@@ -19,8 +22,13 @@ pub fn Scene.at_dawn(mobile: Mobile) -> Scene {
       housed_in(residents, room) == if room < home { mobile.pieces[room].kind.beds } else { 0 }
     }
 
+    invariant residents.size == mobile.pieces[..home].sum(other => other.kind.beds)
+    invariant every resident in residents { is_in_bed(mobile, resident) }
+
     spec earlier = residents
     for bed in 0..piece.kind.beds {
+      invariant residents.size == earlier.size + bed
+      invariant every resident in residents { is_in_bed(mobile, resident) }
       invariant every room in 0..mobile.pieces.size {
         housed_in(residents, room) == housed_in(earlier, room) + if room == home { bed } else { 0 }
       }
@@ -50,9 +58,12 @@ pub fn Scene.next(self, mobile: Mobile, office: Office) -> Scene {
   proved require is_sound(mobile, self)
   claim is_sound(mobile, result)
   claim is_sequel(self, result)
+  claim beams_follow_loads(mobile, self, result)
 
   var residents = @residents.map(resident => resident.further_across(mobile))
-  swung = Pose(mobile, swung_toward(@pose.leans, resting_leans(mobile, whereabouts(residents))))
+  rooms = whereabouts(residents)
+  swung = Pose(mobile, swung_toward(@pose.leans, resting_leans(mobile, rooms)))
+  prove swung.leans == swung_leans(mobile, @pose.leans, rooms)
 
   // A bridge with someone on it holds the mobile still, rather than part. Nobody else sets out
   // until it lets go, or a procession could hold a bridge for ever.
@@ -61,7 +72,14 @@ pub fn Scene.next(self, mobile: Mobile, office: Office) -> Scene {
   pose = if is_held { @pose } else { swung }
 
   plans = plans_for(mobile, pose, residents, office)
+  spec moved = residents
   for number in 0..residents.size {
+    invariant every other, resident in residents {
+      resident.is_holding == moved[other].is_holding
+        and bearer(resident.place) == rooms[other]
+        and (@residents[other].place is :inside(_, _) or resident == moved[other])
+    }
+
     invariant residents.size == @residents.size
     invariant every resident in residents { is_safe(mobile, pose.leans, resident.place) }
     invariant every other, resident in residents {
@@ -79,6 +97,7 @@ pub fn Scene.next(self, mobile: Mobile, office: Office) -> Scene {
     residents[number] = acted(mobile, pose, residents, plans, number, is_held)
   }
 
+  prove bearers(residents) == rooms
   Scene { pose, residents }
 }
 
@@ -123,7 +142,8 @@ fn acted(
   number: Int,
   is_held: Bool,
 ) -> Resident {
-  claim result.home == residents[number].home
+  claim result.home == residents[number].home and result.is_holding == residents[number].is_holding
+  claim bearer(result.place) == bearer(residents[number].place)
   claim can_follow(residents[number].place, result.place)
   claim result.place == residents[number].place or has_footing(mobile, pose, result.place)
   claim if result.place != residents[number].place and result.place is :crossing(passage, _) {
