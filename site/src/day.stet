@@ -9,7 +9,7 @@ import ./scene { Scene, whereabouts }
 pub type Day { pub readonly mobile: Mobile, pub readonly scenes: List<Frozen<Scene>> }
   claim @scenes.size == day_length + 1
   // Everything is where its ropes put it. Everyone is in a real room, or on a bridge whose ends are
-  // close enough at that minute.
+  // close enough at that minute, and that they have to themselves.
   claim every scene in @scenes { is_sound(@mobile, scene) }
   // It begins with two residents at home in each cell.
   claim is_dawn(@mobile, @scenes[0])

@@ -1,6 +1,6 @@
 // What has to be true of every scene, and of each step from one to the next. None of this runs. It
 // measures for itself, so that a slip in the code can't change the rule too.
-import ./bridges { stands }
+import ./bridges { Link, stands }
 import ./mobile { Mobile }
 import ./pose { a_minute_nearer, is_hung, lean_at_rest }
 import ./residents { Place, Resident, crossing_minutes }
@@ -8,6 +8,7 @@ import ./scene { Scene }
 
 pub spec fn is_sound(mobile: Mobile, scene: Scene) -> Bool {
   is_hung(mobile, scene.pose)
+    and cross_singly(scene.residents)
     and scene.residents.size == mobile.pieces.sum(piece => piece.kind.beds)
     and every resident in scene.residents {
       is_safe(mobile, scene.pose.leans, resident.place)
@@ -20,6 +21,21 @@ pub spec fn is_safe(mobile: Mobile, leans: [Int], place: Place) -> Bool {
   match place {
     :inside(room, _) => 0 <= room < mobile.pieces.size and mobile.pieces[room].kind.floors > 0
     :crossing(passage, _) => stands(mobile, leans, passage.link)
+  }
+}
+
+pub spec fn is_on(resident: Resident, link: Link) -> Bool {
+  resident.place is :crossing(passage, _) and passage.link == link
+}
+
+// A bridge takes one person at a time, whichever way they're going.
+pub spec fn cross_singly(residents: [Resident]) -> Bool {
+  every number, resident in residents {
+    every other in 0..residents.size {
+      if other != number and resident.place is :crossing(passage, _) {
+        not is_on(residents[other], passage.link)
+      }
+    }
   }
 }
 
@@ -62,13 +78,15 @@ pub spec fn housed_in(residents: [Resident], room: Int) -> Int {
   residents.count(resident => resident.home == room)
 }
 
-// The only way from one room to another is by a bridge between them.
+// The only way from one room to another is by a bridge between them, which takes eight minutes.
 pub spec fn can_follow(before: Place, after: Place) -> Bool {
   match (before, after) {
     (:inside(left, _), :inside(reached, _)) => left == reached
-    (:inside(room, _), :crossing(passage, _)) => passage.from().room == room
-    (:crossing(passage, _), :crossing(same, _)) => passage == same
-    (:crossing(passage, _), :inside(room, _)) => passage.to().room == room
+    (:inside(room, _), :crossing(passage, minutes)) => passage.from().room == room and minutes == 0
+    (:crossing(passage, earlier), :crossing(same, minutes)) =>
+      passage == same and minutes == earlier + 1 < 8
+    (:crossing(passage, minutes), :inside(room, _)) =>
+      passage.to().room == room and minutes + 1 >= 8
   }
 }
 
@@ -91,7 +109,7 @@ pub spec fn is_held(residents: [Resident]) -> Bool {
 }
 
 // The beams swing toward where that minute's loads would rest them, unless someone is holding them.
-// That's whoever the swing would drop, from then until they're across.
+// That's whoever the swing would drop, from then until they're across. Nobody sets out meanwhile.
 pub spec fn beams_follow_loads(mobile: Mobile, before: Scene, after: Scene) -> Bool {
   if before.pose.leans.size != mobile.pieces.size or before.residents.size != after.residents.size {
     return false
@@ -101,6 +119,7 @@ pub spec fn beams_follow_loads(mobile: Mobile, before: Scene, after: Scene) -> B
   after.pose.leans == (if is_held(after.residents) { before.pose.leans[..] } else { swung })
     and every number, resident in after.residents {
       resident.is_holding == has_to_hold(mobile, swung, before.residents[number], resident.place)
+        and not (is_held(after.residents) and sets_out(before.residents[number], resident))
     }
 }
 
@@ -108,4 +127,8 @@ pub spec fn has_to_hold(mobile: Mobile, swung: [Int], before: Resident, after: P
   before.place is :crossing(_, _)
     and after is :crossing(passage, _)
     and (before.is_holding or not stands(mobile, swung, passage.link))
+}
+
+pub spec fn sets_out(before: Resident, after: Resident) -> Bool {
+  before.place is :inside(_, _) and after.place is :crossing(_, _)
 }

@@ -6,8 +6,8 @@ import ./pose { Point, Pose, is_hung, resting_leans, swung_toward }
 import ./residents { Doing, Place, Resident, in_line, seat, stepped_toward, walking_distance }
 import ./routes { Passage, exits_toward, ways }
 import ./rules {
-  beams_follow_loads, bearer, bearers, can_follow, housed_in, is_dawn, is_in_bed, is_safe,
-  is_sequel, is_sound, swung_leans,
+  beams_follow_loads, bearers, can_follow, cross_singly, is_on, sets_out, housed_in, is_dawn,
+  is_in_bed, is_safe, is_sequel, is_sound, swung_leans,
 }
 
 pub data Scene { pose: Pose, residents: List<Resident> }
@@ -74,22 +74,12 @@ pub fn Scene.next(self, mobile: Mobile, office: Office) -> Scene {
   plans = plans_for(mobile, pose, residents, office)
   spec moved = residents
   for number in 0..residents.size {
+    invariant residents.size == moved.size and cross_singly(residents)
     invariant every other, resident in residents {
-      resident.is_holding == moved[other].is_holding
-        and bearer(resident.place) == rooms[other]
-        and (@residents[other].place is :inside(_, _) or resident == moved[other])
-    }
-
-    invariant residents.size == @residents.size
-    invariant every resident in residents { is_safe(mobile, pose.leans, resident.place) }
-    invariant every other, resident in residents {
-      resident.home == @residents[other].home
-        and can_follow(@residents[other].place, resident.place)
-    }
-
-    invariant every other in number..residents.size {
-      if @residents[other].place is :inside(_, _) {
-        residents[other].place == @residents[other].place
+      if other < number and @residents[other].place is :inside(_, _) {
+        is_fair_move(mobile, pose, is_held, moved[other], resident)
+      } else {
+        resident == moved[other]
       }
     }
 
@@ -99,6 +89,21 @@ pub fn Scene.next(self, mobile: Mobile, office: Office) -> Scene {
 
   prove bearers(residents) == rooms
   Scene { pose, residents }
+}
+
+// What the rules need to know of one minute indoors.
+spec fn is_fair_move(
+  mobile: Mobile,
+  pose: Pose,
+  is_held: Bool,
+  before: Resident,
+  after: Resident,
+) -> Bool {
+  after.home == before.home
+    and after.is_holding == before.is_holding
+    and can_follow(before.place, after.place)
+    and is_safe(mobile, pose.leans, after.place)
+    and not (is_held and sets_out(before, after))
 }
 
 fn braced(mobile: Mobile, swung: Pose, resident: Resident) -> Resident {
@@ -142,12 +147,13 @@ fn acted(
   number: Int,
   is_held: Bool,
 ) -> Resident {
-  claim result.home == residents[number].home and result.is_holding == residents[number].is_holding
-  claim bearer(result.place) == bearer(residents[number].place)
-  claim can_follow(residents[number].place, result.place)
-  claim result.place == residents[number].place or has_footing(mobile, pose, result.place)
-  claim if result.place != residents[number].place and result.place is :crossing(passage, _) {
-    plans[number] == :leave(passage)
+  proved require is_hung(mobile, pose) and 0 <= number < residents.size == plans.size
+  proved require residents[number].place is :inside(_, _)
+  proved require is_safe(mobile, pose.leans, residents[number].place)
+  proved require if plans[number] is :leave(passage) { joins_floors(mobile, passage.link) }
+  claim is_fair_move(mobile, pose, is_held, residents[number], result)
+  claim if result.place is :crossing(passage, _) {
+    every other in residents { not is_on(other, passage.link) }
   }
 
   resident = residents[number]
