@@ -2,7 +2,7 @@
 import ./hours { day_length, office_at }
 import ./loads { kite_is_never_overloaded, rope_loads }
 import ./mobile { Mobile }
-import ./rules { beams_follow_loads, is_dawn, is_sequel, is_sound }
+import ./rules { beams_follow_loads, everyone_heeds_the_bell, is_dawn, is_sequel, is_sound }
 import ./scene { Scene, whereabouts }
 
 // There's a scene for each minute, from one morning bell to the next. Quiet minutes share theirs.
@@ -19,11 +19,17 @@ pub type Day { pub readonly mobile: Mobile, pub readonly scenes: List<Frozen<Sce
   claim every minute in 1..@scenes.size {
     beams_follow_loads(@mobile, @scenes[minute - 1], @scenes[minute])
   }
+  // Residents stay in the right room, and otherwise set out by a shortest way when they can.
+  claim every minute in 1..@scenes.size {
+    everyone_heeds_the_bell(@mobile, office_at(minute - 1), @scenes[minute - 1], @scenes[minute])
+  }
 
 pub fn Day.new(mobile: Mobile) -> Day {
   var scenes = [Frozen.of(Scene.at_dawn(mobile))].list()
   var is_still = false
   for minute in 0..day_length {
+    invariant if is_still { minute > 0 and scenes[minute - 1] == scenes[minute] }
+
     office = office_at(minute)
     latest = scenes[minute]
 

@@ -12,6 +12,8 @@ pub table Office | title: Str   | room: Kind | begins: Int | ends: Int {
 }
 
 pub fn office_at(minute: Int) -> Office {
+  claim if 0 <= minute < day_length { result.begins <= minute < result.ends }
+
   Office.all.first_where(office => minute < office.ends) else :sleep
 }
 

@@ -172,14 +172,16 @@ pub proof fn exits_are_shortest(
   require are_the_ways(mobile, leans, ways)
     and 0 <= room < mobile.pieces.size
     and not goals.has(room)
-  require is_within(mobile, leans, goals, room, 99)
-  claim if exits_toward(goals, ways, mobile.pieces.size) returns exits {
+  claim if exits_toward(goals, ways, mobile.pieces.size) returns exits
+      and is_within(mobile, leans, goals, room, 99) {
     exits[room] is some(passage) and is_shortest(mobile, leans, goals, passage)
   }
 
   prove every exits: List<Passage?> {
     every efforts: List<Int?> {
-      if exits.size == mobile.pieces.size and are_easiest(goals, ways, efforts, exits) {
+      if exits.size == mobile.pieces.size
+          and are_easiest(goals, ways, efforts, exits)
+          and is_within(mobile, leans, goals, room, 99) {
         exits[room] is some(passage) and is_shortest(mobile, leans, goals, passage)
       }
     }

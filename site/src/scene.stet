@@ -1,14 +1,19 @@
 // The monastery at one minute of the day, and how that becomes the next minute.
-import ./bridges { Link, joins_floors }
+import ./bridges { Link, joins_floors, stands }
 import ./hours { Office }
 import ./mobile { Mobile }
 import ./pose { Point, Pose, is_hung, resting_leans, swung_toward }
 import ./residents { Doing, Place, Resident, in_line, seat, stepped_toward, walking_distance }
-import ./routes { Passage, exits_toward, ways }
-import ./rules {
-  beams_follow_loads, bearers, can_follow, cross_singly, is_on, sets_out, housed_in, is_dawn,
-  is_in_bed, is_safe, is_sequel, is_sound, swung_leans,
+import ./routes {
+  Passage, Way, are_the_ways, exits_are_shortest, exits_toward, is_shortest, is_within, ways,
 }
+import ./rules {
+  beams_follow_loads, bearers, can_follow, cross_singly, distance_to, everyone_heeds_the_bell,
+  housed_in, is_ahead, is_dawn, is_in_bed, is_on, is_safe, is_sequel, is_sound, sets_out,
+  swung_leans, wanted_rooms,
+}
+
+part proofs/scene
 
 pub data Scene { pose: Pose, residents: List<Resident> }
 
@@ -59,6 +64,7 @@ pub fn Scene.next(self, mobile: Mobile, office: Office) -> Scene {
   claim is_sound(mobile, result)
   claim is_sequel(self, result)
   claim beams_follow_loads(mobile, self, result)
+  claim everyone_heeds_the_bell(mobile, office, self, result)
 
   var residents = @residents.map(resident => resident.further_across(mobile))
   rooms = whereabouts(residents)
@@ -78,8 +84,17 @@ pub fn Scene.next(self, mobile: Mobile, office: Office) -> Scene {
     invariant every other, resident in residents {
       if other < number and @residents[other].place is :inside(_, _) {
         is_fair_move(mobile, pose, is_held, moved[other], resident)
+          and follows_plan(mobile, pose.leans, plans[other], resident)
       } else {
         resident == moved[other]
+      }
+    }
+
+    invariant every other in 0..number {
+      if @residents[other].place is :inside(_, _)
+          and plans[other] is :leave(passage)
+          and stands(mobile, pose.leans, passage.link) {
+        takes_turn(mobile, passage, is_held, moved, residents, other, residents[other].place)
       }
     }
 
@@ -91,21 +106,7 @@ pub fn Scene.next(self, mobile: Mobile, office: Office) -> Scene {
   Scene { pose, residents }
 }
 
-// What the rules need to know of one minute indoors.
-spec fn is_fair_move(
-  mobile: Mobile,
-  pose: Pose,
-  is_held: Bool,
-  before: Resident,
-  after: Resident,
-) -> Bool {
-  after.home == before.home
-    and after.is_holding == before.is_holding
-    and can_follow(before.place, after.place)
-    and is_safe(mobile, pose.leans, after.place)
-    and not (is_held and sets_out(before, after))
-}
-
+// Someone whom the swing would drop takes hold of the mobile.
 fn braced(mobile: Mobile, swung: Pose, resident: Resident) -> Resident {
   if has_footing(mobile, swung, resident.place) {
     resident
@@ -120,22 +121,44 @@ type Plan = stay | leave(Passage) | no_way
 fn plans_for(mobile: Mobile, pose: Pose, residents: [Resident], office: Office) -> List<Plan> {
   proved require is_hung(mobile, pose)
   claim result.size == residents.size
-  claim every plan in result {
-    if plan is :leave(passage) { joins_floors(mobile, passage.link) }
+  claim every number, resident in residents {
+    is_sensible(
+      mobile,
+      pose.leans,
+      wanted_rooms(mobile, office, resident.home),
+      resident.place,
+      result[number],
+    )
   }
 
   var common_rooms = List<Int>()
   for room, piece in mobile.pieces {
+    invariant if office == :sleep {
+      common_rooms.is_empty()
+    } else {
+      common_rooms == range_list(0, room).filter(at => mobile.pieces[at].kind == office.room)
+    }
+
     if office != :sleep and piece.kind == office.room { common_rooms.push(room) }
   }
 
   known_ways = ways(mobile, pose)
   residents.map(resident => {
-    :inside(room, _) = resident.place else return :stay
     goals: List<Int> = if common_rooms.is_empty() { [resident.home] } else { common_rooms }
-    if goals.has(room) { return :stay }
-    :leave(exits_toward(goals, known_ways, mobile.pieces.size)[room] else return :no_way)
+    prove goals == wanted_rooms(mobile, office, resident.home)
+    plan_for(mobile, pose, known_ways, goals, resident.place)
   })
+}
+
+fn plan_for(mobile: Mobile, pose: Pose, known_ways: [Way], goals: [Int], place: Place) -> Plan {
+  proved require are_the_ways(mobile, pose.leans, known_ways)
+  claim is_sensible(mobile, pose.leans, goals, place, result)
+
+  :inside(room, _) = place else return :stay
+  if goals.has(room) { return :stay }
+  exit = exits_toward(goals, known_ways, mobile.pieces.size)[room]
+  proof exits_are_shortest(mobile, pose.leans, goals, known_ways, room)
+  :leave(exit else return :no_way)
 }
 
 // One minute of a resident who's indoors.
@@ -151,7 +174,13 @@ fn acted(
   proved require residents[number].place is :inside(_, _)
   proved require is_safe(mobile, pose.leans, residents[number].place)
   proved require if plans[number] is :leave(passage) { joins_floors(mobile, passage.link) }
+  proved require are_from_own_rooms(residents, plans)
   claim is_fair_move(mobile, pose, is_held, residents[number], result)
+  claim follows_plan(mobile, pose.leans, plans[number], result)
+  claim if plans[number] is :leave(passage) and stands(mobile, pose.leans, passage.link) {
+    takes_turn(mobile, passage, is_held, residents, residents, number, result.place)
+  }
+
   claim if result.place is :crossing(passage, _) {
     every other in residents { not is_on(other, passage.link) }
   }
@@ -192,6 +221,17 @@ fn is_in_use(link: Link, residents: [Resident]) -> Bool {
 
 // How many with the same plan are nearer to its doorway. A tie goes to the lower number.
 fn count_ahead(residents: [Resident], plans: [Plan], number: Int, threshold: Point) -> Int {
+  proved require 0 <= number < residents.size == plans.size
+  claim result >= 0
+  claim if result > 0 {
+    any other, resident in residents {
+      plans[other] == plans[number]
+        and resident.place is :inside(_, at)
+        and residents[number].place is :inside(_, own)
+        and (walking_distance(at, threshold), other) < (walking_distance(own, threshold), number)
+    }
+  }
+
   :inside(_, own) = residents[number].place else return 0
   var ahead = 0
   for other, resident in residents {
