@@ -35,3 +35,13 @@ test "a bell tower has doorways on both of its floors" {
 }
 
 expect bridges_of(cell_beside(:stone, 970, 500)) == []
+
+fn is_worth_waiting_at(mobile: Mobile) -> Bool {
+  nearby_links(mobile, Pose(mobile, [0, 0, 0])) == [to_level(0)]
+}
+
+test "a doorway nearly meets another that's within 5.6 m across and 2.6 m in height" {
+  expect is_worth_waiting_at(cell_beside(:garden, each(500, 1020), each(480, 1040)))
+  expect not is_worth_waiting_at(cell_beside(:garden, each(499, 1021), 800))
+  expect not is_worth_waiting_at(cell_beside(:garden, 760, each(479, 1041)))
+}

@@ -1,4 +1,4 @@
-import ./bridges { storey_height }
+import ./bridges { doorway, storey_height }
 import ./changes { with_setting }
 import ./lessons { Lesson }
 import ./plans { mobile_from }
@@ -119,6 +119,27 @@ fn expect_holds_to_last(day: Day) {
   }
 }
 
+// Within a room, a minute's walk is at most 50 cm. Stepping on or off a bridge is at its doorway.
+fn expect_no_leaps(day: Day) {
+  for minute in day.changes()[1..] {
+    (before, now) = (day.scenes[minute - 1], day.scenes[minute])
+    for number, resident in now.residents {
+      from = before.residents[number].position(day.mobile, now.pose.spots)
+      to = resident.position(day.mobile, now.pose.spots)
+      (across, down) = ((to.x - from.x).abs(), (to.y - from.y).abs())
+      match (before.residents[number].place, resident.place) {
+        (:inside(_, _), :inside(_, _)) => expect across + down <= 50
+        (:inside(_, _), :crossing(_, _)) => expect from == to
+        (:crossing(_, _), :crossing(_, _)) => expect across <= 58 and down <= 8
+        (:crossing(passage, _), :inside(_, _)) => {
+          door = doorway(day.mobile, now.pose.spots, passage.to(), -passage.side())
+          expect to == door.moved(passage.side() * 30, 0)
+        }
+      }
+    }
+  }
+}
+
 test "skipping the quiet minutes changes nothing, and a bridge takes one at a time" (
   kinds: [Kind; 3],
   ropes: [u8; 4],
@@ -146,6 +167,7 @@ test "those rules hold in a monastery of any shape" (seed: Int) {
   expect_one_at_a_time(day)
   expect_no_idling_or_straying(day)
   expect_holds_to_last(day)
+  expect_no_leaps(day)
 }
 
 test "nobody sets out while a bridge is holding the mobile still" {

@@ -22,3 +22,13 @@ test "a goal's limit is itself allowed" {
   report.steepest_degrees = 4.1
   expect not Goal.lean_within(4).is_met(report)
 }
+
+test "an office's goal needs everyone, and rooms that knock fail theirs" {
+  // One of the two gets to the garden.
+  stranding = report_for("beam.kite.200.800.55_cell.left0.400_garden.right0.440")
+  expect not Goal.attend(:tending).is_met(stranding) and Goal.keep_clear.is_met(stranding)
+  expect Goal.attend(:tending).figure(stranding) == "1 of 2"
+  expect not Goal.attend(:sleep).is_met(report_for("garden.kite.200"))
+  crowded = report_for("beam.kite.200.400.55_cell.left0.400_garden.right0.400")
+  expect not Goal.keep_clear.is_met(crowded)
+}

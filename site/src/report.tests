@@ -1,4 +1,6 @@
+import ./monasteries { drawn_monastery }
 import ./pieces { Piece }
+import ./plans { mobile_from }
 
 fn cell_and_garden(garden_rope: Int, span: Int = 800) -> Report {
   Report(Day(Mobile.of(2000, [
@@ -42,4 +44,94 @@ test "a night in someone else's cell isn't a night at home" {
     Mobile.of(2000, [Piece { kind: :cell, hook: :kite }, Piece { kind: :cell, hook: :under(0) }])
   expect is_attending(mobile, Resident { home: 1, place: :inside(1, Point {}) }, :sleep)
   expect not is_attending(mobile, Resident { home: 1, place: :inside(0, Point {}) }, :sleep)
+}
+
+fn report_for(plan: Str) -> Report {
+  Report(Day(mobile_from(plan, 9000) else panic("the plan is sound")))
+}
+
+test "a lean to the left counts as much as one to the right" {
+  // A cell and its residents pull on the left end alone. With the beam, that's 20 of 760 kg on the
+  // right, and a lean of 473 in 1,000.
+  expect report_for("beam.kite.200.800.50_cell.left0.200").steepest_degrees == 28.2
+}
+
+test "rooms are marked if they knock at any minute, and not just at dawn" {
+  // The stone hangs 9 cm below the garden, which sinks by 26 cm as the residents walk in.
+  plan =
+    "beam.kite.200.400.16_beam.left0.200.800.55_cell.left1.400_garden.right1.370_stone.right0.960"
+  day = Day(mobile_from(plan, 9000) else panic("the plan is sound"))
+  expect knocking_pieces(day.mobile, day.scenes[0].pose.spots) == []
+  expect Report(day).knocking == Set.of([3, 4])
+}
+
+// Which pieces knock, if a stone's top is this far below the top of a tower that it overlaps
+// across.
+fn stone_beside_tower(drop: Int) -> List<Int> {
+  mobile = mobile_from("beam.kite.200.400.50_tower.left0.200_stone.right0.200", 9000)
+    else panic("the plan is sound")
+  knocking_pieces(mobile, [Point {}, Point {}, Point { x: 279, y: drop }])
+}
+
+test "a stone knocks against the whole height of a tower, and no more" {
+  expect stone_beside_tower(each(-169, 0, 939)) == [1, 2]
+  expect stone_beside_tower(each(-170, 940)) == []
+}
+
+test "an office's attendance is all who came to it, however late" {
+  set_time_limit(120s)
+  var latecomers = 0
+  for seed in 0..100 {
+    day = Day(drawn_monastery(seed))
+    report = Report(day)
+    for office in Office.all {
+      var came = Set<Int>()
+      for minute in office.begins + 1..=office.ends {
+        for number, resident in day.scenes[minute].residents {
+          if came.has(number) or not is_attending(day.mobile, resident, office) { continue }
+          came.add(number)
+          if minute > office.begins + 60 { latecomers += 1 }
+        }
+      }
+
+      expect report.attending(office) == came.size
+    }
+  }
+
+  expect latecomers > 0
+}
+
+fn state_at<T: Copy>(found: [Stretch<T>], minute: Int) -> T {
+  [stretch] =
+    found.filter(it => it.from <= minute < it.to) else panic("one stretch has each minute")
+  stretch.state
+}
+
+test "the chart agrees with every minute of the day" (seed: Int) {
+  set_time_limit(120s)
+  day = Day(drawn_monastery(seed))
+  report = Report(day)
+  var crossings = List<(Link, Int)>()
+  for minute in 0..day_length {
+    scene = day.scenes[minute]
+    for bridge in report.bridges {
+      expect state_at(bridge.stands, minute) == bridge.link.is_bridged(day.mobile, scene.pose.spots)
+    }
+
+    for number, resident in scene.residents {
+      expect state_at(report.diaries[number], minute) == activity_of(day.mobile, resident)
+    }
+
+    for number, resident in day.scenes[minute + 1].residents {
+      if resident.place is :crossing(passage, _)
+          and scene.residents[number].place is :inside(_, _) {
+        crossings.push((passage.link, minute + 1))
+      }
+    }
+  }
+
+  expect report.bridges.sum(bridge => bridge.crossings.size) == crossings.size
+  for bridge in report.bridges {
+    expect bridge.crossings == crossings.filter(it => it.0 == bridge.link).map(it => it.1)
+  }
 }

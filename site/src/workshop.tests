@@ -67,3 +67,11 @@ test "the clock stops at the end of a day that leaves people away from home" {
   wait(1050ms)
   expect tab.texts(css("time")) == ["07:12"]
 }
+
+test "Undo doesn't bring one lesson's monastery, or its kite, into another" {
+  tab = open_lesson("The Tide")
+  tab.click("Show me one way")
+  tab.click("The First Bridge")
+  expect tab.is_disabled("Undo") and tab.is_disabled("Redo")
+  expect lift(tab) == ["Carrying 760 of 1,700 kg", "940 kg to spare"]
+}
