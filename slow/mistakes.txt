@@ -1,0 +1,209 @@
+# Mistakes for plant_mistakes.py. Each has a heading, the code as it is (-), and the mistake (+).
+# A heading is the file to change, what must catch it, and what goes wrong. The catcher is `prove`
+# with a function's name, or `test` with the module whose tests to run.
+
+# The first tests missed mistakes like these.
+
+camera | test camera | the picture is framed for dawn alone
+- for minute in day.changes() {
++ for minute in [0] {
+
+camera | test camera | the picture leaves out a room's height
+- spot.y + piece.kind.height + dip
++ spot.y + dip
+
+scene | test day | a resident sets out while the mobile is held
+- is_bridged and not is_held and
++ is_bridged and
+
+goals | test goals | a bridge that nobody uses counts as riding the tilt
+- not bridge.stands[0].state and not bridge.crossings.is_empty()
++ not bridge.stands[0].state
+
+goals | test goals | a lean that's exactly at the limit fails
+- report.steepest_degrees <= F64(degrees)
++ report.steepest_degrees < F64(degrees)
+
+report | test report | a night in any cell counts as a night at home
+- { room == resident.home }
++ { mobile.pieces[room].kind == :cell }
+
+snapshot | test snapshot | residents jump from minute to minute
+- x: blend(from.x, to.x, part)
++ x: from.x
+
+names | test timeline | a tower's upper floor isn't called its belfry
+- if floor.level > 0 {
++ if floor.level > 1 {
+
+# The lift.
+
+changes | prove with_piece | hanging a piece makes the kite stronger
+- else return Mobile.of(mobile.lift,
++ else return Mobile.of(mobile.lift + 1,
+
+changes | prove without_piece | taking a piece down makes the kite stronger
+- Mobile.of(mobile.lift, kept)
++ Mobile.of(mobile.lift + 1, kept)
+
+changes | prove with_setting | adjusting a piece makes the kite stronger
+- Mobile.of(mobile.lift, pieces) catch
++ Mobile.of(mobile.lift + 1, pieces) catch
+
+progress | prove Progress.mobile_for | a saved plan gets the largest kite
+- draft.plan, lesson.lift)
++ draft.plan, 12_000)
+
+sharing | test sharing | a link gets a kite of its own
+- Lesson.visit.lift)
++ 99_000)
+
+workshop | test workshop | Undo brings back another lesson's monastery
+- @mobile = @progress.mobile_for(chosen)\n  @history.clear()
++ @mobile = @progress.mobile_for(chosen)
+
+# The ropes and the beams.
+
+residents | prove whereabouts | someone halfway over still weighs on the room they left
+- minutes * 2 < crossing_minutes
++ minutes * 2 <= crossing_minutes
+
+snapshot | prove Snapshot.new | the loads on show are a minute early
+- whereabouts(now.residents)
++ whereabouts(next.residents)
+
+pose | prove resting_lean | every beam is level
+- turning * full_lean / (total * 100)
++ 0 * turning / total
+
+pose | prove resting_leans | a beam's two ends are swapped
+- load_on(mobile, loads, :left(at)), load_on(mobile, loads, :right(at))
++ load_on(mobile, loads, :right(at)), load_on(mobile, loads, :left(at))
+
+scene | prove Scene.next | the beams never move
+- pose = if is_held { @pose } else { swung }
++ pose = @pose
+
+residents | prove Scene.next | a hold is let go before its resident is across
+- Resident { ..self, place: :crossing(passage, minutes + 1) }
++ Resident { ..self, place: :crossing(passage, minutes + 1), is_holding: false }
+
+day | prove Day.new | the day stops while the beams are still swinging
+- is_still = next.pose == latest.pose and next.residents
++ is_still = next.residents
+
+# The bridges.
+
+pose | prove Pose.new | a piece under a room hangs from its roof
+- @spots[at].moved(0, holder.kind.height)
++ @spots[at].moved(0, 0)
+
+bridges | prove Link.gap | a gap is measured from the middle of a room
+- doorway(mobile, spots, @west, 1)
++ doorway(mobile, spots, @west, 0)
+
+bridges | prove floors | every room has a floor too many
+- for level in 0..piece.kind.floors {
++ for level in 0..piece.kind.floors + 1 {
+
+scene | prove acted | two residents share a bridge if they go opposite ways
+- other.place is :crossing(passage, _) and passage.link == link)
++ other.place is :crossing(passage, _) and passage.link == link and passage.is_eastward)
+
+# The residents.
+
+scene | prove Scene.at_dawn | a cell houses one too many
+- for bed in 0..piece.kind.beds {
++ for bed in 0..piece.kind.beds * 3 / 2 {
+
+scene | prove acted | nobody ever sets out
+- if is_at_door and is_bridged
++ if is_at_door and number < 0 and is_bridged
+
+scene | prove acted | the first in line stops short of the doorway
+- passage.side(), ahead)
++ passage.side(), ahead + 1)
+
+routes | prove exits_toward | the first way that's found is kept
+- is some(known) and known <= way.effort + onward { continue }
++ is some(_) { continue }
+
+day | prove Day.new | a quiet monastery sleeps through the bell
+- if is_still and minute != office.begins {
++ if is_still {
+
+bridges | test bridges | residents walk to a doorway that's far too high
+- const hopeful_step = 260
++ const hopeful_step = 900
+
+bridges | test bridges | residents don't walk to a gap that's just too wide
+- const hopeful_reach = 560
++ const hopeful_reach = 400
+
+scene | test day | with no way through, residents stay where they are
+- exit = exits_toward(goals, known_ways,
++ exit = exits_toward(goals, known_ways.filter(way => way.effort == 1),
+
+scene | test day | residents queue behind those who are bound for another doorway
+- if is_nearer and plans[other] == plans[number] {
++ if is_nearer {
+
+residents | test day | a resident steps off a bridge at the far side of the room
+- in_line(mobile, floor, -passage.side(), 0)
++ in_line(mobile, floor, passage.side(), 0)
+
+residents | test day | a resident in a belfry is drawn on the floor below
+- .moved(at.x, at.y)
++ .moved(at.x, 0)
+
+# The day's report, and the goals.
+
+report | test report | the steepest lean ignores those to the left
+- max(steepest, lean.abs())
++ max(steepest, lean)
+
+report | test report | rooms that knock only after dawn are missed
+- knocking_pieces(day.mobile, pose.spots)
++ knocking_pieces(day.mobile, day.scenes[0].pose.spots)
+
+report | test report | a tower's height is taken for its neighbor's
+- -neighbor.kind.height < drop < piece.kind.height
++ -piece.kind.height < drop < neighbor.kind.height
+
+report | test report | stones never knock
+- or neighbor.kind == :beam {
++ or not neighbor.kind.is_room() {
+
+report | test report | a crossing is charted on every bridge
+- :crossing(passage, 0) and passage.link == link
++ :crossing(passage, 0) and passage.link.west.room >= 0
+
+report | test report | those who come late to an office aren't counted
+- day.scenes[office.ends]
++ day.scenes[office.begins + 60]
+
+goals | test goals | one resident at an office is enough
+- report.attending(office) == report.population
++ report.attending(office) > 0
+
+goals | test goals | rooms may knock
+- :keep_clear => report.knocking.is_empty()\n
++ :keep_clear => true\n
+
+lessons | test lessons | meeting any one goal passes a lesson
+- @goals().all(
++ @goals().any(
+
+# The page.
+
+stage | test commands | a rope's label shows half of its load
+- {kilograms(load)}
++ {kilograms(load / 2)}
+
+snapshot | test snapshot | the beams jump from minute to minute
+- blend(now.pose.leans[at], next.pose.leans[at], part)
++ now.pose.leans[at]
+
+clock | test workshop | a day that strands someone comes round again
+- @time = if @stranded > 0 {
++ @time = if @stranded > 9 {
