@@ -99,6 +99,8 @@ pub spec fn is_adjusted(before: Mobile, after: Mobile) -> Bool {
 
 // A value that's out of range stops at its limit, as a drag should.
 pub fn with_setting(mobile: Mobile, at: Int, setting: Setting, value: Int) -> Mobile {
+  require 0 <= at < mobile.pieces.size
+  claim never panics
   claim is_adjusted(mobile, result)
   claim every other, piece in mobile.pieces { other == at or result.pieces[other] == piece }
 

@@ -2,7 +2,7 @@
 // never make a bridge, so these are then roughly tuned, as a player would tune them.
 import random { Rng }
 import ./bridges { depth_of, storey_height }
-import ./changes { levelest_knot, with_piece, with_setting }
+import ./changes { hooks_for, levelest_knot, with_piece, with_setting }
 import ./day { Day }
 import ./mobile { Mobile }
 import ./pieces { Hook, Kind, Piece }
@@ -13,6 +13,18 @@ const kinds: List<Kind> = [:cell, :cell, :cell, :garden, :garden, :refectory, :t
 pub fn drawn_monastery(seed: Int) -> Mobile {
   var rng = random.new(seed)
   on_tiers(spread_out(drawn_tree(edit rng), edit rng), edit rng)
+}
+
+// Whatever these pieces come to, with no tuning, under the largest kite.
+pub fn wild_monastery(steps: [(Piece, u8)]) -> Mobile {
+  var mobile = Mobile(12_000)
+  for (piece, choice) in steps {
+    hooks = hooks_for(mobile, piece.kind)
+    hook = hooks[Int(choice) % hooks.size]
+    mobile = with_piece(mobile, Piece { ..piece, hook }) catch _ { continue }
+  }
+
+  mobile
 }
 
 // After the first cell, each room goes under a piece, or beside one on a new beam.

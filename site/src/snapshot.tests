@@ -1,4 +1,8 @@
+import ./camera { Camera }
 import ./lessons { Lesson }
+import ./monasteries { drawn_monastery, wild_monastery }
+import ./pieces { Kind, Piece }
+import ./report { Report }
 
 test "between two minutes, a resident is part of the way through their stride" {
   // The first resident starts at x = -524, and walks east at 50 cm a minute.
@@ -11,4 +15,41 @@ test "between two minutes, a beam is part of the way through its swing" {
   // When the first resident's weight reaches the garden, the beam's rest moves from 4 to 40.
   day = Day(Lesson.branch.start())
   expect [6.0, 6.25, 7.0].map(time => Snapshot(day, time, []).pose.leans[0]) == [4, 7, 16]
+}
+
+// The proofs don't rule out a panic, so this works out all that the page would.
+fn expect_can_be_shown(mobile: Mobile) {
+  day = Day(mobile)
+  expect Report(day).diaries.size == mobile.beds() and Camera.framing(day).width > 0.0
+  for minute in 0..=day_length by 10 {
+    snapshot = Snapshot(day, min(F64(minute) + 0.5, F64(day_length)), [])
+    expect snapshot.figures.size == mobile.beds()
+    expect (snapshot.loads.first() else 0) == mobile.burden()
+  }
+}
+
+test "any monastery can be shown all day" (steps: List<(Piece, u8)>, seed: Int) {
+  set_time_limit(120s)
+  expect_can_be_shown(wild_monastery(steps))
+  expect_can_be_shown(drawn_monastery(seed))
+}
+
+test "so can the longest chain that a link can hold" {
+  set_time_limit(120s)
+  kind: Kind = each(:beam, :cell, :stone)
+  var pieces = List<Piece>()
+  for at in 0..Lesson.visit.lift / kind.burden() {
+    piece = Piece { kind, hook: :kite, rope: 2000, span: 3600, knot: 10 }
+    pieces.push(
+      if at == 0 {
+        piece
+      } else if kind == :beam {
+        Piece { ..piece, hook: :right(at - 1) }
+      } else {
+        Piece { ..piece, hook: :under(at - 1) }
+      }
+    )
+  }
+
+  expect_can_be_shown(Mobile.of(Lesson.visit.lift, pieces))
 }
