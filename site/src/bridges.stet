@@ -90,10 +90,6 @@ fn floors(mobile: Mobile) -> List<Floor> {
 
   var found = List<Floor>()
   for room, piece in mobile.pieces {
-    invariant every floor: Floor {
-      found.has(floor) == (is_floor(mobile, floor) and floor.room < room)
-    }
-
     for level in 0..piece.kind.floors {
       invariant every floor: Floor {
         found.has(floor) == (is_floor(mobile, floor) and (floor.room, floor.level) < (room, level))

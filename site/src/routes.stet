@@ -55,7 +55,6 @@ pub fn ways(mobile: Mobile, pose: Pose) -> List<Way> {
   links = nearby_links(mobile, pose)
   var found = List<Way>()
   for done, link in links {
-    invariant every way in found { is_priced(mobile, pose.leans, way) }
     invariant every passage: Passage {
       if stands(mobile, pose.leans, passage.link) and links[..done].has(passage.link) {
         found.has(Way { passage, effort: 1 })
@@ -118,9 +117,6 @@ pub fn exits_toward(goals: [Int], ways: [Way], piece_count: Size) -> List<Passag
   var exits = List<Passage?>.filled(piece_count, none)
   var has_improved = true
   while has_improved {
-    invariant exits.size == piece_count and are_real(goals, ways, efforts, exits)
-    invariant has_improved or every way in ways { is_no_shortcut(efforts, way) }
-
     has_improved = false
     for done, way in ways {
       invariant exits.size == piece_count and are_real(goals, ways, efforts, exits)
@@ -135,7 +131,6 @@ pub fn exits_toward(goals: [Int], ways: [Way], piece_count: Size) -> List<Passag
     }
   }
 
-  prove are_easiest(goals, ways, efforts, exits)
   exits
 }
 

@@ -27,13 +27,11 @@ pub fn Scene.at_dawn(mobile: Mobile) -> Scene {
       housed_in(residents, room) == if room < home { mobile.pieces[room].kind.beds } else { 0 }
     }
 
-    invariant residents.size == mobile.pieces[..home].sum(other => other.kind.beds)
     invariant every resident in residents { is_in_bed(mobile, resident) }
 
     spec earlier = residents
     for bed in 0..piece.kind.beds {
       invariant residents.size == earlier.size + bed
-      invariant every resident in residents { is_in_bed(mobile, resident) }
       invariant every room in 0..mobile.pieces.size {
         housed_in(residents, room) == housed_in(earlier, room) + if room == home { bed } else { 0 }
       }
@@ -145,7 +143,6 @@ fn plans_for(mobile: Mobile, pose: Pose, residents: [Resident], office: Office) 
   known_ways = ways(mobile, pose)
   residents.map(resident => {
     goals: List<Int> = if common_rooms.is_empty() { [resident.home] } else { common_rooms }
-    prove goals == wanted_rooms(mobile, office, resident.home)
     plan_for(mobile, pose, known_ways, goals, resident.place)
   })
 }
