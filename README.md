@@ -45,40 +45,66 @@ The first three are the brief's. The rest were chosen here.
 
 ## What's proved
 
-These hold for every monastery, including one from a link or from saved data.
+These hold for every monastery, including one from a link or from saved data, and for every minute
+of its day. The day's claims are in day.stet, and rules.stet spells them out.
 
-- **The lift** (mobile.stet). The pieces and their residents never weigh more than the kite can
-  lift. A piece is accepted exactly when its hook is free and it fits, and a refusal changes nothing.
-  Every piece hangs from a real hook, and no two share one.
-- **The ropes** (loads.stet). Given which room each resident is in, each rope's load is the weight of
-  the pieces and people below it. With one resident for each bed, the kite's string carries the same
-  load wherever they are, and it's within the lift.
-- **The bridges** (day.stet, bridges.stet). At no minute is anyone on a bridge whose gap is over 4 m
-  or whose step is over 0.6 m. From one minute to the next, nobody appears or vanishes, or changes
-  rooms except by a bridge between them. The search for bridges misses no pair of the doorways that
-  it's given.
-- **The beams** (pose.stet). A beam's resting lean is never toward the end with less leverage.
+- **The lift** (mobile.stet, changes.stet). The pieces and their residents never weigh more than the
+  kite can lift. A piece on a free hook, or a beam on one that's in use, is refused exactly when
+  it's too heavy, and a refusal changes nothing. Hanging, taking down, adjusting and dragging all
+  leave the lift as it was, and a lesson's start, solution and saved work have that lesson's lift.
+  Taking a piece down sheds exactly its weight and that of what hangs from it. Every piece hangs
+  from a real hook, and no two share one.
+- **The residents.** The day begins with two at home in each cell. Nobody appears or vanishes, and
+  everyone is in a real room or on a bridge.
+- **The ropes** (loads.stet). Each rope's load is the weight of the pieces and people below it, with
+  someone on a bridge counted toward the nearer room. So the kite's string carries the same load all
+  day, and it's within the lift.
+- **The beams** (pose.stet). A beam's resting lean is how far its center of weight is from its knot,
+  as a share of its length. The day begins at rest. Each minute, every beam swings a third of the
+  way to the rest that the loads give it, except while the mobile is held as rule 4 says. Every
+  piece is where those leans and the ropes put it.
+- **The bridges** (bridges.stet). A bridge that's in use joins two real floors, whose doorways are
+  within 4 m across and 0.6 m in height, as measured from the ropes and the leans. It has one person
+  on it, who's across in eight minutes. There's no other way to change rooms.
+- **Setting out** (routes.stet). Someone in the right room for the hour stays there. Anyone else who
+  has a way through by bridges that stand makes for one with the fewest, and is never marked as
+  waiting. If nobody in the room is nearer to its doorway, they get nearer. Once there they set out,
+  unless the bridge is in use or the mobile is held. Nobody waits at a bridge that stands.
+- **What's handed to the picture** (snapshot.stet). Its loads are that minute's, and its bridges are
+  exactly those that stand.
 
-The proofs are about calls that return. They don't rule out a panic.
+Where the proofs stop:
+
+- They're about calls that return. They don't rule out a panic or an endless loop, except that
+  adjusting a piece can't panic.
+- They take the tables of weights and sizes (pieces.stet) and of offices (hours.stet) as given.
+- They go a minute at a time, and don't say that anyone arrives in time. The bridges may shift first.
+- "A way through" means fewer than 100 bridges. The largest kite lifts 16 rooms.
 
 ## What's only tested
 
-- Where the rooms and their doorways are, which is what the bridge rule measures, and which room
-  bears a resident who's on a bridge.
-- That residents do set out when they can, choose a sensible way, and cross one at a time.
-- Inserting a beam, taking pieces down, reading plans, and the goals. Every lesson has a solution
-  that passes.
+- That the page's monastery always has the open lesson's lift, through Undo and links too. That's
+  checked after each event of the page's tests.
+- Where residents go when there's no way through, how fast they walk, and where they stand and sit.
+- Which hooks the other pieces end up on when a beam is inserted or a piece is taken down, how far a
+  drag moves a piece, and that a plan reads back as it was written.
+- The day's report, rooms that knock, and the goals. Every lesson has a solution that passes.
 - All that the page shows and does: the drawing, the figures, the chart, dragging, Undo, saving and
   links. Between two minutes, the picture is a blend of both. The bell's sound isn't tested.
 
+The tests draw monasteries of any shape, with stacked rooms, towers and stones (monasteries.tests).
+slow/mistakes.txt lists mistakes that a test or a proof has to catch. `slow/plant_mistakes.py` plants
+each in a copy and checks that, in about 12 minutes. The gate doesn't run it.
+
 ## The code
 
-It's all in site/src, with each file's tests beside it. The styles are in site/styles.
+It's all in site/src, with each file's tests beside it, and the longer proofs in site/src/proofs. The
+styles are in site/styles.
 
 | Part | Files |
 |-|-|
 | The mobile | pieces, mobile, loads, pose, changes, drags, plans |
-| The day | hours, bridges, routes, residents, scene, day, report |
+| The day | hours, bridges, routes, residents, scene, rules, day, report |
 | The lessons | goals, lessons, progress |
 | What to show | snapshot, camera, daylight, names |
 | The page's state | workshop, clock, pointer, motion, bell |
