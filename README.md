@@ -78,7 +78,7 @@ Where the proofs stop:
 - They're about calls that return. They don't rule out a panic or an endless loop, except that
   adjusting a piece can't panic.
 - They take the tables of weights and sizes (pieces.stet) and of offices (hours.stet) as given.
-- They go a minute at a time, and don't say that anyone arrives in time. The bridges may shift first.
+- They go a minute at a time, and don't say that anyone arrives, since a bridge may part first.
 - "A way through" means fewer than 100 bridges. The largest kite lifts 16 rooms.
 
 ## What's only tested
@@ -93,13 +93,13 @@ Where the proofs stop:
   links. Between two minutes, the picture is a blend of both. The bell's sound isn't tested.
 
 The tests draw monasteries of any shape, with stacked rooms, towers and stones (monasteries.tests).
-slow/mistakes.txt lists mistakes that a test or a proof has to catch. `slow/plant_mistakes.py` plants
-each in a copy and checks that, in about 12 minutes. The gate doesn't run it.
+slow/mistakes.txt lists mistakes that a test or a proof has to catch. The gate doesn't run
+`slow/plant_mistakes.py`, which plants each in a copy and checks that, in about 12 minutes.
 
 ## The code
 
-It's all in site/src, with each file's tests beside it, and the longer proofs in site/src/proofs. The
-styles are in site/styles.
+It's all in site/src, with each file's tests beside it, and the longer proofs in site/src/proofs.
+The styles are in site/styles.
 
 | Part | Files |
 |-|-|

@@ -103,6 +103,15 @@ pub fn with_setting(mobile: Mobile, at: Int, setting: Setting, value: Int) -> Mo
   claim never panics
   claim is_adjusted(mobile, result)
   claim every other, piece in mobile.pieces { other == at or result.pieces[other] == piece }
+  claim every other: Setting {
+    other == setting or other.of(result.pieces[at]) == other.of(mobile.pieces[at])
+  }
+
+  claim match setting {
+    :rope => result.pieces[at].rope == value.clamp(100, 2000)
+    :span => result.pieces[at].span == value.clamp(400, 3600)
+    :knot => result.pieces[at].knot == value.clamp(10, 90)
+  }
 
   var pieces = mobile.pieces
   match setting {

@@ -16,7 +16,11 @@ pub spec fn is_sound(mobile: Mobile, scene: Scene) -> Bool {
     and scene.residents.size == mobile.pieces.sum(piece => piece.kind.beds)
     and every resident in scene.residents {
       is_safe(mobile, scene.pose.leans, resident.place)
-        and not (resident.is_holding and resident.place is :inside(_, _))
+        and if resident.place is :crossing(_, _) {
+          resident.doing == :walking
+        } else {
+          not resident.is_holding
+        }
     }
 }
 
@@ -164,8 +168,8 @@ spec fn heeds_the_bell(
 ) -> Bool {
   require 0 <= number < before.size == after.residents.size
 
-  :inside(room, _) = before[number].place else return true
   (now, leans) = (after.residents[number], after.pose.leans)
+  :inside(room, _) = before[number].place else return now.doing == :walking
   goals = wanted_rooms(mobile, office, now.home)
   if goals.has(room) {
     return now.place is :inside(_, _) and now.doing is not :waiting(_)

@@ -13,7 +13,7 @@ spec fn is_fair_move(
     and after.is_holding == before.is_holding
     and can_follow(before.place, after.place)
     and is_safe(mobile, pose.leans, after.place)
-    and not (is_held and sets_out(before, after))
+    and if sets_out(before, after) { not is_held and after.doing == :walking } else { true }
 }
 
 // What the rules need to know of a plan.
