@@ -49,3 +49,12 @@ test "building goes on when the browser has no room to save" {
   tab.click("Show me one way")
   expect tab.count(css(".piece")) == 5
 }
+
+test "asking to see a solution doesn't by itself cost the player their own attempt" {
+  tab = open_lesson("A Full House")
+  tab.click("Hang a stone")
+  tab.click("Hang it from the kite")
+  tab.click("Show me one way")
+  tab.reload()
+  expect tab.count(css(".piece")) == 1
+}

@@ -31,3 +31,12 @@ test "a broken link says so, and opens the page as usual" {
   expect tab.is_visible("That link doesn't hold a monastery that can be hung.")
   expect tab.texts(css("h2")) == ["The Old House"] and tab.count(css(".seal")) == 8
 }
+
+test "coming back by the same link doesn't wipe the changes made since" {
+  tab = open_tab(branch_link)
+  tab.click("Hang a stone")
+  tab.click("Hang it under Cell")
+  tab.visit(branch_link)
+  tab.reload()
+  expect tab.count(css(".piece")) == 4
+}
