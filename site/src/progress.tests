@@ -58,3 +58,30 @@ test "asking to see a solution doesn't by itself cost the player their own attem
   tab.reload()
   expect tab.count(css(".piece")) == 1
 }
+
+type Detour = other_lesson | solution | same_link | other_link | empty_link | reload
+
+test "looking around, and agreeing to nothing, loses none of the player's work" {
+  set_time_limit(180s)
+  link = "/?plan=cell.kite.200"
+  tab = open_tab(link)
+  tab.press_in("Cell", "down")
+  tab.click("A Branch")
+  tab.press_in("Cell", "down")
+  match Detour.all[each(0..6)] {
+    :other_lesson => tab.click("The Tide")
+    :solution => tab.click("Show me one way")
+    :same_link => tab.visit(link)
+    :other_link => tab.visit("/?plan=cell.kite.900")
+    :empty_link => tab.visit("/?plan=")
+    :reload => tab.reload()
+  }
+
+  tab.press("escape")
+  for (title, pieces, rope) in [("A Friend's Monastery", 1, "2.1 m"), ("A Branch", 3, "6.1 m")] {
+    tab.click(css("[role=tab]", showing: title))
+    expect tab.count(css(".piece")) == pieces
+    tab.press_in("Cell", "enter")
+    expect tab.texts(css("output")) == [rope]
+  }
+}
