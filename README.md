@@ -22,6 +22,8 @@ tried only in Chromium.
 - Drag a piece up or down to change its rope. Sideways, a beam slides through its knot, and a room
   stretches the beam that holds it. The sliders and the arrow keys do the same.
 - The chart shows the whole day, with red wherever someone waits. Press it to go to that hour.
+- A link, or "Show me one way", asks before it replaces a monastery that would be lost. Undo goes
+  back only as far as the last reload or change of lesson.
 - Press `?` for the rules and the shortcuts.
 
 ## Its rules

@@ -1,3 +1,4 @@
+import widgets/dialog
 import widgets/toasts
 import widgets/tooltips
 import ./art/backdrop { Backdrop }
@@ -24,6 +25,7 @@ view Page() {
     <Sky/>
     <Timeline/>
     <commands.Help/>
+    <dialog.ConfirmDialog/>
     <toasts.ToastList/>
     <tooltips.Tooltips/>
   </main>

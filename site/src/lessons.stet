@@ -74,8 +74,8 @@ pub fn Lesson.brief(self) -> Text {
     :open_sky =>
       "Here is the order's largest kite, and nobody to tell you what to hang from it. How "
         + "many can you house in perfect harmony?"
-    :visit => "Someone hung this, and sent it to you. This copy is yours to change, until you open "
-      + "another link."
+    :visit => "Someone hung this, and sent it to you. This copy is yours to change, until you "
+      + "replace it with another."
   }
 }
 

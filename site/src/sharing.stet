@@ -7,17 +7,17 @@ import ./lessons { Lesson }
 import ./plans { mobile_from, plan_of }
 import ./workshop
 
-// A friend's monastery gets a sky of its own, so that it replaces none of the player's work.
+// A friend's monastery gets a sky of its own, so that it replaces no lesson's work.
 task open_link {
   plan = router.query("plan") else return
 
-  // Otherwise a reload would undo any changes to it.
+  // Otherwise a reload would offer it again.
   router.replace("/")
   mobile = mobile_from(plan, Lesson.visit.lift)
     else return toasts.show("That link doesn't hold a monastery that can be hung.", kind: :warning)
 
   workshop.open(:visit)
-  workshop.replace_with(mobile)
+  workshop.offer(mobile, "the one in the link")
 }
 
 pub view ShareDialog(on.close) {

@@ -40,3 +40,17 @@ test "coming back by the same link doesn't wipe the changes made since" {
   tab.reload()
   expect tab.count(css(".piece")) == 4
 }
+
+test "a second link replaces the first if the player agrees, and Undo takes that back" {
+  tab = open_tab(branch_link)
+  tab.visit("/?plan=cell.kite.200")
+  expect tab.is_visible("Replace this monastery with the one in the link?")
+  tab.click("Replace it")
+  expect tab.count(css(".piece")) == 1
+  tab.click("Undo")
+  expect tab.count(css(".piece")) == 3
+
+  // A link to what's there already has nothing to replace.
+  tab.visit(branch_link)
+  expect not tab.is_visible("Replace it")
+}

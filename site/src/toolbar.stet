@@ -15,7 +15,7 @@ pub view Toolbar() {
     <Tool label="Redo" disabled={not workshop.can_redo} on.click={workshop.redo()}>
       <Icon name={icons.redo_2}/>
     </Tool>
-    <Tool label="Start over" on.click={workshop.replace_with(workshop.lesson.start())}>
+    <Tool label="Start over" on.click={workshop.start_over()}>
       <Icon name={icons.rotate_ccw}/>
     </Tool>
     <Tool label="Show loads" aria-pressed={stage.shows_loads} on.click={stage.switch_loads()}>

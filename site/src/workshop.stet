@@ -1,6 +1,7 @@
 // The monastery that's being built, and what the player can do to it.
 import storage
 import extra/undo
+import widgets/dialog
 import widgets/toasts
 import ./changes { with_piece, without_piece }
 import ./day { Day }
@@ -100,7 +101,29 @@ pub fn take_down() {
   replace_with(without_piece(@mobile, at))
 }
 
-pub fn replace_with(take other: Mobile) {
+pub fn start_over() { replace_with(@lesson.start()) }
+
+// Hangs a monastery that the player didn't build. Undo doesn't outlast a reload or a change of
+// lesson, so they're asked first if there's anything to lose.
+pub action offer(take other: Mobile, name: Text) {
+  skip if running
+
+  if @mobile != @lesson.start() and @mobile != other {
+    agrees = await dialog.confirm(
+      "Replace this monastery with {name}?",
+      detail: "Undo can bring it back, but only until you leave this sky or reload the page.",
+      accept: "Replace it",
+      decline: "Keep it",
+      is_destructive: true,
+    )
+
+    if not agrees { return }
+  }
+
+  replace_with(other)
+}
+
+fn replace_with(take other: Mobile) {
   put_down()
   change_to(other)
 }

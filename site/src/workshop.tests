@@ -75,3 +75,14 @@ test "Undo doesn't bring one lesson's monastery, or its kite, into another" {
   expect tab.is_disabled("Undo") and tab.is_disabled("Redo")
   expect lift(tab) == ["Carrying 760 of 1,700 kg", "940 kg to spare"]
 }
+
+test "a solution replaces the player's attempt only if they agree" {
+  tab = open_lesson("A Branch")
+  tab.press_in("Cell", "down")
+  tab.click("Show me one way")
+  tab.click("Keep it")
+  expect tab.count(css(".piece")) == 3
+  tab.click("Show me one way")
+  tab.click("Replace it")
+  expect tab.count(css(".piece")) == 5 and tab.is_visible("Gracefully hung.")
+}
