@@ -2,6 +2,7 @@ import ./camera { Camera }
 import ./lessons { Lesson }
 import ./monasteries { drawn_monastery, wild_monastery }
 import ./pieces { Kind, Piece }
+import ./plans { mobile_from }
 import ./report { Report }
 
 test "between two minutes, a resident is part of the way through their stride" {
@@ -52,4 +53,14 @@ test "so can the longest chain that a link can hold" {
   }
 
   expect_can_be_shown(Mobile.of(Lesson.visit.lift, pieces))
+}
+
+// The bridge holds the mobile until 07:11, when the second resident steps off and it parts.
+test "a bridge isn't drawn parting under someone who has almost crossed it" {
+  mobile = mobile_from("beam.kite.200.880.55_cell.left0.600_garden.right0.640", 9000)
+    else panic("the plan is sound")
+  snapshot = Snapshot(Day(mobile), 10.4, [])
+  [bridge] = snapshot.bridges else panic("there should be one bridge")
+  expect bridge.west.x < snapshot.figures[1].feet.x < bridge.east.x
+  expect bridge.east.y - bridge.west.y <= 60
 }
