@@ -4,9 +4,9 @@ import ./day { Day }
 import ./hours { day_length, office_at }
 import ./loads { rope_loads, weight_below }
 import ./mobile { Mobile }
-import ./pose { Point, Pose, full_lean }
+import ./pose { Point, Pose, full_lean, is_hung }
 import ./residents { Resident }
-import ./rules { bearers }
+import ./rules { bearers, is_safe }
 import ./scene { whereabouts }
 
 pub type Posture = walking | waiting | tending | eating | sitting | sleeping
@@ -42,6 +42,13 @@ pub fn Snapshot.new(day: Day, time: F64, sway: [Int]) -> Snapshot {
     if stands(day.mobile, scene.pose.leans, link) {
       any way in result.bridges { way.link == link }
     }
+  }
+
+  // Even between two minutes, nobody is on a bridge whose ends are too far apart. While the mobile
+  // sways, nobody is shown.
+  claim is_hung(day.mobile, result.pose)
+  claim if sway.is_empty() {
+    every resident in scene.residents { is_safe(day.mobile, result.pose.leans, resident.place) }
   }
 
   (mobile, minute) = (day.mobile, minute_of(time))
