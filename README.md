@@ -73,7 +73,8 @@ of its day. The day's claims are in day.stet, and rules.stet spells them out.
   waiting. If nobody in the room is nearer to its doorway, they get nearer. Once there they set out,
   unless the bridge is in use or the mobile is held. Nobody waits at a bridge that stands.
 - **What's handed to the picture** (snapshot.stet). Its loads are that minute's, and its bridges are
-  exactly those that stand.
+  exactly those that stand. Even between two minutes, nobody is on a bridge whose ends are too far
+  apart. That leaves out the swing after a piece is hung, when nobody is shown.
 
 Where the proofs stop:
 

@@ -7,7 +7,7 @@ import ./mobile { Mobile }
 import ./pose { Point, Pose, full_lean, is_hung }
 import ./residents { Resident }
 import ./rules { bearers, is_safe }
-import ./scene { whereabouts }
+import ./scene { Scene, has_footing, whereabouts }
 
 pub type Posture = walking | waiting | tending | eating | sitting | sleeping
 
@@ -54,10 +54,7 @@ pub fn Snapshot.new(day: Day, time: F64, sway: [Int]) -> Snapshot {
   (mobile, minute) = (day.mobile, minute_of(time))
   (now, next) = (day.scenes[minute], day.scenes[min(minute + 1, day_length)])
   part = time - F64(minute)
-  pose = Pose(mobile, List.filled_by(mobile.pieces.size, at => {
-    lean = blend(now.pose.leans[at], next.pose.leans[at], part) + (sway.get(at) else 0)
-    lean.clamp(-full_lean, full_lean)
-  }))
+  pose = swayed(mobile, pose_between(mobile, now, next, part), sway)
 
   var figures = List<Figure>(), awaited = Set<Link>()
   for number, resident in now.residents {
@@ -82,6 +79,26 @@ pub fn Snapshot.new(day: Day, time: F64, sway: [Int]) -> Snapshot {
     bridges: crossways.filter(way => way.gap.is_bridged()),
     misses: crossways.filter(way => awaited.has(way.link)),
   }
+}
+
+// A bridge can part in the minute that its resident steps off, and then the beams wait for them.
+fn pose_between(mobile: Mobile, now: Scene, next: Scene, part: F64) -> Pose {
+  blended = Pose(mobile, List.filled_by(mobile.pieces.size, at => {
+    blend(now.pose.leans[at], next.pose.leans[at], part)
+  }))
+
+  drops_nobody = now.residents.all(resident => {
+    has_footing(mobile, blended, resident.place) and has_footing(mobile, next.pose, resident.place)
+  })
+
+  if drops_nobody { blended } else { now.pose }
+}
+
+fn swayed(mobile: Mobile, take pose: Pose, sway: [Int]) -> Pose {
+  if sway.is_empty() { return pose }
+  Pose(mobile, List.filled_by(mobile.pieces.size, at => {
+    (pose.leans[at] + (sway.get(at) else 0)).clamp(-full_lean, full_lean)
+  }))
 }
 
 fn blend(from: Int, to: Int, part: F64) -> Int {
