@@ -1,5 +1,6 @@
 import ./lessons { Lesson }
 import ./monasteries { drawn_monastery }
+import ./plans { mobile_from }
 
 // The margins are wider than most swings, so a room has to keep out of them too.
 fn expect_all_in_picture(day: Day) {
@@ -21,4 +22,11 @@ test "every room stays in the picture all day" (lesson: Lesson) {
 test "so does every room of a monastery of any shape" (seed: Int) {
   set_time_limit(120s)
   expect_all_in_picture(Day(drawn_monastery(seed)))
+}
+
+test "a piece that's lifted above the kite is in the picture" {
+  plan = "beam.kite.100.3600.55_garden.left0.2000_cell.under1.100_beam.right0.100.3600.55_"
+    + "stone.left3.100_beam.right3.100.800.50"
+  day = Day(mobile_from(plan, Lesson.branch.lift) else panic("the plan is sound"))
+  expect Camera.framing(day).top < F64(day.scenes[0].pose.spots[5].y)
 }
