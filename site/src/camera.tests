@@ -1,16 +1,27 @@
+import ./changes { hooks_for }
 import ./lessons { Lesson }
-import ./monasteries { drawn_monastery }
+import ./mobile { Mobile }
+import ./monasteries { drawn_monastery, wild_monastery }
+import ./pieces { Piece }
 import ./plans { mobile_from }
 
 // The margins are wider than most swings, so a room has to keep out of them too.
 fn expect_all_in_picture(day: Day) {
   camera = Camera.framing(day)
+  hooks = hooks_for(day.mobile, :beam)
   for scene in day.scenes {
     for at, spot in scene.pose.spots {
       kind = day.mobile.pieces[at].kind
       expect camera.left + side_margin - 0.5 < F64(spot.x - kind.width / 2)
       expect F64(spot.x + kind.width / 2) < camera.left + camera.width - side_margin + 0.5
       expect F64(spot.y + kind.height) < camera.top + camera.height - bottom_margin + 0.5
+    }
+
+    // Every piece is below its hook, and a beam's ends are hooks too.
+    for hook in hooks {
+      point = scene.pose.hook_point(day.mobile, hook)
+      expect camera.left + 100.0 < F64(point.x) < camera.left + camera.width - 100.0
+      expect camera.top + 100.0 < F64(point.y) < camera.top + camera.height - 100.0
     }
   }
 }
@@ -29,4 +40,12 @@ test "a piece that's lifted above the kite is in the picture" {
     + "stone.left3.100_beam.right3.100.800.50"
   day = Day(mobile_from(plan, Lesson.branch.lift) else panic("the plan is sound"))
   expect Camera.framing(day).top < F64(day.scenes[0].pose.spots[5].y)
+}
+
+test "so is all of any lopsided mobile, with long beams close under a small kite" (
+  steps: List<(Piece, u8)>,
+) {
+  set_time_limit(120s)
+  wild = wild_monastery(steps.map(step => (Piece { ..step.0, rope: 100, span: 3600 }, step.1)))
+  expect_all_in_picture(Day(Mobile.of(wild.burden(), wild.pieces)))
 }
