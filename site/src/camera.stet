@@ -7,6 +7,7 @@ const kite_half_width = 1010.0
 const kite_height = 660.0
 
 const side_margin = 160.0
+const top_margin = 160.0
 const bottom_margin = 200.0
 
 // There's always room to hang something from a bare string.
@@ -20,7 +21,8 @@ pub fn kite_scale(lift: Int) -> F64 { 0.85 + F64(lift) / 7500.0 }
 // This holds the kite, and every piece wherever the day swings it.
 pub fn Camera.framing(day: Day) -> Camera {
   scale = kite_scale(day.mobile.lift)
-  var left = -kite_half_width * scale, right = kite_half_width * scale, bottom = least_depth
+  var left = -kite_half_width * scale, right = kite_half_width * scale
+  var highest = 0.0, bottom = least_depth
   for minute in day.changes() {
     for at, spot in day.scenes[minute].pose.spots {
       piece = day.mobile.pieces[at]
@@ -30,14 +32,18 @@ pub fn Camera.framing(day: Day) -> Camera {
         (piece.kind.width / 2, piece.kind.width / 2)
       }
 
-      dip = max(west, east) * day.scenes[minute].pose.leans[at].abs() / 1000
+      lean = day.scenes[minute].pose.leans[at]
+      rise = max(west * lean, -east * lean) / 1000
+      dip = max(west, east) * lean.abs() / 1000
       left = min(left, F64(spot.x - west))
       right = max(right, F64(spot.x + east))
+      highest = min(highest, F64(spot.y - rise))
       bottom = max(bottom, F64(spot.y + piece.kind.height + dip))
     }
   }
 
-  top = -kite_height * scale - 40.0
+  // A beam's light end can rise above the kite.
+  top = min(-kite_height * scale - 40.0, highest - top_margin)
   Camera {
     left: left - side_margin,
     top,
