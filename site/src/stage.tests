@@ -38,3 +38,22 @@ test "rooms that knock together are marked" {
   tab.type("Span", "400")
   expect tab.count(css(".is-knocking")) == 2 and tab.is_visible("2 do")
 }
+
+// This monastery is under the kite of "A Branch".
+fn with_beam_in_hand(plan: Str) -> BrowserTab {
+  tab = open_lesson("A Branch")
+  saved = `{"latest":"branch","drafts":[{"lesson":"branch","plan":"PLAN"}]}`
+  tab.store(:local, "hanging-monastery", saved.replace("PLAN", plan))
+  tab.reload()
+  expect tab.count(css(".piece")) == plan.split('_').list().size
+  tab.click("Hang a beam")
+  tab
+}
+
+const low_on_the_left = "beam.kite.100.3600.55_garden.left0.2000_cell.under1.100_"
+  + "beam.right0.100.3600.55_stone.left3.100_beam.right3.100.800.50"
+
+test "the toolbar doesn't cover the hook under a low room" {
+  tab = with_beam_in_hand(low_on_the_left)
+  expect not tab.bounding_box("Hang it under Cell").overlaps(tab.bounding_box(css(".toolbar")))
+}
