@@ -57,3 +57,23 @@ test "the toolbar doesn't cover the hook under a low room" {
   tab = with_beam_in_hand(low_on_the_left)
   expect not tab.bounding_box("Hang it under Cell").overlaps(tab.bounding_box(css(".toolbar")))
 }
+
+test "nothing covers the middle of a hook at any edge of the picture, in any window" {
+  set_time_limit(180s)
+  tab = with_beam_in_hand(
+    each(
+      low_on_the_left,
+      "beam.kite.100.3600.25_cell.right0.100_beam.left0.100.3600.50",
+      "cell.kite.2000_cell.under0.2000_cell.under1.2000_stone.under2.2000",
+      "beam.kite.100.3600.50_refectory.left0.2000_beam.right0.100.3600.50_stone.right2.100",
+    )
+  )
+
+  for (width, height) in [(1280, 800), (1100, 600), (800, 600), (360, 740)] {
+    tab.resize(width, height)
+    covers = tab.bounding_boxes(css(".sky :is(.toolbar, .tray, .prompt, button)"))
+    for hook in tab.bounding_boxes(css(".hook path")) {
+      expect not covers.any(cover => cover.overlaps(hook))
+    }
+  }
+}
