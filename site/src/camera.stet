@@ -7,7 +7,6 @@ const kite_half_width = 1010.0
 const kite_height = 660.0
 
 const side_margin = 160.0
-const top_margin = 160.0
 const bottom_margin = 200.0
 
 // There's always room to hang something from a bare string.
@@ -42,8 +41,9 @@ pub fn Camera.framing(day: Day) -> Camera {
     }
   }
 
-  // A beam's light end can rise above the kite.
-  top = min(-kite_height * scale - 40.0, highest - top_margin)
+  // A beam's light end can rise above the kite. The margin grows with the monastery, so that the
+  // highest hook stays below the page's prompt.
+  top = min(-kite_height * scale - 40.0, highest - (bottom - highest) / 4.0)
   Camera {
     left: left - side_margin,
     top,

@@ -24,11 +24,15 @@ body { background: #fbf6ea }
 
 .sky.is-dark { color: #fffaf0 }
 
+/* The picture stops short of the buttons along the bottom of the sky. */
 .stage {
   position: absolute;
-  inset: 0 0 0 90px;
+  inset: 0 0 var(--button-strip) 90px;
+  height: auto;
+  --button-strip: 48px;
 }
 
+.stage .zoomable-buttons { translate: 0 var(--button-strip) }
 .stage .zoomable-frame { overflow: visible }
 
 .monastery {

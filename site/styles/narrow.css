@@ -22,7 +22,7 @@
 
   .lesson-tabs { max-width: 360px }
   .sky { height: min(100vw + 100px, 85dvh); min-height: 340px }
-  .stage { inset: 6px 0 84px; height: auto }
+  .stage { inset: 6px 0 calc(84px + var(--button-strip)) }
   .land { bottom: 76px; height: 13% }
   .toolbar { bottom: 88px; left: 8px; padding: 0 }
   .toasts { --toasts-inset: auto 16px 16px }
