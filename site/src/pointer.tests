@@ -94,3 +94,24 @@ test "a finger drags a room on a phone" {
   tab.finger_up()
   expect tab.texts(css("output")) == ["6.8 m"]
 }
+
+fn with_finger_on_garden() -> BrowserTab {
+  tab = open_blank_tab()
+  tab.add_touch_screen()
+  tab.visit("/")
+  tab.click("A Branch")
+  tab.click("Pause")
+  wait(1s)
+  tab.finger_down(css(".garden .grip"), 30.0, 30.0)
+  tab
+}
+
+test "a finger that's left on a piece that has been taken down moves nothing" {
+  tab = with_finger_on_garden()
+  tab.press("delete")
+  tab.press_in("Cell", "enter")
+  tab.finger_down("Rope", 100.0, 10.0, finger: 2)
+  chosen = tab.value("Rope")
+  tab.finger_move(css(".cell .grip"), 30.0, 30.0)
+  expect tab.value("Rope") == chosen
+}
