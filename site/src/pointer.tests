@@ -115,3 +115,19 @@ test "a finger that's left on a piece that has been taken down moves nothing" {
   tab.finger_move(css(".cell .grip"), 30.0, 30.0)
   expect tab.value("Rope") == chosen
 }
+
+test "however a drag is ended, its finger has no say in the next change" {
+  set_time_limit(180s)
+  tab = with_finger_on_garden()
+  tab.press(each("escape", "ctrl+z", "down", "delete"))
+  tab.press_in("Cell", "enter")
+  tab.finger_down("Rope", 100.0, 10.0, finger: 2)
+  chosen = tab.value("Rope")
+  expect chosen != "600"
+  if each(true, false) { tab.finger_move(css(".cell .grip"), 30.0, 30.0) } else { tab.finger_up() }
+  expect tab.value("Rope") == chosen
+
+  // The slider is still held, so its change can still be dropped.
+  tab.press("escape")
+  expect tab.value("Rope") == "600"
+}
