@@ -5,34 +5,26 @@ import ./workshop
 // A press becomes a drag after this many pixels, and then keeps to one axis.
 const slack = 5.0
 
-data Drag { pointer: Int, at: Int, start_x: F64, start_y: F64, axis: Axis? = none }
+data Drag { at: Int, start_x: F64, start_y: F64, axis: Axis? = none }
 
+// The latest drag. It lasts only as long as its trial, which anything else the player does ends.
 var drag: Drag? = none
+
+fn is_dragging(event: PointerEvent) -> Bool { workshop.trial?.pointer == event.id }
 
 pub fn grab(at: Int, event: PointerEvent) {
   // The frame round the picture would take this for the start of a pan.
   event.stop_propagation()
-  if event.button != 0
-      or (@drag is some(held) and held.pointer != event.id and workshop.is_trying) {
-    return
-  }
-
-  workshop.select(at)
-  workshop.try_out(workshop.mobile)
-  @drag = Drag { pointer: event.id, at, start_x: event.client_x, start_y: event.client_y }
+  if event.button != 0 or (workshop.trial?.pointer is some(other) and other != event.id) { return }
+  workshop.start_drag(at, event.id)
+  @drag = Drag { at, start_x: event.client_x, start_y: event.client_y }
 }
 
 // `grain` is how many centimeters a pixel covers.
 pub fn follow(event: PointerEvent, grain: F64) {
-  held = @drag else return
-
-  // Anything else that the player does ends the trial, and so the drag.
-  original = workshop.before_trial else {
-    @drag = none
-    return
-  }
-
-  if held.pointer != event.id { return }
+  if not is_dragging(event) { return }
+  held = @drag else panic("a drag's trial begins with a grab")
+  original = workshop.trial?.before else panic("a drag has a trial")
   (across, down) = (event.client_x - held.start_x, event.client_y - held.start_y)
   if held.axis is none and across.hypot(down) < slack { return }
   axis: Axis = held.axis else if across.abs() > down.abs() { :sideways } else { :upright }
@@ -42,15 +34,11 @@ pub fn follow(event: PointerEvent, grain: F64) {
 }
 
 pub fn release(event: PointerEvent) {
-  if @drag?.pointer != event.id { return }
-  @drag = none
-  workshop.keep_trial()
+  if is_dragging(event) { workshop.keep_trial() }
 }
 
 pub fn cancel(event: PointerEvent) {
-  if @drag?.pointer != event.id { return }
-  @drag = none
-  workshop.drop_trial()
+  if is_dragging(event) { workshop.drop_trial() }
 }
 
 pub fn press_key(at: Int, event: KeyEvent) {

@@ -107,6 +107,7 @@ fn with_finger_on_garden() -> BrowserTab {
 }
 
 test "a finger that's left on a piece that has been taken down moves nothing" {
+  set_time_limit(120s)
   tab = with_finger_on_garden()
   tab.press("delete")
   tab.press_in("Cell", "enter")
@@ -130,4 +131,14 @@ test "however a drag is ended, its finger has no say in the next change" {
   // The slider is still held, so its change can still be dropped.
   tab.press("escape")
   expect tab.value("Rope") == "600"
+}
+
+test "a second finger doesn't take over a drag, and an interrupted touch drops it" {
+  set_time_limit(120s)
+  tab = with_finger_on_garden()
+  tab.finger_down(css(".cell .grip"), 30.0, 30.0, finger: 2)
+  tab.finger_move(css(".garden .grip"), 30.0, 60.0)
+  expect tab.texts(css("h3")) == ["Garden"] and tab.value("Rope") != "570"
+  tab.cancel_touch()
+  expect tab.value("Rope") == "570" and tab.is_disabled("Undo")
 }

@@ -27,12 +27,15 @@ pub var in_hand: Kind? = none
 pub var selected: Int? = none
 
 // A drag is a trial, which shows each change as it's made, and is then kept as one step or dropped.
-pub var before_trial: Mobile? = none
+// `pointer` is the one that's dragging a piece. A slider's trial has none.
+pub data Trial { before: Mobile, pointer: Int? = none }
+
+pub var trial: Trial? = none
 
 pub live day = Day(@mobile)
 pub live report = Report(@day)
 pub live is_passed = @lesson.is_passed(@report)
-pub live is_trying = @before_trial is not none
+pub live is_trying = @trial is not none
 pub live can_undo = @history.can_undo()
 pub live can_redo = @history.can_redo()
 
@@ -52,7 +55,7 @@ fn save() {
 // Undo would erase what the other tab did, so the history goes.
 fn follow_other_tab() {
   theirs = @progress.mobile_for(@lesson)
-  if theirs == (@before_trial else @mobile) { return }
+  if theirs == (@trial?.before else @mobile) { return }
   drop_trial()
   put_down()
   @mobile = theirs
@@ -135,22 +138,27 @@ pub fn change_to(take changed: Mobile) {
   keep_trial()
 }
 
+pub fn start_drag(at: Int, pointer: Int) {
+  select(at)
+  @trial = Trial { before: @mobile, pointer }
+}
+
 pub fn try_out(take changed: Mobile) {
-  if not @is_trying { @before_trial = @mobile }
+  if not @is_trying { @trial = Trial { before: @mobile } }
   if changed != @mobile { @mobile = changed }
 }
 
 pub fn keep_trial() {
-  before = @before_trial else return
-  @before_trial = none
+  before = @trial?.before else return
+  @trial = none
   if before == @mobile { return }
   @history.record(before)
   save()
 }
 
 pub fn drop_trial() {
-  @mobile = @before_trial else return
-  @before_trial = none
+  @mobile = @trial?.before else return
+  @trial = none
 }
 
 pub fn undo() {
