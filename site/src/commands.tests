@@ -52,3 +52,17 @@ test "the help opens and closes" {
   tab.press("escape")
   expect not tab.is_visible("Back to the sky")
 }
+
+test "Space selects the piece that has the focus, so Delete takes down that one" {
+  tab = open_lesson("A Branch")
+  tab.press_in("Cell", "enter")
+  tab.press_in("Garden", "space")
+  tab.press("delete")
+  expect tab.count(css(".piece.cell")) == 1 and tab.count(css(".piece.garden")) == 0
+}
+
+test "the keyboard can find out what harmony means" {
+  tab = open_lesson("A Branch")
+  tab.press("?")
+  expect tab.has_text(css(".help"), "The share of all four offices that the residents keep")
+}
