@@ -66,3 +66,26 @@ test "the keyboard can find out what harmony means" {
   tab.press("?")
   expect tab.has_text(css(".help"), "The share of all four offices that the residents keep")
 }
+
+test "all that's drawn as a button answers both Enter and Space" {
+  key = each("enter", "space")
+  tab = open_lesson("A Branch")
+  tab.click("Hang a stone")
+  expect tab.count(css("[role=button]")) == tab.count(css(".piece, .hook"))
+  tab.press_in("Hang it under Cell", key)
+  for name in ["Beam", "Cell", "Garden", "Stone"] {
+    tab.press_in(name, key)
+    expect tab.texts(css("h3")) == [name]
+  }
+}
+
+// A lesson's tooltip is its title, which shows as soon as the arrow keys reach its tab.
+test "every tooltip is on a button, or else the help repeats it" {
+  tab = open_lesson("A Branch")
+  tab.press_in("Beam", "enter")
+  out_of_reach = css("[data-tip]:not(button, [role=tab] *)")
+  expect tab.count(out_of_reach) == 1
+  tip = tab.attribute(out_of_reach, "data-tip") else panic("it has a tip")
+  tab.press("?")
+  expect tab.has_text(css(".help"), tip)
+}
