@@ -64,6 +64,7 @@ pub view Help() {
           <strong>"The day. "</strong>
           "It always begins at 07:00, with everyone in bed. Each change that you make replays it up to the hour on the clock. If there's no room for an office, it's spent at home."
         </p>
+        <p><strong>"Harmony. "</strong>"The share of all four offices that the residents keep."</p>
       </div>
       <div class="stack">
         <shortcuts.Sheet commands={commands}/>

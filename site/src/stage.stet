@@ -93,6 +93,7 @@ view HungPiece(at: Int, pose: Pose) {
     on.click={if event.click_count == 0 { workshop.select(at) }}
     on.keydown={pointer.press_key(at, event)}
     on.keydown.enter={workshop.select(at)}
+    on.keydown.space.prevent={workshop.select(at)}
   >
     <Grip piece={piece}/>
     if piece.kind == :beam {
