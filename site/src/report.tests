@@ -135,3 +135,15 @@ test "the chart agrees with every minute of the day" (seed: Int) {
     expect bridge.crossings == crossings.filter(it => it.0 == bridge.link).map(it => it.1)
   }
 }
+
+// A resident here is still going to and fro when the day ends.
+test "a bridge that forms as the day ends isn't said to stand from 07:00 to 07:00" {
+  report = report_for(
+    "beam.kite.100.764.55_beam.right0.100.550.54_cell.left1.917_cell.left0.958_cell.under2.100_"
+      + "garden.right1.880_refectory.under3.130_cell.under5.115_garden.under6.572"
+  )
+
+  for bridge in report.bridges {
+    expect bridge.stands.all(stretch => stretch.from < day_length)
+  }
+}
