@@ -8,7 +8,7 @@ import ./pose { Point, degrees }
 import ./residents { Resident }
 
 // The minutes from `from` up to, but not including, `to`.
-pub data Stretch<T> { from: Int, to: Int, state: T }
+pub data Stretch<T> { from: Int, to: Int, state: T } where from < to
 
 pub type Activity = settled(Kind) | walking | waiting
 
