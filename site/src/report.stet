@@ -95,6 +95,8 @@ fn bridge_diary(day: Day, changes: [Int], link: Link) -> BridgeDiary {
 fn stretches<T: Equal + Copy + Owned>(changes: [Int], state_at: fn(Int) -> T) -> List<Stretch<T>> {
   var found = List<Stretch<T>>()
   for minute in changes {
+    // The last scene is the next morning's bell, which has no minute on the chart.
+    if minute >= day_length { break }
     state = state_at(minute)
     if not found.is_empty() {
       edit latest = found[found.size - 1]
