@@ -25,6 +25,8 @@ pub type Day { pub readonly mobile: Mobile, pub readonly scenes: List<Frozen<Sce
   }
 
 pub fn Day.new(mobile: Mobile) -> Day {
+  claim result.mobile == mobile
+
   var scenes = [Frozen.of(Scene.at_dawn(mobile))].list()
   var is_still = false
   for minute in 0..day_length {

@@ -24,7 +24,12 @@ pub data Snapshot {
   misses: List<Crossway>,
 }
 
-pub fn minute_of(time: F64) -> Int { time.floor().to_int_clamped(0, day_length) }
+pub fn minute_of(time: F64) -> Int {
+  // The claims below rely on this to say which minute is on show.
+  claim if 0.0 <= time <= 1440.0 { F64(result) == time.floor() }
+
+  time.floor().to_int_clamped(0, day_length)
+}
 
 // `sway` is added to the leans of as many pieces as it covers.
 pub fn Snapshot.new(day: Day, time: F64, sway: [Int]) -> Snapshot {
