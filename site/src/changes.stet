@@ -19,6 +19,16 @@ pub fn with_piece(mobile: Mobile, piece: Piece) -> Mobile {
   claim if succeeds { result.burden() == mobile.burden() + piece.kind.burden() }
   claim if succeeds and mobile.is_free(piece.hook) { result.pieces == mobile.pieces + [piece] }
 
+  // Under a beam that's inserted, every piece keeps its settings, and all but one their hooks.
+  claim if succeeds and mobile.piece_on(piece.hook) is some(taken) {
+    result.pieces.size == mobile.pieces.size + 1
+      and result.pieces[taken] == piece
+      and every was, other in mobile.pieces {
+        hook: Hook = if was == taken { :left(taken) } else { hook_after(other.hook, taken) }
+        result.pieces[position_after(was, taken)] == Piece { ..other, hook }
+      }
+  }
+
   // On any hook that's offered for it, a piece is refused exactly when it's too heavy.
   spec is_offered = mobile.is_free(piece.hook)
     or (piece.kind == :beam and any other in mobile.pieces { other.hook == piece.hook })
@@ -32,6 +42,20 @@ pub fn with_piece(mobile: Mobile, piece: Piece) -> Mobile {
   pieces[at].hook = :left(at)
   pieces.insert(at, piece)
   Mobile.of(mobile.lift, pieces)
+}
+
+// Where a piece is in the mobile, once a beam has been inserted at another position.
+spec fn position_after(at: Int, inserted: Int) -> Int {
+  if at < inserted { at } else { at + 1 }
+}
+
+spec fn hook_after(hook: Hook, inserted: Int) -> Hook {
+  match hook {
+    :kite => :kite
+    :left(at) => :left(position_after(at, inserted))
+    :right(at) => :right(position_after(at, inserted))
+    :under(at) => :under(position_after(at, inserted))
+  }
 }
 
 // Takes a piece down, with everything that hangs from it.

@@ -1,4 +1,5 @@
 import ./mobile { Refusal }
+import ./monasteries { wild_monastery }
 import ./scene { Scene }
 
 fn branching(lift: Int = 9000) -> Mobile {
@@ -64,3 +65,28 @@ test "a setting stops at its limits" {
 
 // The right end bears 960 of 2,000 kg while both are in bed, and 1,080 once they're in the garden.
 expect levelest_knot(branching(), 0, [1, 1]) == 48 and levelest_knot(branching(), 0, [4, 4]) == 54
+
+// The way down to a piece from the kite, which doesn't depend on how the pieces are numbered.
+fn path_to(mobile: Mobile, at: Int) -> Text {
+  match mobile.pieces[at].hook {
+    :kite => ""
+    :left(holder) => path_to(mobile, holder) + "l"
+    :right(holder) => path_to(mobile, holder) + "r"
+    :under(holder) => path_to(mobile, holder) + "u"
+  }
+}
+
+fn by_path(mobile: Mobile) -> List<(Text, Piece)> {
+  List.filled_by(mobile.pieces.size, at => {
+    (path_to(mobile, at), Piece { ..mobile.pieces[at], hook: :kite })
+  })
+}
+
+test "what isn't taken down keeps its place and its settings" (steps: List<(Piece, u8)>) {
+  mobile = wild_monastery(steps)
+  before = by_path(mobile)
+  for at, unwanted in before {
+    expect by_path(without_piece(mobile, at))
+      == before.filter(other => not other.0.starts_with(unwanted.0))
+  }
+}

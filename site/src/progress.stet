@@ -29,6 +29,13 @@ pub fn Progress.has_passed(self, lesson: Lesson) -> Bool {
 
 // A lesson that has been passed stays passed, whatever is done to its monastery afterward.
 pub fn Progress.record(edit self, lesson: Lesson, mobile: Mobile, passes: Bool) {
+  // Saving one lesson's work leaves every other's as it was.
+  claim every draft: Draft {
+    if draft.lesson != lesson { @drafts.has(draft) == (old @drafts).has(draft) }
+  }
+
+  claim @has_passed(lesson) == (passes or old @has_passed(lesson))
+
   is_passed = passes or @has_passed(lesson)
   @drafts.retain(draft => draft.lesson != lesson)
   @drafts.push(Draft { lesson, plan: plan_of(mobile), is_passed })
