@@ -16,14 +16,36 @@ tried only in Chromium.
     stet prove          # proves the claims
     stet release        # writes the site to site/dist
 
+## Questions for the owner
+
+The brief doesn't settle these. Each says what the page does today, and then the alternative.
+
+1. **Should residents give up on a bridge that their own weight closes?** In about one drawn
+   monastery in 750 they go to and fro until the next bell, since each crossing opens a way behind
+   them. They could wait instead, but then sometimes beside a way that stands. See the night in
+   `/?plan=beam.kite.100.658.57_cell.left0.989_cell.under1.142_beam.right0.100.460.51_tower.left3.358_tower.right3.346`.
+2. **Should a stone between two doorways block their bridge?** Residents walk through it, as in
+   `/?plan=beam.kite.200.700.63_cell.left0.500_beam.right0.100.450.74_stone.left2.610_garden.right2.380`.
+   It could block the bridge, or count as rooms that knock.
+3. **Is queuing for a bridge waiting?** The chart shows it as walking, and keeps red for a missing
+   bridge. It could have a color of its own.
+4. **Should Undo outlast a reload or a change of lesson?** It doesn't, so "Start over" and "Take it
+   down" then become final, and neither asks first. Each lesson's history could be saved.
+5. **Should a friend's monastery be remembered as it was sent?** "Start over" empties that sky, and
+   its "passed" mark stays when another link replaces it. Each link could have a sky of its own.
+6. **Should saving be sturdier?** A browser that's killed can lose its last minute of work. And a
+   saved plan that can't be hung, as after a change to the weights, silently gives way to the
+   lesson's start, and is overwritten at the next change. The page could save in Stet's `:unsent`
+   area, and warn of such a plan and keep it.
+
 ## Using it
 
 - Pick a piece from the tray, and then a hook. A beam can also go on a hook that's in use.
 - Drag a piece up or down to change its rope. Sideways, a beam slides through its knot, and a room
   stretches the beam that holds it. The sliders and the arrow keys do the same.
-- The chart shows the whole day, with red wherever someone waits. Press it to go to that hour.
-- A link, or "Show me one way", asks before it replaces a monastery that would be lost. Undo goes
-  back only as far as the last reload or change of lesson.
+- The chart shows the whole day, with red wherever someone waits for a bridge to form. Press it to
+  go to that hour.
+- A link, or "Show me one way", asks before it replaces a monastery that would be lost.
 - Press `?` for the rules and the shortcuts.
 
 ## Its rules
@@ -56,6 +78,9 @@ of its day. The day's claims are in day.stet, and rules.stet spells them out.
   leave the lift as it was, and a lesson's start, solution and saved work have that lesson's lift.
   Taking a piece down sheds exactly its weight and that of what hangs from it. Every piece hangs
   from a real hook, and no two share one.
+- **The player's work** (changes.stet, progress.stet). Hanging or adjusting a piece leaves every
+  other's settings and hook as they were, except that what hung where a beam is inserted moves to
+  its left end. Recording one lesson's work leaves the others', and a passed lesson stays passed.
 - **The residents.** The day begins with two at home in each cell. Nobody appears or vanishes, and
   everyone is in a real room or on a bridge.
 - **The ropes** (loads.stet). Each rope's load is the weight of the pieces and people below it, with
@@ -71,7 +96,8 @@ of its day. The day's claims are in day.stet, and rules.stet spells them out.
 - **Setting out** (routes.stet). Someone in the right room for the hour stays there. Anyone else who
   has a way through by bridges that stand makes for one with the fewest, and is never marked as
   waiting. If nobody in the room is nearer to its doorway, they get nearer. Once there they set out,
-  unless the bridge is in use or the mobile is held. Nobody waits at a bridge that stands.
+  unless the bridge is in use or the mobile is held. Nobody is marked as waiting at a bridge that
+  stands, though they may queue there.
 - **What's handed to the picture** (snapshot.stet). Its loads are that minute's, and its bridges are
   exactly those that stand. Even between two minutes, nobody is on a bridge whose ends are too far
   apart. That leaves out the swing after a piece is hung, when nobody is shown.
@@ -88,12 +114,14 @@ Where the proofs stop:
 
 - That the page's monastery always has the open lesson's lift, through Undo and links too. That's
   checked after each event of the page's tests.
+- The tray's own refusal of a piece that's too heavy, which comes before a hook is chosen.
 - Where residents go when there's no way through, how fast they walk, and where they stand and sit.
-- Which hooks the other pieces end up on when a beam is inserted or a piece is taken down, how far a
-  drag moves a piece, and that a plan reads back as it was written.
+- That the other pieces keep their hooks and settings when one is taken down, how far a drag moves a
+  piece, and that a plan reads back as it was written.
 - The day's report, rooms that knock, and the goals. Every lesson has a solution that passes.
 - All that the page shows and does: the drawing, the figures, the chart, dragging, Undo, saving and
-  links. Between two minutes, the picture is a blend of both. The bell's sound isn't tested.
+  links. Between two minutes, the picture is a blend of both, unless that would part a bridge under
+  someone. The bell's sound isn't tested.
 
 The tests draw monasteries of any shape, with stacked rooms, towers and stones (monasteries.tests).
 slow/mistakes.txt lists mistakes that a test or a proof has to catch. The gate doesn't run
