@@ -207,3 +207,33 @@ snapshot | test snapshot | the beams jump from minute to minute
 clock | test workshop | a day that strands someone comes round again
 - @time = if @stranded > 0 {
 + @time = if @stranded > 9 {
+
+snapshot | prove Snapshot.new | a bridge is drawn parting under its resident
+- if drops_nobody { blended }
++ if drops_nobody or part > 0.0 { blended }
+
+snapshot | prove minute_of | the minute on show is rounded up
+- time.floor().to_int_clamped
++ time.ceil().to_int_clamped
+
+camera | test camera | the picture leaves out a beam's raised end
+- F64(spot.y - rise)
++ F64(spot.y - rise * 0)
+
+# The player's work.
+
+changes | prove with_piece | inserting a beam resets every rope
+- Piece { ..piece, hook }
++ Piece { kind: piece.kind, hook }
+
+changes | test changes | taking a piece down resets every rope
+- rehooked(piece, holder => new_positions
++ rehooked(Piece { ..piece, rope: 200 }, holder => new_positions
+
+progress | prove Progress.record | saving drops the work of lessons that aren't passed
+- draft => draft.lesson != lesson)
++ draft => draft.lesson != lesson and draft.is_passed)
+
+workshop | test progress | a link replaces a friend's copy without asking
+- if @mobile != @lesson.start() and
++ if @lesson != :visit and @mobile != @lesson.start() and
