@@ -57,7 +57,9 @@ pub view LessonPanel() {
         }
       </div>
     } else if @lesson.solution() is some(solution) {
-      <button class="link" on.click={workshop.offer(solution, "a solution")}>"Show me one way"</button>
+      <button class="link" on.click={workshop.offer(solution, "a solution")}>
+        "Show me one way"
+      </button>
     }
   </tabs.Panel>
 }
