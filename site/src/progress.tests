@@ -85,3 +85,12 @@ test "looking around, and agreeing to nothing, loses none of the player's work" 
     expect tab.texts(css("output")) == [rope]
   }
 }
+
+test "\"Start over\" doesn't by itself cost the player their monastery" {
+  tab = open_lesson("Open Sky")
+  tab.click("Hang a cell")
+  tab.click("Hang it from the kite")
+  tab.click("Start over")
+  tab.reload()
+  expect tab.count(css(".piece")) == 1
+}
