@@ -7,3 +7,11 @@ pub fn open_lesson(title: Str) -> BrowserTab {
   tab.click("Pause")
   tab
 }
+
+// The plan in the link that "Share" gives.
+pub fn plan_on_show(tab: BrowserTab) -> Text {
+  tab.click("Share")
+  link = tab.value("Link")
+  tab.click("Done")
+  link.cut_text("?plan=").1 else panic("the link has a plan")
+}

@@ -1,5 +1,5 @@
 import test_tabs { css, open_tab }
-import ./helpers { open_lesson }
+import ./helpers { open_lesson, plan_on_show }
 
 with test_tabs
 
@@ -93,4 +93,25 @@ test "\"Start over\" doesn't by itself cost the player their monastery" {
   tab.click("Start over")
   tab.reload()
   expect tab.count(css(".piece")) == 1
+}
+
+// The reload leaves nothing to undo, so no button here has any reason to change the monastery.
+test "no button of the toolbar or the lesson replaces the player's work unless they agree" {
+  set_time_limit(180s)
+  title = each("The Old House", "A Branch", "A Friend's Monastery")
+  tab = open_tab("/?plan=beam.kite.200.800.50")
+  tab.click(title)
+  tab.press_in(css("#piece-0"), "down")
+  work = plan_on_show(tab)
+  tab.reload()
+
+  buttons = "{each(".toolbar", ".lesson")} button"
+  for number in 1..=tab.count(css(buttons)) {
+    button = css("{buttons}:nth-of-type({number})")
+    if tab.is_disabled(button) { continue }
+    tab.click(button)
+    tab.press("escape")
+    tab.click(css("[role=tab]", showing: title))
+    expect plan_on_show(tab) == work
+  }
 }
