@@ -45,7 +45,9 @@ The brief doesn't settle these. Each says what the page does today, and then the
   stretches the beam that holds it. The sliders and the arrow keys do the same.
 - The chart shows the whole day, with red wherever someone waits for a bridge to form. Press it to
   go to that hour.
-- A link, or "Show me one way", asks before it replaces a monastery that would be lost.
+- "Start over" asks whenever it would change the monastery. A link, or "Show me one way", asks
+  before it replaces a monastery that would be lost. Each is one step that Undo takes back. "Take it
+  down" doesn't ask.
 - Press `?` for the rules and the shortcuts.
 
 ## Its rules

@@ -235,5 +235,5 @@ progress | prove Progress.record | saving drops the work of lessons that aren't 
 + draft => draft.lesson != lesson and draft.is_passed)
 
 workshop | test progress | a link replaces a friend's copy without asking
-- if @mobile != @lesson.start() and
-+ if @lesson != :visit and @mobile != @lesson.start() and
+- has_nothing_to_lose = @mobile
++ has_nothing_to_lose = @lesson == :visit or @mobile

@@ -104,26 +104,32 @@ pub fn take_down() {
   replace_with(without_piece(@mobile, at))
 }
 
-pub fn start_over() { replace_with(@lesson.start()) }
+pub action start_over() {
+  skip if running
 
-// Hangs a monastery that the player didn't build. Undo doesn't outlast a reload or a change of
-// lesson, so they're asked first if there's anything to lose.
+  if @mobile == @lesson.start() or await agrees_to("Replace this monastery, and start over?") {
+    replace_with(@lesson.start())
+  }
+}
+
+// Hangs a monastery that the player didn't build. They're asked first if there's anything to lose.
 pub action offer(take other: Mobile, name: Text) {
   skip if running
 
-  if @mobile != @lesson.start() and @mobile != other {
-    agrees = await dialog.confirm(
-      "Replace this monastery with {name}?",
-      detail: "Undo can bring it back, but only until you leave this sky or reload the page.",
-      accept: "Replace it",
-      decline: "Keep it",
-      is_destructive: true,
-    )
-
-    if not agrees { return }
+  has_nothing_to_lose = @mobile == @lesson.start() or @mobile == other
+  if has_nothing_to_lose or await agrees_to("Replace this monastery with {name}?") {
+    replace_with(other)
   }
+}
 
-  replace_with(other)
+fn agrees_to(question: Str) -> Bool {
+  await dialog.confirm(
+    question,
+    detail: "Undo can bring it back, but only until you leave this sky or reload the page.",
+    accept: "Replace it",
+    decline: "Keep it",
+    is_destructive: true,
+  )
 }
 
 fn replace_with(take other: Mobile) {

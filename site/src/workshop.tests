@@ -1,4 +1,4 @@
-import test_tabs { BrowserTab, css, wait }
+import test_tabs { BrowserTab, css, role, wait }
 import ./helpers { open_lesson }
 
 with test_tabs
@@ -85,4 +85,31 @@ test "a solution replaces the player's attempt only if they agree" {
   tab.click("Show me one way")
   tab.click("Replace it")
   expect tab.count(css(".piece")) == 5 and tab.is_visible("Gracefully hung.")
+}
+
+test "declining to start over changes nothing, and agreeing is one step to undo" {
+  tab = open_lesson("A Branch")
+  tab.press_in("Garden", "down")
+  tab.press_in("Garden", "down")
+  before = tab.screen()
+  tab.click("Start over")
+  if each(true, false) { tab.click("Keep it") } else { tab.press("escape") }
+  expect tab.screen() == before
+
+  tab.click("Start over")
+  tab.click("Replace it")
+  tab.press_in("Garden", "enter")
+  expect tab.texts(css("output")) == ["5.7 m"]
+  tab.click("Undo")
+  tab.press_in("Garden", "enter")
+  expect tab.texts(css("output")) == ["5.9 m"]
+}
+
+test "starting over asks nothing, and makes no step, if it would change nothing" {
+  tab = open_lesson("A Branch")
+  tab.click("Start over")
+  expect not tab.is_visible(role(:dialog)) and tab.is_disabled("Undo")
+  tab.press_in("Garden", "down")
+  tab.click("Start over")
+  expect tab.is_visible(role(:dialog))
 }
