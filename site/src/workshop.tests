@@ -113,3 +113,38 @@ test "starting over asks nothing, and makes no step, if it would change nothing"
   tab.click("Start over")
   expect tab.is_visible(role(:dialog))
 }
+
+test "starting over can be undone after a visit to another sky" {
+  tab = open_lesson("Open Sky")
+  tab.click("Hang a cell")
+  tab.click("Hang it from the kite")
+  tab.click("Start over")
+  tab.click("Keep it")
+  tab.reload()
+  expect tab.count(css(".piece.cell")) == 1
+  tab.click("Start over")
+  tab.click("Replace it")
+  expect tab.count(css(".piece")) == 0
+  tab.click("A Branch")
+  tab.click("Open Sky")
+  expect tab.is_enabled("Undo")
+  tab.click("Undo")
+  expect tab.count(css(".piece.cell")) == 1
+}
+
+test "each sky keeps its own Undo and Redo, until a reload" {
+  tab = open_lesson("A Branch")
+  tab.press_in("Garden", "enter")
+  tab.click("Take it down")
+  for (button, pieces) in [("Undo", 3), ("Redo", 2)] {
+    tab.click("The Tide")
+    expect tab.is_disabled("Undo") and tab.is_disabled("Redo")
+    tab.click("A Branch")
+    expect tab.is_enabled(button)
+    tab.click(button)
+    expect tab.count(css(".piece")) == pieces
+  }
+
+  tab.reload()
+  expect tab.count(css(".piece")) == 2 and tab.is_disabled("Undo") and tab.is_disabled("Redo")
+}
