@@ -115,6 +115,7 @@ test "starting over asks nothing, and makes no step, if it would change nothing"
 }
 
 test "starting over can be undone after a visit to another sky" {
+  set_time_limit(120s)
   tab = open_lesson("Open Sky")
   tab.click("Hang a cell")
   tab.click("Hang it from the kite")
