@@ -48,6 +48,9 @@ The brief doesn't settle these. Each says what the page does today, and then the
 - "Start over" asks whenever it would change the monastery. A link, or "Show me one way", asks
   before it replaces a monastery that would be lost. Each is one step that Undo takes back. "Take it
   down" doesn't ask.
+- Each sky keeps its own Undo and Redo, of up to 1,000 steps, while you visit others. They end when
+  the page is reloaded, as it is by opening a link, or when another tab changes that sky's
+  monastery.
 - Press `?` for the rules and the shortcuts.
 
 ## Its rules

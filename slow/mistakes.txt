@@ -59,8 +59,8 @@ sharing | test sharing | a link gets a kite of its own
 + 99_000)
 
 workshop | test workshop | Undo brings back another lesson's monastery
-- @mobile = @progress.mobile_for(chosen)\n  @history.clear()
-+ @mobile = @progress.mobile_for(chosen)
+- ?.history else undo.History<Mobile>.new()
++ ?.history else @history
 
 # The ropes and the beams.
 

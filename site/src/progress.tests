@@ -115,3 +115,38 @@ test "no button of the toolbar or the lesson replaces the player's work unless t
     expect plan_on_show(tab) == work
   }
 }
+
+test "a change in another tab ends the Undo of a sky that isn't on show" {
+  first = open_lesson("A Branch")
+  first.press_in("Garden", "enter")
+  first.click("Take it down")
+  first.click("The Tide")
+  second = open_lesson("A Branch")
+  second.press_in("Hang a stone", "enter")
+  second.press_in("Hang it under Cell", "enter")
+  first.click("A Branch")
+  expect plan_on_show(first) == "beam.kite.200.800.55_cell.left0.600_stone.under1.100"
+  expect first.is_disabled("Undo")
+}
+
+test "so does a change that this tab slept through" {
+  tab = open_lesson("A Branch")
+  tab.press_in("Garden", "down")
+  tab.click("The Tide")
+  saved = `{"latest":"branch","drafts":[{"lesson":"branch","plan":"cell.kite.200"}]}`
+  tab.store(:local, "hanging-monastery", saved, is_heard: false)
+  tab.click("A Branch")
+  expect plan_on_show(tab) == "cell.kite.200" and tab.is_disabled("Undo")
+}
+
+test "a sky keeps its Undo when the browser has no room to save" {
+  tab = open_lesson("A Branch")
+  tab.set_storage_full(true)
+  tab.press_in("Garden", "enter")
+  tab.click("Take it down")
+  tab.click("The Tide")
+  tab.click("A Branch")
+  expect tab.count(css(".piece")) == 2
+  tab.click("Undo")
+  expect tab.count(css(".piece")) == 3
+}

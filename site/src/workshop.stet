@@ -19,6 +19,11 @@ pub var lesson = @saved.value.latest
 pub var mobile = @saved.value.mobile_for(@lesson)
 var history = undo.History<Mobile>.new()
 
+// The history of each other sky that the player has been to, with the monastery that it leads to.
+data SetAside { mobile: Mobile, history: undo.History<Mobile> }
+
+var set_aside = Map<Lesson, SetAside>()
+
 // Whatever the player does, the kite on show is the lesson's own.
 tested claim @mobile.lift == @lesson.lift
 
@@ -41,9 +46,10 @@ pub live can_redo = @history.can_redo()
 
 pub fn open(chosen: Lesson) {
   put_down()
+  @set_aside[@lesson] = SetAside { mobile: @mobile, history: @history }
   @lesson = chosen
   @mobile = @progress.mobile_for(chosen)
-  @history.clear()
+  @history = @set_aside.swap_remove(chosen)?.history else undo.History<Mobile>.new()
   @saved.change(it => it.latest = chosen)
 }
 
@@ -52,8 +58,9 @@ fn save() {
   @saved.change(it => it.record(this_lesson, this_mobile, passes))
 }
 
-// Undo would erase what the other tab did, so the history goes.
+// Undo would erase what the other tab did, so each sky that it changed loses its history.
 fn follow_other_tab() {
+  @set_aside.retain((sky, left) => left.mobile == @progress.mobile_for(sky))
   theirs = @progress.mobile_for(@lesson)
   if theirs == (@trial?.before else @mobile) { return }
   drop_trial()
@@ -125,7 +132,8 @@ pub action offer(take other: Mobile, name: Text) {
 fn agrees_to(question: Str) -> Bool {
   await dialog.confirm(
     question,
-    detail: "Undo can bring it back, but only until you leave this sky or reload the page.",
+    detail: "Undo can bring it back, but not once this page is reloaded or closed, or another tab "
+      + "changes this sky.",
     accept: "Replace it",
     decline: "Keep it",
     is_destructive: true,
