@@ -1,5 +1,5 @@
-import test_tabs { css, open_tab }
-import ./helpers { open_lesson }
+import test_tabs { css, open_tab, role }
+import ./helpers { open_lesson, plan_on_show }
 
 with test_tabs
 
@@ -53,4 +53,18 @@ test "a second link replaces the first if the player agrees, and Undo takes that
   // A link to what's there already has nothing to replace.
   tab.visit(branch_link)
   expect not tab.is_visible("Replace it")
+}
+
+test "a friend's monastery starts over as it was sent, and a declined link doesn't count" {
+  tab = open_tab(branch_link)
+  tab.press_in("Garden", "enter")
+  tab.click("Take it down")
+  tab.visit("/?plan=cell.kite.200")
+  tab.click("Keep it")
+  tab.reload()
+  tab.click("Start over")
+  tab.click("Replace it")
+  expect tab.count(css(".piece")) == 3 and "/?plan={plan_on_show(tab)}" == branch_link
+  tab.click("Start over")
+  expect not tab.is_visible(role(:dialog)) and "/?plan={plan_on_show(tab)}" == branch_link
 }
