@@ -1,6 +1,6 @@
 // A player wanders among the skies in two tabs, and the page is compared with a plain model of what
-// each sky holds, and of what Undo and Redo would bring back.
-import random
+// each sky holds, and of what Undo, Redo and "Start over" would bring back.
+import random { Rng }
 import test_tabs { BrowserTab, css, open_tab, role }
 import ./helpers { plan_on_show }
 
@@ -13,21 +13,33 @@ table Sky | title: Str             | lift: Str | start: Str {
   friend  | "A Friend's Monastery" | "12,000"  | ""
 }
 
-type Move = go_to(Sky) | build | undo | redo | start_over(agrees: Bool) | reload | change_tabs
+const links: List<Text> = ["cell.kite.200", "stone.kite.200", ""]
+
+type Move =
+  | go_to(Sky)
+  | build
+  | undo
+  | redo
+  | start_over(agrees: Bool)
+  | open_link(agrees: Bool)
+  | reload
+  | change_tabs
 
 // Some are listed twice, so that steps pile up and are taken back.
 const moves: List<Move> = [
   :go_to(:bridge), :go_to(:open), :go_to(:friend), :go_to(:bridge), :go_to(:open), :go_to(:friend),
   :build, :build, :build, :undo, :undo, :undo, :redo, :redo, :start_over(true), :start_over(false),
-  :reload, :change_tabs,
+  :start_over(true), :open_link(true), :open_link(false), :reload, :change_tabs,
 ]
 
 // The plans that Undo and Redo would bring back, with the nearest last.
 data Steps { back: List<Text> = [], forward: List<Text> = [] }
 
-// `steps` and `plans` have an entry for each sky.
+// `steps`, like the model's `plans`, has an entry for each sky.
 data Seat { tab: BrowserTab, sky: Sky, steps: List<Steps> = List.filled(3, Steps {}) }
-data Model { here: Seat, there: Seat, plans: List<Text>, latest: Sky }
+
+// `sent` is the plan in the last link that wasn't declined.
+data Model { here: Seat, there: Seat, plans: List<Text>, latest: Sky, sent: Text }
 
 fn Model.plan(self) -> Text { @plans[Int(@here.sky)] }
 
@@ -37,7 +49,7 @@ fn Model.show(edit self, plan: Str) {
   @there.steps[Int(@here.sky)] = Steps {}
 }
 
-fn Model.change_to(edit self, plan: Str) {
+fn Model.change_to(edit self, take plan: Text) {
   before = @plan()
   if plan == before { return }
   edit steps = @here.steps[Int(@here.sky)]
@@ -56,7 +68,7 @@ fn answer(tab: BrowserTab, is_asked: Bool, agrees: Bool) -> Bool {
   agrees or not is_asked
 }
 
-fn Model.make(edit self, move: Move) {
+fn Model.make(edit self, move: Move, edit rng: Rng) {
   (tab, at, plan) = (@here.tab, Int(@here.sky), @plan())
   match move {
     :go_to(sky) => {
@@ -88,9 +100,18 @@ fn Model.make(edit self, move: Move) {
       @show(later)
     }
     :start_over(agrees) => {
-      start = @here.sky.start
+      start = if @here.sky == :friend { @sent } else { @here.sky.start }
       tab.click("Start over")
       if answer(tab, plan != start, agrees) { @change_to(start) }
+    }
+    :open_link(agrees) => {
+      link = links[rng.below(links.size)]
+      tab.visit("/?plan={link}")
+      @here = Seat { tab, sky: :friend }
+      @latest = :friend
+      if not answer(tab, not @plan().is_empty() and @plan() != link, agrees) { return }
+      @change_to(link)
+      @sent = link
     }
     :reload => {
       tab.reload()
@@ -113,17 +134,18 @@ test "every sky has the monastery, the Undo and the Redo that the model gives it
   var rng = random.new(each(0..8))
 
   // The friend's sky is only offered once there has been a link.
-  sent = "cell.kite.200"
+  sent = links[0]
   open_tab("/?plan={sent}").close()
   var model = Model {
     here: Seat { tab: open_tab("/"), sky: :friend },
     there: Seat { tab: open_tab("/"), sky: :friend },
     plans: [Sky.bridge.start, Sky.open.start, sent],
     latest: :friend,
+    sent,
   }
 
   for _ in 0..100 {
-    model.make(moves[rng.below(moves.size)])
+    model.make(moves[rng.below(moves.size)], edit rng)
     model.check()
   }
 }
