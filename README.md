@@ -51,6 +51,9 @@ The brief doesn't settle these. Each says what the page does today, and then the
 - Each sky keeps its own Undo and Redo, of up to 1,000 steps, while you visit others. They end when
   the page is reloaded, as it is by opening a link, or when another tab changes that sky's
   monastery.
+- A link's monastery goes in a sky of its own. There, "Start over" goes back to the last link that
+  you opened and didn't decline, whatever you've undone since. Leaving its question unanswered
+  counts as declining. Work that was saved before links were kept starts over to an empty sky.
 - Press `?` for the rules and the shortcuts.
 
 ## Its rules

@@ -7,7 +7,6 @@ import ./lessons { Lesson }
 import ./plans { mobile_from, plan_of }
 import ./workshop
 
-// A friend's monastery gets a sky of its own, so that it replaces no lesson's work.
 task open_link {
   plan = router.query("plan") else return
 
@@ -16,8 +15,7 @@ task open_link {
   mobile = mobile_from(plan, Lesson.visit.lift)
     else return toasts.show("That link doesn't hold a monastery that can be hung.", kind: :warning)
 
-  workshop.open(:visit)
-  workshop.offer(mobile, "the one in the link")
+  workshop.offer_link(mobile)
 }
 
 pub view ShareDialog(on.close) {

@@ -68,3 +68,41 @@ test "a friend's monastery starts over as it was sent, and a declined link doesn
   tab.click("Start over")
   expect not tab.is_visible(role(:dialog)) and "/?plan={plan_on_show(tab)}" == branch_link
 }
+
+test "Undo doesn't change which link the sky starts over to" {
+  tab = open_tab(branch_link)
+  tab.visit("/?plan=cell.kite.200")
+  tab.click("Replace it")
+  tab.click("Undo")
+  tab.click("Start over")
+  tab.click("Replace it")
+  expect plan_on_show(tab) == "cell.kite.200"
+}
+
+test "a link that's opened in another tab while the page asks is the one to start over to" {
+  first = open_tab(branch_link)
+  first.press_in("Cell", "down")
+  first.click("Start over")
+  open_tab("/?plan=cell.kite.200").click("Replace it")
+  first.click("Replace it")
+  expect plan_on_show(first) == "cell.kite.200"
+}
+
+test "a friend's monastery that was saved without its link opens, and starts over to nothing" {
+  tab = open_tab("/")
+  saved = `{"latest":"visit","drafts":[{"lesson":"visit","plan":"cell.kite.200"}]}`
+  tab.store(:local, "hanging-monastery", saved)
+  tab.reload()
+  expect plan_on_show(tab) == "cell.kite.200"
+  tab.click("Start over")
+  tab.click("Replace it")
+  expect tab.count(css(".piece")) == 0
+}
+
+test "a friend's copy that can't be hung gives way to the one that was sent" {
+  tab = open_tab("/")
+  saved = `{"latest":"visit","drafts":[{"lesson":"visit","plan":"barn"}],"sent":"cell.kite.200"}`
+  tab.store(:local, "hanging-monastery", saved)
+  tab.reload()
+  expect plan_on_show(tab) == "cell.kite.200"
+}

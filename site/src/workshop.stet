@@ -37,6 +37,8 @@ pub data Trial { before: Mobile, pointer: Int? = none }
 
 pub var trial: Trial? = none
 
+live start = @progress.start_of(@lesson)
+
 pub live day = Day(@mobile)
 pub live report = Report(@day)
 pub live is_passed = @lesson.is_passed(@report)
@@ -114,19 +116,32 @@ pub fn take_down() {
 pub action start_over() {
   skip if running
 
-  if @mobile == @lesson.start() or await agrees_to("Replace this monastery, and start over?") {
-    replace_with(@lesson.start())
+  if @mobile == @start or await agrees_to("Replace this monastery, and start over?") {
+    replace_with(@start)
   }
 }
 
-// Hangs a monastery that the player didn't build. They're asked first if there's anything to lose.
-pub action offer(take other: Mobile, name: Text) {
+pub action offer_solution(take solution: Mobile) {
   skip if running
 
+  if await may_hang(solution, "a solution") { replace_with(solution) }
+}
+
+// A friend's monastery gets a sky of its own, so that it replaces no lesson's work.
+pub action offer_link(take sent: Mobile) {
+  skip if running
+
+  open(:visit)
+  if not await may_hang(sent, "the one in the link") { return }
+  replace_with(sent)
+  @saved.change(it => it.receive(sent))
+}
+
+// The player is asked if there's anything to lose. An earlier link's monastery counts even if they
+// haven't changed it, so this looks at the lesson's own start, which for a friend's sky is empty.
+fn may_hang(other: Mobile, name: Str) -> Bool {
   has_nothing_to_lose = @mobile == @lesson.start() or @mobile == other
-  if has_nothing_to_lose or await agrees_to("Replace this monastery with {name}?") {
-    replace_with(other)
-  }
+  has_nothing_to_lose or await agrees_to("Replace this monastery with {name}?")
 }
 
 fn agrees_to(question: Str) -> Bool {
