@@ -106,3 +106,20 @@ test "a friend's copy that can't be hung gives way to the one that was sent" {
   tab.reload()
   expect plan_on_show(tab) == "cell.kite.200"
 }
+
+test "a link that doesn't pass takes the mark from the friend's sky, and from no other" {
+  tab = open_lesson("A Branch")
+  tab.click("Show me one way")
+  tab.click("The Old House")
+  tab.visit("/?plan={plan_on_show(tab)}")
+  marked = css("[role=tab]:has(.is-passed) .sr-only")
+  expect tab.texts(marked) == ["A Branch, passed", "A Friend's Monastery, passed"]
+  tab.visit("/?plan=cell.kite.200")
+  tab.click("Keep it")
+  expect tab.texts(marked) == ["A Branch, passed", "A Friend's Monastery, passed"]
+  tab.visit("/?plan=cell.kite.200")
+  tab.click("Replace it")
+  expect tab.texts(marked) == ["A Branch, passed"]
+  tab.reload()
+  expect tab.texts(marked) == ["A Branch, passed"]
+}
