@@ -1,5 +1,5 @@
 // A player wanders among the skies in two tabs, and the page is compared with a plain model of what
-// each sky holds, and of what Undo, Redo and "Start over" would bring back.
+// each sky holds, whether it's passed, and what Undo, Redo and "Start over" would bring back.
 import random { Rng }
 import test_tabs { BrowserTab, css, open_tab, role }
 import ./helpers { plan_on_show }
@@ -13,7 +13,16 @@ table Sky | title: Str             | lift: Str | start: Str {
   friend  | "A Friend's Monastery" | "12,000"  | ""
 }
 
-const links: List<Text> = ["cell.kite.200", "stone.kite.200", ""]
+// Only the last of these passes.
+const links: List<Text> = [
+  "cell.kite.200",
+  "stone.kite.200",
+  "",
+  "beam.kite.200.1230.56_beam.left0.230.750.69_cell.left1.300_tower.right1.290_"
+    + "beam.right0.180.800.33_refectory.left4.300_cell.under5.140_garden.right4.310",
+]
+
+const bridge_solution = "beam.kite.200.800.55_cell.left0.400_garden.right0.370"
 
 type Move =
   | go_to(Sky)
@@ -21,6 +30,7 @@ type Move =
   | undo
   | redo
   | start_over(agrees: Bool)
+  | see_solution(agrees: Bool)
   | open_link(agrees: Bool)
   | reload
   | change_tabs
@@ -29,7 +39,8 @@ type Move =
 const moves: List<Move> = [
   :go_to(:bridge), :go_to(:open), :go_to(:friend), :go_to(:bridge), :go_to(:open), :go_to(:friend),
   :build, :build, :build, :undo, :undo, :undo, :redo, :redo, :start_over(true), :start_over(false),
-  :start_over(true), :open_link(true), :open_link(false), :reload, :change_tabs,
+  :start_over(true), :see_solution(true), :see_solution(false), :open_link(true), :open_link(true),
+  :open_link(false), :reload, :change_tabs,
 ]
 
 // The plans that Undo and Redo would bring back, with the nearest last.
@@ -39,7 +50,14 @@ data Steps { back: List<Text> = [], forward: List<Text> = [] }
 data Seat { tab: BrowserTab, sky: Sky, steps: List<Steps> = List.filled(3, Steps {}) }
 
 // `sent` is the plan in the last link that wasn't declined.
-data Model { here: Seat, there: Seat, plans: List<Text>, latest: Sky, sent: Text }
+data Model {
+  here: Seat,
+  there: Seat,
+  plans: List<Text>,
+  latest: Sky,
+  sent: Text,
+  passed: Set<Sky> = Set(),
+}
 
 fn Model.plan(self) -> Text { @plans[Int(@here.sky)] }
 
@@ -104,6 +122,11 @@ fn Model.make(edit self, move: Move, edit rng: Rng) {
       tab.click("Start over")
       if answer(tab, plan != start, agrees) { @change_to(start) }
     }
+    :see_solution(agrees) => {
+      if not tab.is_visible("Show me one way") { return }
+      tab.click("Show me one way")
+      if answer(tab, plan != Sky.bridge.start, agrees) { @change_to(bridge_solution) }
+    }
     :open_link(agrees) => {
       link = links[rng.below(links.size)]
       tab.visit("/?plan={link}")
@@ -112,6 +135,7 @@ fn Model.make(edit self, move: Move, edit rng: Rng) {
       if not answer(tab, not @plan().is_empty() and @plan() != link, agrees) { return }
       @change_to(link)
       @sent = link
+      _ = @passed.swap_remove(:friend)
     }
     :reload => {
       tab.reload()
@@ -121,15 +145,20 @@ fn Model.make(edit self, move: Move, edit rng: Rng) {
   }
 }
 
-fn Model.check(self) {
+fn Model.check(edit self) {
   (tab, sky, steps) = (@here.tab, @here.sky, @here.steps[Int(@here.sky)])
   expect tab.texts(css("h2")) == [sky.title] and tab.has_text(css(".lift"), "of {sky.lift} kg")
   expect plan_on_show(tab) == @plan()
   expect tab.is_disabled("Undo") == steps.back.is_empty()
   expect tab.is_disabled("Redo") == steps.forward.is_empty()
+
+  // The model takes the page's word for whether the monastery on show passes.
+  if tab.is_visible("Gracefully hung.") { @passed.add(sky) }
+  expect tab.texts(css("[role=tab]:has(.is-passed) .sr-only"))
+    == Sky.all.filter(it => @passed.has(it)).map(it => "{it.title}, passed")
 }
 
-test "every sky has the monastery, the Undo and the Redo that the model gives it" {
+test "every sky has the monastery, the mark, the Undo and the Redo that the model gives it" {
   set_time_limit(300s)
   var rng = random.new(each(0..8))
 
