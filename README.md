@@ -54,6 +54,9 @@ The brief doesn't settle these. Each says what the page does today, and then the
 - A link's monastery goes in a sky of its own. There, "Start over" goes back to the last link that
   you opened and didn't decline, whatever you've undone since. Leaving its question unanswered
   counts as declining. Work that was saved before links were kept starts over to an empty sky.
+- A sky that has been passed keeps its mark for good, except that taking a link's monastery clears
+  the mark of the friend's sky, unless that monastery passes. Undo, Redo and "Start over" never
+  clear one.
 - Press `?` for the rules and the shortcuts.
 
 ## Its rules

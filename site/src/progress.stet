@@ -53,5 +53,15 @@ pub fn Progress.record(edit self, lesson: Lesson, mobile: Mobile, passes: Bool) 
   @drafts.push(Draft { lesson, plan: plan_of(mobile), is_passed })
 }
 
-// Records that the player took the monastery in a link.
-pub fn Progress.receive(edit self, mobile: Mobile) { @sent = plan_of(mobile) }
+// Records that the player took the monastery in a link. Its sky begins afresh, without the mark
+// that an earlier monastery earned.
+pub fn Progress.receive(edit self, mobile: Mobile, passes: Bool) {
+  claim @has_passed(:visit) == passes
+  claim every draft: Draft {
+    if draft.lesson != :visit { @drafts.has(draft) == (old @drafts).has(draft) }
+  }
+
+  @sent = plan_of(mobile)
+  @drafts.retain(draft => draft.lesson != :visit)
+  @record(:visit, mobile, passes)
+}

@@ -123,3 +123,14 @@ test "a link that doesn't pass takes the mark from the friend's sky, and from no
   tab.reload()
   expect tab.texts(marked) == ["A Branch, passed"]
 }
+
+test "a link to the very monastery that's there is taken too, though nothing is asked" {
+  tab = open_tab("/")
+  saved = `{"drafts":[{"lesson":"visit","plan":"cell.kite.200","is_passed":true}]}`
+  tab.store(:local, "hanging-monastery", saved)
+  expect tab.count(css(".seal.is-passed")) == 1
+  tab.visit("/?plan=cell.kite.200")
+  expect tab.count(css(".seal.is-passed")) == 0
+  tab.click("Start over")
+  expect not tab.is_visible(role(:dialog)) and plan_on_show(tab) == "cell.kite.200"
+}

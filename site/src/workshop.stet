@@ -134,7 +134,8 @@ pub action offer_link(take sent: Mobile) {
   open(:visit)
   if not await may_hang(sent, "the one in the link") { return }
   replace_with(sent)
-  @saved.change(it => it.receive(sent))
+  passes = @is_passed
+  @saved.change(it => it.receive(sent, passes))
 }
 
 // The player is asked if there's anything to lose. An earlier link's monastery counts even if they
