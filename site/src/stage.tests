@@ -1,4 +1,4 @@
-import test_tabs { BrowserTab, css }
+import test_tabs { BrowserTab, css, open_tab }
 import ./helpers { open_lesson }
 
 with test_tabs
@@ -37,6 +37,20 @@ test "rooms that knock together are marked" {
   tab.click("Beam")
   tab.type("Span", "400")
   expect tab.count(css(".is-knocking")) == 2 and tab.is_visible("2 do")
+}
+
+test "a stone in a bridge's way is marked, and the bridge is still crossed" {
+  tab = open_tab(
+    "/?plan=beam.kite.200.700.63_cell.left0.500_beam.right0.100.450.74_stone.left2.610_"
+      + "garden.right2.380"
+  )
+
+  expect tab.count(css(".is-knocking")) == 1 and tab.count(css(".stone.is-knocking")) == 1
+  expect tab.texts(css(".goals li:not(.is-met) .goal")).has("No rooms knock together")
+  expect tab.texts(css(".goals li:last-child .figure")) == ["1 does"]
+  met = tab.texts(css(".is-met .goal"))
+  expect met.has("Everyone tends a garden") and met.has("Everyone sleeps at home")
+  expect tab.is_visible("Harmony 50%")
 }
 
 // This monastery is under the kite of "A Branch".
