@@ -1,7 +1,7 @@
 // Monasteries of any shape, for the tests to draw. Pieces that are hung wholly at random almost
 // never make a bridge, so these are then roughly tuned, as a player would tune them.
 import random { Rng }
-import ./bridges { depth_of, storey_height }
+import ./bridges { depth_of, doorway, nearby_links, storey_height }
 import ./changes { hooks_for, levelest_knot, with_piece, with_setting }
 import ./day { Day }
 import ./mobile { Mobile }
@@ -13,6 +13,23 @@ const kinds: List<Kind> = [:cell, :cell, :cell, :garden, :garden, :refectory, :t
 pub fn drawn_monastery(seed: Int) -> Mobile {
   var rng = random.new(seed)
   on_tiers(spread_out(drawn_tree(edit rng), edit rng), edit rng)
+}
+
+// A drawn monastery's own stones are seldom near a bridge. This one hangs from a new beam above it
+// all, which leaves the bridges as they were, and is aimed roughly at the widest of them.
+pub fn with_stone_near_a_bridge(seed: Int) -> Mobile {
+  var rng = random.new(seed)
+  beam = Piece { kind: :beam, hook: :kite, span: 400, knot: 10 }
+  raised = with_piece(drawn_monastery(seed), beam) catch _ { panic("a beam fits") }
+  mobile = hung(raised, :stone, :right(0))
+  pose = Scene.at_dawn(mobile).pose
+  link =
+    nearby_links(mobile, pose).max_by(it => it.gap(mobile, pose.spots).across) else return mobile
+  (door, stone) = (doorway(mobile, pose.spots, link.west, 1), mobile.pieces.size - 1)
+  across = door.x + link.gap(mobile, pose.spots).across / 2 - pose.spots[stone].x
+  reaching = with_setting(mobile, 0, :span, beam.span + across + rng.between(-60, 60))
+  down = door.y - Scene.at_dawn(reaching).pose.spots[stone].y
+  with_setting(reaching, stone, :rope, mobile.pieces[stone].rope + down + rng.between(-420, 100))
 }
 
 // Whatever these pieces come to, with no tuning, under the largest kite.

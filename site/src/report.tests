@@ -1,4 +1,4 @@
-import ./monasteries { drawn_monastery }
+import ./monasteries { drawn_monastery, with_stone_near_a_bridge }
 import ./pieces { Piece }
 import ./plans { mobile_from }
 
@@ -76,6 +76,63 @@ fn stone_beside_tower(drop: Int) -> List<Int> {
 test "a stone knocks against the whole height of a tower, and no more" {
   expect stone_beside_tower(each(-169, 0, 939)) == [1, 2]
   expect stone_beside_tower(each(-170, 940)) == []
+}
+
+data Outline { left: Int, right: Int, top: Int, bottom: Int }
+
+fn share_some_area(a: Outline, b: Outline) -> Bool {
+  max(a.left, b.left) < min(a.right, b.right) and max(a.top, b.top) < min(a.bottom, b.bottom)
+}
+
+// A plain model of what knocks at one minute, which finds the outlines and the bridges for itself.
+fn in_the_way(mobile: Mobile, spots: [Point]) -> List<Int> {
+  outlines = List.filled_by(spots.size, at => {
+    (kind, spot) = (mobile.pieces[at].kind, spots[at])
+    (left, right) = (spot.x - kind.width / 2, spot.x + kind.width / 2)
+    Outline { left, right, top: spot.y, bottom: spot.y + kind.height }
+  })
+
+  var decks = List<(Outline, Int)>(), walkways = List<Outline>(), found = List<Int>()
+  for at, room in outlines {
+    for level in 0..mobile.pieces[at].kind.floors {
+      decks.push((room, room.bottom - 40 - level * 480))
+    }
+  }
+
+  for (west, west_y) in decks {
+    for (east, east_y) in decks {
+      if not (0 <= east.left - west.right <= 400 and (east_y - west_y).abs() <= 60) { continue }
+      (top, bottom) = (min(west_y, east_y) - 150, max(west_y, east_y))
+      walkways.push(Outline { left: west.right, right: east.left, top, bottom })
+    }
+  }
+
+  for at, outline in outlines {
+    obstacles = outlines[..at] + outlines[at + 1..]
+    is_stone = mobile.pieces[at].kind == :stone
+    if obstacles.any(other => share_some_area(outline, other))
+        or (is_stone and walkways.any(walkway => share_some_area(outline, walkway))) {
+      found.push(at)
+    }
+  }
+
+  found
+}
+
+test "what knocks is all that's ever in another piece's way, and any stone in a bridge's" {
+  set_time_limit(120s)
+  var lone_stones = 0, after_dawn = 0, clear = 0
+  for seed in 0..200 {
+    day = Day(with_stone_near_a_bridge(seed))
+    expected = Set.of(day.scenes.flat_map(scene => in_the_way(day.mobile, scene.pose.spots)))
+    expect Report(day).knocking == expected
+    if expected.is_empty() { clear += 1 }
+    if expected.size != 1 { continue }
+    lone_stones += 1
+    if in_the_way(day.mobile, day.scenes[0].pose.spots).is_empty() { after_dawn += 1 }
+  }
+
+  expect lone_stones >= 20 and after_dawn >= 3 and clear >= 20
 }
 
 test "an office's attendance is all who came to it, however late" {
