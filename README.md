@@ -76,7 +76,11 @@ The first three are the brief's. The rest were chosen here.
    end, and doesn't come round again.
 7. Residents make for the nearest room of the right kind. With no way through, they go as far as a
    doorway that nearly meets. If the monastery has no such room, they spend those hours at home.
-8. Rooms can overlap, which fails a lesson's goal. Beams and ropes pass behind them.
+8. Rooms and stones can overlap. They're then marked as knocking, which fails a lesson's goal. Beams
+   and ropes pass behind them, and edges that only touch don't overlap.
+9. A stone also knocks if, at any minute, it overlaps the walkway of a bridge that stands. That's
+   the rectangle from one doorway across to the other, and from the lower doorway to 1.5 m above the
+   higher. The bridge's rooms aren't counted for it, and the bridge is still crossed.
 
 ## What's proved
 

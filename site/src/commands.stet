@@ -61,6 +61,10 @@ pub view Help() {
           "One forms wherever two doorways are within 4 m across and 0.6 m in height. It takes one resident at a time, and holds the mobile still rather than drop them. With no bridge, they wait."
         </p>
         <p>
+          <strong>"Stones. "</strong>
+          "A stone mustn't hang in a bridge's way. If it does at any hour, it counts as knocking, though the bridge is still crossed."
+        </p>
+        <p>
           <strong>"The day. "</strong>
           "It always begins at 07:00, with everyone in bed. Each change that you make replays it up to the hour on the clock. If there's no room for an office, it's spent at home."
         </p>

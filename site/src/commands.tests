@@ -67,6 +67,12 @@ test "the keyboard can find out what harmony means" {
   expect tab.has_text(css(".help"), "The share of all four offices that the residents keep")
 }
 
+test "the help says where a stone mustn't hang" {
+  tab = open_lesson("A Branch")
+  tab.press("?")
+  expect tab.has_text(css(".help"), "A stone mustn't hang in a bridge's way.")
+}
+
 test "all that's drawn as a button answers both Enter and Space" {
   key = each("enter", "space")
   tab = open_lesson("A Branch")

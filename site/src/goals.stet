@@ -33,7 +33,11 @@ pub fn Goal.figure(self, report: Report) -> Text {
     :house(_) => "{report.population}"
     :attend(office) => "{report.attending(office)} of {report.population}"
     :lean_within(_) => "{report.steepest_degrees.to_fixed(1)}°"
-    :keep_clear => if report.knocking.is_empty() { "clear" } else { "{report.knocking.size} do" }
+    :keep_clear => match report.knocking.size {
+      0 => "clear"
+      1 => "1 does"
+      else => "{report.knocking.size} do"
+    }
     :ride_the_tilt => "{tidal_bridges(report)}"
   }
 }

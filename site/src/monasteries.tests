@@ -28,8 +28,11 @@ pub fn with_stone_near_a_bridge(seed: Int) -> Mobile {
   (door, stone) = (doorway(mobile, pose.spots, link.west, 1), mobile.pieces.size - 1)
   across = door.x + link.gap(mobile, pose.spots).across / 2 - pose.spots[stone].x
   reaching = with_setting(mobile, 0, :span, beam.span + across + rng.between(-60, 60))
-  down = door.y - Scene.at_dawn(reaching).pose.spots[stone].y
-  with_setting(reaching, stone, :rope, mobile.pieces[stone].rope + down + rng.between(-420, 100))
+
+  // It's about at the top or the bottom of the walkway, where the day's tilt matters.
+  edge = if rng.chance(0.5) { door.y } else { door.y - 150 - Kind.stone.height }
+  down = edge - Scene.at_dawn(reaching).pose.spots[stone].y
+  with_setting(reaching, stone, :rope, mobile.pieces[stone].rope + down + rng.between(-50, 50))
 }
 
 // Whatever these pieces come to, with no tuning, under the largest kite.

@@ -1,11 +1,14 @@
 // What a day came to: who got where, which bridges stood, and how the mobile behaved.
-import ./bridges { Link, nearby_links }
+import ./bridges { Link, doorway, nearby_links }
 import ./day { Day }
 import ./hours { Office, day_length }
 import ./mobile { Mobile }
 import ./pieces { Kind }
 import ./pose { Point, degrees }
 import ./residents { Resident }
+
+// A bridge's walkway reaches this far above its higher doorway.
+const headroom = 150
 
 // The minutes from `from` up to, but not including, `to`.
 pub data Stretch<T> { from: Int, to: Int, state: T } where from < to
@@ -33,7 +36,9 @@ pub fn Report.new(day: Day) -> Report {
     for lean in pose.leans { steepest = max(steepest, lean.abs()) }
     for piece in knocking_pieces(day.mobile, pose.spots) { knocking.add(piece) }
     for link in nearby_links(day.mobile, pose) {
-      if link.is_bridged(day.mobile, pose.spots) { links.add(link) }
+      if not link.is_bridged(day.mobile, pose.spots) { continue }
+      links.add(link)
+      for stone in stones_in_walkway(day.mobile, pose.spots, link) { knocking.add(stone) }
     }
   }
 
@@ -123,6 +128,21 @@ pub fn knocking_pieces(mobile: Mobile, spots: [Point]) -> List<Int> {
         break
       }
     }
+  }
+
+  found
+}
+
+// The stones that a resident would walk through on this link's bridge.
+fn stones_in_walkway(mobile: Mobile, spots: [Point], link: Link) -> List<Int> {
+  (west, east) = (doorway(mobile, spots, link.west, 1), doorway(mobile, spots, link.east, -1))
+  (top, bottom) = (min(west.y, east.y) - headroom, max(west.y, east.y))
+  var found = List<Int>()
+  for at, piece in mobile.pieces {
+    if piece.kind != :stone { continue }
+    (spot, half_width) = (spots[at], piece.kind.width / 2)
+    overlaps_across = west.x - half_width < spot.x < east.x + half_width
+    if overlaps_across and top - piece.kind.height < spot.y < bottom { found.push(at) }
   }
 
   found

@@ -1,3 +1,4 @@
+import ./bridges { Floor }
 import ./monasteries { drawn_monastery, with_stone_near_a_bridge }
 import ./pieces { Piece }
 import ./plans { mobile_from }
@@ -76,6 +77,41 @@ fn stone_beside_tower(drop: Int) -> List<Int> {
 test "a stone knocks against the whole height of a tower, and no more" {
   expect stone_beside_tower(each(-169, 0, 939)) == [1, 2]
   expect stone_beside_tower(each(-170, 940)) == []
+}
+
+fn stone_between_doorways(rope: Int) -> Text {
+  "beam.kite.200.700.63_cell.left0.500_beam.right0.100.450.74_stone.left2.{rope}_garden.right2.380"
+}
+
+test "a stone knocks if it's in a walkway at any minute, and the bridge's rooms don't" {
+  expect report_for(stone_between_doorways(each(350, 800))).knocking.is_empty()
+  expect report_for(stone_between_doorways(each(400, 610))).knocking == Set.of([3])
+
+  // At 400, it only dips into the walkway once the residents cross.
+  day = Day(mobile_from(stone_between_doorways(400), 9000) else panic("the plan is sound"))
+  [bridge] = Report(day).bridges else panic("there should be one bridge")
+  expect stones_in_walkway(day.mobile, day.scenes[0].pose.spots, bridge.link) == []
+}
+
+// The doorways are at x = 200 and 500, and at y = 340 and 380, with either as the higher. So the
+// walkway runs from y = 190 to 380.
+fn is_in_walkway(west_y: Int, x: Int, y: Int) -> Bool {
+  mobile = mobile_from("cell.kite.200_cell.under0.200_stone.under1.200", 9000)
+    else panic("the plan is sound")
+  spots = [Point { y: west_y }, Point { x: 700, y: 40 - west_y }, Point { x, y }]
+  link = Link { west: Floor { room: 0, level: 0 }, east: Floor { room: 1, level: 0 } }
+  stones_in_walkway(mobile, spots, link) == [2]
+}
+
+test "a stone that only touches the edge of a walkway isn't in it" {
+  west_y = each(0, 40)
+  for y in [21, 379] {
+    expect is_in_walkway(west_y, 121, y) and is_in_walkway(west_y, 579, y)
+  }
+
+  for (x, y) in [(120, 200), (580, 200), (350, 20), (350, 380)] {
+    expect not is_in_walkway(west_y, x, y)
+  }
 }
 
 data Outline { left: Int, right: Int, top: Int, bottom: Int }
