@@ -2,6 +2,7 @@ import widgets/dialog
 import widgets/toasts
 import widgets/tooltips
 import ./art/backdrop { Backdrop }
+import ./bell { Speaker, WebAudio }
 import ./clock
 import ./commands
 import ./daylight { light_at }
@@ -12,6 +13,8 @@ import ./timeline { Timeline }
 import ./toolbar { Toolbar }
 import ./tray { LiftGauge, Tray }
 import ./workshop
+
+with Speaker = WebAudio {}
 
 view Page() {
   <main class="app light" on.keydown={commands.press_key(event)}>

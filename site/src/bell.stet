@@ -15,9 +15,6 @@ table pitch_of(office: Office) -> F64 {
   :sleep      => 196.0
 }
 
-// A bell's overtones aren't whole multiples of its pitch, and the higher ones die sooner.
-const overtones = [0.5, 1.0, 2.02, 2.76, 4.1]
-
 pub fn switch() {
   @is_on = not @is_on
   if @audio is none and window.supports("AudioContext") { @audio = AudioContext() }
@@ -32,17 +29,33 @@ task ring_for_each_office {
 
 fn ring() {
   if not @is_on { return }
-  context = @audio else return
-  now = context.current_time
-  for overtone in overtones {
-    end = now + 6.0 / (1.0 + overtone)
-    tone = OscillatorNode(context, frequency: pitch_of(clock.office) * overtone)
-    volume = GainNode(context)
-    volume.gain.set_value_at_time(0.12 / (1.0 + overtone), now)
-    volume.gain.exponential_ramp_to_value_at_time(0.0001, end)
-    tone.connect(volume)
-    volume.connect(context.destination)
-    tone.start(now)
-    tone.stop(end)
+  Speaker.strike(pitch_of(clock.office))
+}
+
+// The sound goes through a port, so that a test can listen.
+pub port Speaker {
+  strike(pitch: F64)
+}
+
+pub data WebAudio {}
+
+// A bell's overtones aren't whole multiples of its pitch, and the higher ones die sooner.
+const overtones = [0.5, 1.0, 2.02, 2.76, 4.1]
+
+pub WebAudio is Speaker {
+  fn strike(self, pitch: F64) {
+    context = bell.audio else return
+    now = context.current_time
+    for overtone in overtones {
+      end = now + 6.0 / (1.0 + overtone)
+      tone = OscillatorNode(context, frequency: pitch * overtone)
+      volume = GainNode(context)
+      volume.gain.set_value_at_time(0.12 / (1.0 + overtone), now)
+      volume.gain.exponential_ramp_to_value_at_time(0.0001, end)
+      tone.connect(volume)
+      volume.connect(context.destination)
+      tone.start(now)
+      tone.stop(end)
+    }
   }
 }
