@@ -174,6 +174,18 @@ report | test report | stones never knock
 - or neighbor.kind == :beam {
 + or not neighbor.kind.is_room() {
 
+report | test report | a stone that dips into a walkway only after dawn is missed
+- stones_in_walkway(day.mobile, pose.spots, link)
++ stones_in_walkway(day.mobile, day.scenes[0].pose.spots, link)
+
+report | test report | a walkway's headroom is measured from the lower doorway
+- min(west.y, east.y) - headroom
++ max(west.y, east.y) - headroom
+
+report | test report | a stone knocks where a bridge only nearly stands
+- pose.spots) { continue }\n      links.add(link)
++ pose.spots) {} else { links.add(link) }
+
 report | test report | a crossing is charted on every bridge
 - :crossing(passage, 0) and passage.link == link
 + :crossing(passage, 0) and passage.link.west.room >= 0
@@ -216,6 +228,10 @@ snapshot | prove minute_of | the minute on show is rounded up
 - time.floor().to_int_clamped
 + time.ceil().to_int_clamped
 
+bell | test bell | the bell sounds while it's switched off
+-   if not @is_on { return }\n
++ \n
+
 camera | test camera | the picture leaves out a beam's raised end
 - F64(spot.y - rise)
 + F64(spot.y - rise * 0)
@@ -237,3 +253,39 @@ progress | prove Progress.record | saving drops the work of lessons that aren't 
 workshop | test progress | a link replaces a friend's copy without asking
 - has_nothing_to_lose = @mobile
 + has_nothing_to_lose = @lesson == :visit or @mobile
+
+workshop | test progress | "Start over" doesn't ask
+- if @mobile == @start or await
++ if @lesson == :old_house or @mobile == @start or await
+
+workshop | test workshop | a sky's Undo is dropped as the player leaves it
+- SetAside { mobile: @mobile, history: @history }
++ SetAside { mobile: @mobile, history: undo.History<Mobile>.new() }
+
+workshop | test progress | Undo erases another tab's work in a sky that wasn't on show
+- left.mobile == @progress.mobile_for(sky)
++ left.mobile.lift == sky.lift
+
+workshop | test sessions | another tab's change to one sky ends the Undo of the rest
+- left.mobile == @progress.mobile_for(sky)
++ left.mobile.lift != sky.lift
+
+workshop | test sharing | a link replaces an unchanged copy of the last one without asking
+- @mobile == @lesson.start() or
++ @mobile == @start or
+
+workshop | test sharing | a link that's declined is the one to start over to
+- "the one in the link") { return }
++ "the one in the link") { return @saved.change(it => it.sent = "") }
+
+progress | prove Progress.record | a change to a friend's monastery counts as what was sent
+-   is_passed = passes or
++   if lesson == :visit { @sent = plan_of(mobile) }\n  is_passed = passes or
+
+progress | prove Progress.receive | a link keeps the last one's mark
+-   @drafts.retain(draft => draft.lesson != :visit)\n
++ \n
+
+progress | prove Progress.receive | a link clears every sky's work
+- @drafts.retain(draft => draft.lesson != :visit)
++ @drafts.clear()
