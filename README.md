@@ -16,47 +16,13 @@ tried only in Chromium.
     stet prove          # proves the claims
     stet release        # writes the site to site/dist
 
-## Questions for the owner
-
-The brief doesn't settle these. Each says what the page does today, and then the alternative.
-
-1. **Should residents give up on a bridge that their own weight closes?** In about one drawn
-   monastery in 750 they go to and fro until the next bell, since each crossing opens a way behind
-   them. They could wait instead, but then sometimes beside a way that stands. See the night in
-   `/?plan=beam.kite.100.658.57_cell.left0.989_cell.under1.142_beam.right0.100.460.51_tower.left3.358_tower.right3.346`.
-2. **Should a stone between two doorways block their bridge?** Residents walk through it, as in
-   `/?plan=beam.kite.200.700.63_cell.left0.500_beam.right0.100.450.74_stone.left2.610_garden.right2.380`.
-   It could block the bridge, or count as rooms that knock.
-3. **Is queuing for a bridge waiting?** The chart shows it as walking, and keeps red for a missing
-   bridge. It could have a color of its own.
-4. **Should Undo outlast a reload or a change of lesson?** It doesn't, so "Start over" and "Take it
-   down" then become final, and neither asks first. Each lesson's history could be saved.
-5. **Should a friend's monastery be remembered as it was sent?** "Start over" empties that sky, and
-   its "passed" mark stays when another link replaces it. Each link could have a sky of its own.
-6. **Should saving be sturdier?** A browser that's killed can lose its last minute of work. And a
-   saved plan that can't be hung, as after a change to the weights, silently gives way to the
-   lesson's start, and is overwritten at the next change. The page could save in Stet's `:unsent`
-   area, and warn of such a plan and keep it.
-
 ## Using it
 
 - Pick a piece from the tray, and then a hook. A beam can also go on a hook that's in use.
 - Drag a piece up or down to change its rope. Sideways, a beam slides through its knot, and a room
   stretches the beam that holds it. The sliders and the arrow keys do the same.
-- The chart shows the whole day, with red wherever someone waits for a bridge to form. Press it to
-  go to that hour.
-- "Start over" asks whenever it would change the monastery. A link, or "Show me one way", asks
-  before it replaces a monastery that would be lost. Each is one step that Undo takes back. "Take it
-  down" doesn't ask.
-- Each sky keeps its own Undo and Redo, of up to 1,000 steps, while you visit others. They end when
-  the page is reloaded, as it is by opening a link, or when another tab changes that sky's
-  monastery.
-- A link's monastery goes in a sky of its own. There, "Start over" goes back to the last link that
-  you opened and didn't decline, whatever you've undone since. Leaving its question unanswered
-  counts as declining. Work that was saved before links were kept starts over to an empty sky.
-- A sky that has been passed keeps its mark for good, except that taking a link's monastery clears
-  the mark of the friend's sky, unless that monastery passes. Undo, Redo and "Start over" never
-  clear one.
+- The chart shows the whole day, with red wherever someone waits for a missing bridge. Queuing for
+  one that stands is charted as walking. Press the chart to go to that hour.
 - Press `?` for the rules and the shortcuts.
 
 ## Its rules
@@ -76,11 +42,35 @@ The first three are the brief's. The rest were chosen here.
    end, and doesn't come round again.
 7. Residents make for the nearest room of the right kind. With no way through, they go as far as a
    doorway that nearly meets. If the monastery has no such room, they spend those hours at home.
+   They take the best way at each minute, even back the way they came. That often gets them there,
+   and now and then has them go to and fro until the next bell.
 8. Rooms and stones can overlap. They're then marked as knocking, which fails a lesson's goal. Beams
    and ropes pass behind them, and edges that only touch don't overlap.
 9. A stone also knocks if, at any minute, it overlaps the walkway of a bridge that stands. That's
    the rectangle from one doorway across to the other, and from the lower doorway to 1.5 m above the
    higher. The bridge's rooms aren't counted for it, and the bridge is still crossed.
+
+## Your work
+
+- "Start over", a link and "Show me one way" never replace your work unless you agree. "Start over"
+  asks whenever it would change the monastery. A link asks before it replaces a different one, even
+  one that you haven't changed. Each is one step that Undo takes back. "Take it down" doesn't ask.
+- Each sky keeps its own Undo and Redo while you visit others. They only ever bring back a monastery
+  of the sky on show, under that sky's kite.
+- A link's monastery goes in a sky of its own. There, "Start over" goes back to the last link that
+  you opened and didn't decline, whatever you've undone since. Leaving its question unanswered
+  counts as declining. Work that was saved without its link starts over to an empty sky.
+- A sky that has been passed keeps its mark for good, with one exception. Taking a link's monastery
+  clears the mark of the friend's sky, unless that monastery passes. Undo, Redo and "Start over"
+  never clear a mark.
+
+Its limits:
+
+- Undo goes back 1,000 steps in each sky. A reload ends Undo and Redo, and so does opening a link in
+  the same tab. A sky also loses them when another tab changes its monastery, on show or not.
+- A browser that's killed may lose its last minute of work.
+- A saved plan that can't be hung gives way to its sky's start, which for a friend's sky is the
+  last link's monastery.
 
 ## What's proved
 
@@ -95,7 +85,9 @@ of its day. The day's claims are in day.stet, and rules.stet spells them out.
   from a real hook, and no two share one.
 - **The player's work** (changes.stet, progress.stet). Hanging or adjusting a piece leaves every
   other's settings and hook as they were, except that what hung where a beam is inserted moves to
-  its left end. Recording one lesson's work leaves the others', and a passed lesson stays passed.
+  its left end. Recording one sky's work leaves the others' work, the last link and every passed
+  mark in place. Recording a link leaves the other skies' work and marks, and marks the friend's sky
+  exactly when it's told that the monastery passes.
 - **The residents.** The day begins with two at home in each cell. Nobody appears or vanishes, and
   everyone is in a real room or on a bridge.
 - **The ropes** (loads.stet). Each rope's load is the weight of the pieces and people below it, with
@@ -133,14 +125,17 @@ Where the proofs stop:
 - Where residents go when there's no way through, how fast they walk, and where they stand and sit.
 - That the other pieces keep their hooks and settings when one is taken down, how far a drag moves a
   piece, and that a plan reads back as it was written.
-- The day's report, rooms that knock, and the goals. Every lesson has a solution that passes.
+- The day's report, what knocks, and the goals. Every lesson has a solution that passes.
+- When the page asks, which link it keeps, whether that passes, and what Undo, Redo and "Start over"
+  bring back. Drawn sessions in two tabs are compared with a plain model (sessions.tests).
 - All that the page shows and does: the drawing, the figures, the chart, dragging, Undo, saving and
   links. Between two minutes, the picture is a blend of both, unless that would part a bridge under
-  someone. The bell's sound isn't tested.
+  someone.
+- When the bell is struck, and that it's silent while it's switched off. How it sounds isn't tested.
 
 The tests draw monasteries of any shape, with stacked rooms, towers and stones (monasteries.tests).
 slow/mistakes.txt lists mistakes that a test or a proof has to catch. The gate doesn't run
-`slow/plant_mistakes.py`, which plants each in a copy and checks that, in 4 to 12 minutes.
+`slow/plant_mistakes.py`, which plants each in a copy and checks that, in 10 to 20 minutes.
 
 ## The code
 
