@@ -57,9 +57,7 @@ pub view LessonPanel() {
         }
       </div>
     } else if @lesson.solution() is some(solution) {
-      <button class="link" on.click={workshop.offer_solution(solution)}>
-        "Show me one way"
-      </button>
+      <button class="link" on.click={workshop.offer_solution(solution)}>"Show me one way"</button>
     }
   </tabs.Panel>
 }
