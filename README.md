@@ -23,6 +23,8 @@ tried only in Chromium.
   stretches the beam that holds it. The sliders and the arrow keys do the same.
 - The chart shows the whole day, with red wherever someone waits for a missing bridge. Queuing for
   one that stands is charted as walking. Press the chart to go to that hour.
+- The chart's "Troubles" tab says who missed an office, and why. Press a line to see it happen.
+- While a goal is unmet, "Suggest a change" looks for one small change that helps.
 - Press `?` for the rules and the shortcuts.
 
 ## Its rules
@@ -49,6 +51,47 @@ The first three are the brief's. The rest were chosen here.
 9. A stone also knocks if, at any minute, it overlaps the walkway of a bridge that stands. That's
    the rectangle from one doorway across to the other, and from the lower doorway to 1.5 m above the
    higher. The bridge's rooms aren't counted for it, and the bridge is still crossed.
+
+## Troubles
+
+For each office that's among the sky's goals, the list names everyone who missed it, once, and
+nobody else. Each is judged at the closing bell, and gets the first reason that fits:
+
+1. The monastery has no such room.
+2. They're waiting at a doorway. The line names the two floors, west first. It gives the gap and the
+   step, each only if it's over its limit, rounded up to 0.1 m, and says which floor is higher.
+3. They're cut off, which is waiting with no doorway to wait at. One group of rooms is joined to
+   theirs by bridges or near misses, and another to the rooms that they want. The line names the
+   closest facing doorways between the two, measured straight, or says that none face each other.
+   Of two pairs that are as close, it's the one whose west room, and then east room, is first in a
+   shared link, with a tower's lower floor before its belfry.
+4. They're still on the way. That includes queuing for a bridge that stands.
+
+Residents with the same office, reason and doorways share a line, whichever side they're on. Lines
+go by office, then most residents first, then the chart's order of names. Pressing one stops the
+clock at that bell and highlights its doorways, until the clock moves or the line is gone.
+
+Whenever someone is cut off, in any office, the picture draws their missing bridge like a near miss.
+Its figure is the step, or the gap if the step is within its limit. A figure that would overprint
+another is moved aside, with a thread to its bridge.
+
+## Suggestions
+
+The search tries every change to one setting of one piece: a rope or a span by up to 2 m either way,
+in steps of 0.1 m, or a knot by up to ten points. It skips values beyond a setting's limits.
+
+- Days rank by most goals met, then most offices kept, as harmony counts them, then by how little
+  the lean's figure exceeds the sky's limit, if it has one.
+- A change helps if its day outranks the present one, keeps no fewer offices, and loses no goal
+  that's met. The best that helps is suggested. Ties go to the fewest steps, then the piece that's
+  first in a shared link, then rope, span, knot, and then the smaller value.
+- A suggestion on show is true. "Try it" gives exactly the harmony promised, never lowers it, and
+  never loses a met goal. It's one step of Undo, and until then nothing is changed or saved.
+- The day plays on during the search, which can be stopped. Any change to the monastery, even by
+  Undo or another tab, ends the search and withdraws its answer. So does leaving the sky.
+
+**Suggestions can run out before a lesson is passed.** They look only one small change ahead, and
+never hang a piece or take one down.
 
 ## Your work
 
