@@ -85,7 +85,7 @@ pub fn Link.is_bridged(self, mobile: Mobile, spots: [Point]) -> Bool {
   @gap(mobile, spots).is_bridged()
 }
 
-fn floors(mobile: Mobile) -> List<Floor> {
+pub fn floors(mobile: Mobile) -> List<Floor> {
   claim every floor: Floor { result.has(floor) == is_floor(mobile, floor) }
 
   var found = List<Floor>()

@@ -6,9 +6,12 @@ import ./changes { hooks_for, levelest_knot, with_piece, with_setting }
 import ./day { Day }
 import ./mobile { Mobile }
 import ./pieces { Hook, Kind, Piece }
+import ./plans { mobile_from }
 import ./scene { Scene, whereabouts }
 
 const kinds: List<Kind> = [:cell, :cell, :cell, :garden, :garden, :refectory, :tower, :stone]
+
+pub fn from_link(plan: Str) -> Mobile { mobile_from(plan, 12_000) else panic("the plan is sound") }
 
 pub fn drawn_monastery(seed: Int) -> Mobile {
   var rng = random.new(seed)

@@ -1,11 +1,13 @@
 // What the page calls things.
-import ./bridges { Floor, Gap, Link, greatest_step }
+import ./bridges { Floor, Gap, Link, greatest_step, longest_bridge }
+import ./day { Day }
 import ./hours { clock_time, day_length }
 import ./mobile { Mobile }
 import ./pieces { Hook, Kind }
-import ./pose { degrees }
+import ./pose { Point, degrees }
 import ./report { Activity, Stretch, activity_of }
 import ./residents { Resident }
+import ./troubles { Trouble }
 
 // A piece has a number only if there are others of its kind.
 pub fn piece_name(mobile: Mobile, at: Int) -> Text {
@@ -37,12 +39,14 @@ pub fn kilograms(weight: Int) -> Text { "{weight.with_commas()} kg" }
 
 pub fn meters(centimeters: Int) -> Text { "{(F64(centimeters) / 100.0).to_fixed(1)} m" }
 
-// Why there's no bridge. The figure is the whole step or gap, rounded up so that it never looks as
-// if it were within the limit.
+// Why there's no bridge. The figure is the whole step or gap.
 pub fn miss_text(gap: Gap) -> Text {
-  if gap.drop.abs() > greatest_step { return "{meters(gap.drop.abs().ceil_div(10) * 10)} step" }
-  "{meters(gap.across.ceil_div(10) * 10)} gap"
+  if gap.drop.abs() > greatest_step { return "{rounded_up(gap.drop.abs())} step" }
+  "{rounded_up(gap.across)} gap"
 }
+
+// A miss is rounded up, so that it never looks as if it were within the limit.
+fn rounded_up(centimeters: Int) -> Text { meters(centimeters.ceil_div(10) * 10) }
 
 // What everyone is doing, as in "5 at supper, 1 walking, 2 waiting".
 pub fn roll_call(mobile: Mobile, residents: [Resident]) -> Text {
@@ -89,6 +93,45 @@ pub fn bridge_name(mobile: Mobile, link: Link) -> Text {
 fn floor_name(mobile: Mobile, floor: Floor) -> Text {
   name = piece_name(mobile, floor.room)
   if floor.level > 0 { name.replace("Bell tower", "Belfry") } else { name }
+}
+
+// As in "Aster and Bede wait at Cell – Garden, a 2.0 m step, with Garden higher."
+pub fn trouble_text(day: Day, trouble: Trouble) -> Text {
+  who = in_a_row(trouble.residents.map(number => "{resident_name(number)}"))
+  (are, wait, have) =
+    if trouble.residents.size == 1 { ("is", "waits", "has") } else { ("are", "wait", "have") }
+  spots = day.scenes[trouble.office.ends].pose.spots
+  match trouble.reason {
+    :no_room => "{who} {have} no {trouble.office.room.title.lower_ascii()} to go to."
+    :waiting(link) => "{who} {wait} at {doorways_text(day.mobile, spots, link)}."
+    :cut_off(some(link)) => "{who} {are} cut off at {doorways_text(day.mobile, spots, link)}."
+    :cut_off(none) => "{who} {are} cut off, and no doorways face each other."
+    :on_the_way => "{who} {are} still on the way."
+  }
+}
+
+// Two doorways that have no bridge, and each figure that's over its limit.
+fn doorways_text(mobile: Mobile, spots: [Point], link: Link) -> Text {
+  gap = link.gap(mobile, spots)
+  var figures = List<Text>()
+  if gap.across > longest_bridge { figures.push(with_article("{rounded_up(gap.across)} gap")) }
+  if gap.drop.abs() > greatest_step {
+    higher = floor_name(mobile, if gap.drop > 0 { link.west } else { link.east })
+    figures.push(with_article("{rounded_up(gap.drop.abs())} step, with {higher} higher"))
+  }
+
+  "{bridge_name(mobile, link)}, {in_a_row(figures)}"
+}
+
+// Eight, eleven, eighteen and eighty take "an".
+fn with_article(figure: Str) -> Text {
+  "{if ["8", "11.", "18."].any(start => figure.starts_with(start)) { "an" } else { "a" }} {figure}"
+}
+
+// As in "Aster, Bede and Cirro".
+fn in_a_row(words: [Text]) -> Text {
+  if words.size < 2 { return words.join("") }
+  "{words[..words.size - 1].join(", ")} and {words[words.size - 1]}"
 }
 
 pub fn stretches_text<T>(stretches: [Stretch<T>]) -> Text {
