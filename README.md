@@ -69,7 +69,7 @@ nobody else. Each is judged at the closing bell, and gets the first reason that 
 
 Residents with the same office, reason and doorways share a line, whichever side they're on. Lines
 go by office, then most residents first, then the chart's order of names. Pressing one stops the
-clock at that bell and highlights its doorways, until the clock moves or the line is gone.
+clock at that bell and highlights its doorways, for as long as the clock stays and the line is listed.
 
 Whenever someone is cut off, in any office, the picture draws their missing bridge like a near miss.
 Its figure is the step, or the gap if the step is within its limit. A figure that would overprint

@@ -98,8 +98,12 @@ fn floor_name(mobile: Mobile, floor: Floor) -> Text {
 // As in "Aster and Bede wait at Cell – Garden, a 2.0 m step, with Garden higher."
 pub fn trouble_text(day: Day, trouble: Trouble) -> Text {
   who = in_a_row(trouble.residents.map(number => "{resident_name(number)}"))
-  (are, wait, have) =
-    if trouble.residents.size == 1 { ("is", "waits", "has") } else { ("are", "wait", "have") }
+  (are, wait, have) = if trouble.residents.size == 1 {
+    ("is", "waits", "has")
+  } else {
+    ("are", "wait", "have")
+  }
+
   spots = day.scenes[trouble.office.ends].pose.spots
   match trouble.reason {
     :no_room => "{who} {have} no {trouble.office.room.title.lower_ascii()} to go to."

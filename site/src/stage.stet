@@ -3,6 +3,7 @@ import extra/zoomable { Zoomable }
 import ./art/kite { Kite }
 import ./art/people { Bridge, Miss, Person }
 import ./art/rooms
+import ./bridges { Link, doorway }
 import ./camera { kite_scale }
 import ./clock
 import ./hooks { OfferedHooks }
@@ -12,6 +13,7 @@ import ./pieces { Piece }
 import ./pointer
 import ./pose { Pose, degrees, left_arm }
 import ./snapshot { Snapshot }
+import ./trouble_list
 import ./workshop
 
 pub var shows_loads = false
@@ -41,6 +43,7 @@ pub view Stage() {
       for at in 0..workshop.mobile.pieces.size { <HungPiece at={at} pose={@now.pose}/> }
       for way in @now.bridges key way.link { <Bridge way={way}/> }
       for number, figure in @now.figures key number { <Person figure={figure} number={number}/> }
+      if trouble_list.highlighted is some(link) { <Doorways link={link} pose={@now.pose}/> }
       for way in @now.misses key way.link { <Miss way={way}/> }
       if @shows_loads {
         for at, load in @now.loads key at { <LoadLabel at={at} pose={@now.pose} load={load}/> }
@@ -66,6 +69,14 @@ view Rope(at: Int, pose: Pose, load: Int) {
     y2={spot.y}
     stroke-width={thickness}
   />
+}
+
+// A ring round each doorway of the trouble that was pressed.
+view Doorways(link: Link, pose: Pose) {
+  for (floor, side) in [(link.west, 1), (link.east, -1)] key side {
+    sill = doorway(workshop.mobile, pose.spots, floor, side)
+    <ellipse class="doorway" cx={sill.x} cy={sill.y - 70} rx="85" ry="135"/>
+  }
 }
 
 view LoadLabel(at: Int, pose: Pose, load: Int) {

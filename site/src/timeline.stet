@@ -1,15 +1,17 @@
-// The whole day as a chart, with a lane for each resident or each bridge.
+// The whole day as a chart, with a lane for each resident or each bridge, or with its troubles.
 import widgets/tabs
 import ./clock
 import ./controls { ClockFace, PlayButtons, TimeSlider }
 import ./hours { Office, clock_time, day_length }
 import ./names { activity_text, all_activities, bridge_name, resident_name, stretches_text }
 import ./report { Activity, BridgeDiary, Stretch }
+import ./trouble_list { TroubleList }
 import ./workshop
 
 table Lanes | title: Str {
   residents | "Residents"
   bridges   | "Bridges"
+  troubles  | "Troubles"
 }
 
 table color_of(activity: Activity) -> Literal {
@@ -29,7 +31,7 @@ pub view Timeline() {
   <section class="timeline" aria-label="The day">
     <div class="clock"><ClockFace/><PlayButtons/></div>
     <div class="chart">
-      <div class="sheet">
+      <div class="sheet" class.is-list={@lanes == :troubles}>
         <div class="lane heading">
           <tabs.Tabs
             id="lanes"
@@ -43,7 +45,11 @@ pub view Timeline() {
           <Dial/>
         </div>
         <tabs.Panel id="lanes" class="lanes">
-          if @lanes == :residents { <ResidentLanes/> } else { <BridgeLanes/> }
+          match @lanes {
+            :residents => <ResidentLanes/>
+            :bridges => <BridgeLanes/>
+            :troubles => <TroubleList/>
+          }
         </tabs.Panel>
         <div class="playhead"><div style.left="{percent(clock.time)}%"></div></div>
       </div>
@@ -129,13 +135,15 @@ view Lane(name: Str, summary: Str, children: view()) {
 
 view Legend(lanes: Lanes) {
   <ul class="legend" aria-label="Key">
-    if lanes == :residents {
-      for at, activity in all_activities key at {
+    match lanes {
+      :residents => for at, activity in all_activities key at {
         <li><i style.background-color={color_of(activity)}></i>{activity_text(activity)}</li>
       }
-    } else {
-      <li><i class="standing"></i>"the bridge stands"</li>
-      <li><i class="crossing"></i>"someone crosses"</li>
+      :bridges => {
+        <li><i class="standing"></i>"the bridge stands"</li>
+        <li><i class="crossing"></i>"someone crosses"</li>
+      }
+      :troubles => <li>"Press a line to see it at the closing bell."</li>
     }
     <li class="harmony" data-tip="The share of all four offices that the residents keep">
       "Harmony {workshop.report.harmony()}%"

@@ -77,6 +77,7 @@
 .stringer { stroke: var(--dark-timber); stroke-width: 10 }
 .planks { stroke: #eab04a; stroke-width: 24; stroke-dasharray: 20 8 }
 .miss line { stroke: #ff3d68; stroke-width: 17; stroke-dasharray: 4 30; stroke-linecap: round }
+.doorway { fill: #ffd97066; stroke: #ff3d68; stroke-width: 3; vector-effect: non-scaling-stroke; pointer-events: none }
 .load { fill: #22304d }
 .miss text { fill: #b3123a }
 

@@ -1,7 +1,7 @@
 /* In a narrow window, the page is one column that scrolls. */
 
 @media (max-width: 1100px) {
-  .timeline { --names: 124px; grid-template-columns: 120px minmax(0, 1fr) }
+  .timeline { --names: 180px; grid-template-columns: 120px minmax(0, 1fr) }
   .heading [role="tablist"] { gap: 6px }
   .heading [role="tab"] { font-size: 12px }
   .dial { font-size: 11px }
@@ -45,6 +45,7 @@
   .clock { display: flex; align-items: center; justify-content: space-between }
   .clock-face .hour { display: flex; align-items: baseline; gap: 8px }
   .clock-face time { font-size: 1.8rem }
+  .troubles button { padding-block: 8px }
 }
 
 /* A phone gives each lane the whole width, with its name written on it. */

@@ -1,7 +1,7 @@
 /* The clock, and the chart of the day. */
 
 .timeline {
-  --names: 158px;
+  --names: 204px;
   grid-area: timeline;
   display: grid;
   grid-template:
@@ -25,7 +25,7 @@
 .clock-face .roll-call { margin-top: 3px; color: #54473b; font-size: 12px; line-height: 1.3 }
 .play-buttons { display: flex; gap: 4px }
 
-.chart { grid-area: chart; overflow: hidden auto; padding-right: 7px; scrollbar-width: thin }
+.chart { grid-area: chart; overflow: hidden auto; padding-right: 7px; scroll-padding-top: 36px; scrollbar-width: thin }
 .sheet { position: relative }
 .lanes { margin: 0; padding: 0 }
 .lanes .no-lanes { padding: 40px 0 0 var(--names); color: #6b5d4d; text-align: center }
@@ -50,6 +50,25 @@
 .lane > svg { width: 100%; height: 11px; border-radius: 2px; background: #efe6d1; cursor: pointer }
 .standing { fill: #dcb06a; background: #dcb06a }
 .crossing { fill: #4d4258; background: #4d4258 }
+
+.troubles { padding: 0; font-size: 12.5px; line-height: 16px; list-style: none }
+.troubles li { margin: 0; border-top: 1px solid #eadfc8 }
+
+.troubles button {
+  display: grid;
+  grid-template-columns: 84px minmax(0, 1fr);
+  align-items: start;
+  gap: 0;
+  width: 100%;
+  min-height: 0;
+  padding: 3px 4px;
+  border-radius: 3px;
+  outline-offset: -2px;
+}
+
+.troubles strong { color: #9c3522 }
+.troubles button:hover { background: #f1e6cf }
+.troubles button[aria-current="true"] { background: #fbe2a8 }
 
 .lane.heading { position: sticky; top: 0; padding-bottom: 5px; background: #fbf6ea }
 .heading [role="tablist"] { gap: 12px; margin: 0; border: 0; box-shadow: none }
@@ -83,6 +102,9 @@
 
 .playhead { position: absolute; inset: 0 0 0 var(--names); pointer-events: none }
 .playhead div { position: absolute; height: 100%; margin-left: -1px; border-left: 2px solid #9c3522 }
+
+/* The list has no axis of time, so there the playhead keeps to the dial. */
+.is-list .playhead { height: 30px }
 
 .playhead div::before {
   content: "";
