@@ -1,5 +1,6 @@
 // What there is to draw at an instant, which may fall between two of the day's minutes.
 import ./bridges { Gap, Link, doorway, nearby_links, stands }
+import ./cutoffs { missing_link }
 import ./day { Day }
 import ./hours { day_length, office_at }
 import ./loads { rope_loads, weight_below }
@@ -61,28 +62,40 @@ pub fn Snapshot.new(day: Day, time: F64, sway: [Int]) -> Snapshot {
   part = time - F64(minute)
   pose = swayed(mobile, pose_between(mobile, now, next, part), sway)
 
+  nearby = nearby_links(mobile, now.pose)
   var figures = List<Figure>(), awaited = Set<Link>()
   for number, resident in now.residents {
     from = resident.position(mobile, pose.spots)
     to = next.residents[number].position(mobile, pose.spots)
     feet = Point { x: blend(from.x, to.x, part), y: blend(from.y, to.y, part) }
     figures.push(Figure { feet, posture: posture_of(mobile, resident, minute) })
-    if resident.doing is :waiting(some(passage)) { awaited.add(passage.link) }
+    :waiting(exit) = resident.doing else continue
+
+    // A scene comes of the minute before it, so at a bell they still want the old office's room.
+    link = exit?.link
+      else missing_link(mobile, now.pose.spots, nearby, office_at(minute - 1), resident)
+      else continue
+    awaited.add(link)
   }
 
-  crossways = nearby_links(mobile, now.pose).map(link => Crossway {
-    link,
-    west: doorway(mobile, pose.spots, link.west, 1),
-    east: doorway(mobile, pose.spots, link.east, -1),
-    gap: link.gap(mobile, now.pose.spots),
-  })
-
+  crossways = nearby.map(link => crossway(mobile, now.pose, pose, link))
+  wide_misses = awaited.keys().filter(link => not nearby.has(link))
   Snapshot {
     pose,
     loads: rope_loads(mobile, whereabouts(now.residents)),
     figures,
     bridges: crossways.filter(way => way.gap.is_bridged()),
-    misses: crossways.filter(way => awaited.has(way.link)),
+    misses: crossways.filter(way => awaited.has(way.link))
+      + wide_misses.map(link => crossway(mobile, now.pose, pose, link)),
+  }
+}
+
+fn crossway(mobile: Mobile, judged: Pose, shown: Pose, link: Link) -> Crossway {
+  Crossway {
+    link,
+    west: doorway(mobile, shown.spots, link.west, 1),
+    east: doorway(mobile, shown.spots, link.east, -1),
+    gap: link.gap(mobile, judged.spots),
   }
 }
 

@@ -1,9 +1,11 @@
 import ./camera { Camera }
 import ./lessons { Lesson }
-import ./monasteries { drawn_monastery, wild_monastery }
+import ./monasteries { drawn_monastery, from_link, wild_monastery }
 import ./pieces { Kind, Piece }
 import ./plans { mobile_from }
 import ./report { Report }
+import ./hours { Office }
+import ./troubles { troubles_of }
 
 test "between two minutes, a resident is part of the way through their stride" {
   // The first resident starts at x = -524, and walks east at 50 cm a minute.
@@ -63,4 +65,33 @@ test "a bridge isn't drawn parting under someone who has almost crossed it" {
   [bridge] = snapshot.bridges else panic("there should be one bridge")
   expect bridge.west.x < snapshot.figures[1].feet.x < bridge.east.x
   expect bridge.east.y - bridge.west.y <= 60
+}
+
+// The garden is far to the west of the cell, and the refectory is far to the east.
+test "a missing bridge leads toward the room that's wanted, up to the closing bell" {
+  day = Day(
+    from_link(
+      "beam.kite.200.3000.67_garden.left0.600_beam.right0.200.1500.60_cell.left2.400_"
+        + "refectory.right2.400"
+    )
+  )
+
+  for (time, rooms) in [(200.0, (1, 3)), (540.5, (1, 3)), (541.0, (3, 4)), (780.0, (3, 4))] {
+    misses = Snapshot(day, time, []).misses
+    expect misses.map(way => (way.link.west.room, way.link.east.room)) == [rooms]
+  }
+
+  expect Snapshot(day, each(0.0, 781.0), []).misses == []
+}
+
+test "at each closing bell, the picture has the missing bridges that the troubles name" (
+  seed: Int,
+) {
+  day = Day(drawn_monastery(seed))
+  for office in Office.all {
+    if not day.mobile.has(office.room) { continue }
+    named = troubles_of(day, [:attend(office)]).filter_map(trouble => trouble.reason.link())
+    drawn = Snapshot(day, F64(office.ends), []).misses.map(way => way.link)
+    expect Set.of(drawn) == Set.of(named) and drawn.size == named.size
+  }
 }

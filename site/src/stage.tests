@@ -92,3 +92,25 @@ test "nothing covers the middle of a hook at any edge of the picture, in any win
     }
   }
 }
+
+fn at_twenty_past_ten(plan: Str) -> BrowserTab {
+  tab = open_tab("/?plan={plan}")
+  tab.type("Time of day", "200")
+  tab
+}
+
+test "those who are cut off have one missing bridge, with its figure" {
+  tab = at_twenty_past_ten(
+    "beam.kite.200.1700.39_beam.left0.200.700.50_cell.left1.400_cell.right1.400_garden.right0.600"
+  )
+
+  expect tab.texts(css("time")) == ["10:20"] and tab.texts(css(".miss text")) == ["8.7 m gap"]
+
+  // Cell 2 is at x = -312 and the garden at 1,035, and their doorways are 2 m and 2.8 m from those.
+  expect attributes(tab, ".miss line", ["x1", "x2"]) == ["-112", "755"]
+}
+
+test "no bridge is drawn as missing if no doorways face each other" {
+  tab = at_twenty_past_ten("cell.kite.200_garden.under0.100")
+  expect tab.count(css(".person.is-waiting")) == 2 and tab.count(css(".miss")) == 0
+}
