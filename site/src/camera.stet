@@ -1,6 +1,7 @@
 // Which part of the sky the picture shows.
 import ./day { Day }
-import ./pose { left_arm }
+import ./labels { Plot }
+import ./pose { Point, left_arm }
 
 // The kite is drawn at this size, and then enlarged to suit its lift.
 const kite_half_width = 1010.0
@@ -55,4 +56,17 @@ pub fn Camera.framing(day: Day) -> Camera {
 // How many centimeters a pixel covers, when the picture is fitted into a box of this size.
 pub fn Camera.grain(self, width: F64, height: F64) -> F64 {
   max(@width / max(width, 1.0), @height / max(height, 1.0))
+}
+
+// All the sky that shows in a box of this size, which the picture may fill only one way.
+pub fn Camera.all_in_view(self, width: F64, height: F64) -> Plot {
+  grain = @grain(width, height)
+  Plot {
+    middle: Point {
+      x: (@left + @width / 2.0).to_int_clamped(),
+      y: (@top + @height / 2.0).to_int_clamped(),
+    },
+    half_width: (width * grain / 2.0).to_int_clamped(),
+    half_height: (height * grain / 2.0).to_int_clamped(),
+  }
 }

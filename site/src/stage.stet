@@ -1,12 +1,14 @@
 // The picture of the monastery. Its units are centimeters.
+import browser
 import extra/zoomable { Zoomable }
 import ./art/kite { Kite }
-import ./art/people { Bridge, Miss, Person }
+import ./art/people { Bridge, Misses, Person }
 import ./art/rooms
 import ./bridges { Link, doorway }
 import ./camera { kite_scale }
 import ./clock
 import ./hooks { OfferedHooks }
+import ./labels { Plot }
 import ./motion
 import ./names { kilograms, piece_name }
 import ./pieces { Piece }
@@ -44,7 +46,7 @@ pub view Stage() {
       for way in @now.bridges key way.link { <Bridge way={way}/> }
       for number, figure in @now.figures key number { <Person figure={figure} number={number}/> }
       if trouble_list.highlighted is some(link) { <Doorways link={link} pose={@now.pose}/> }
-      for way in @now.misses key way.link { <Miss way={way}/> }
+      if not @now.misses.is_empty() { <SizedMisses now={@now} text_size={@text_size}/> }
       if @shows_loads {
         for at, load in @now.loads key at { <LoadLabel at={at} pose={@now.pose} load={load}/> }
       }
@@ -77,6 +79,37 @@ view Doorways(link: Link, pose: Pose) {
     sill = doorway(workshop.mobile, pose.spots, floor, side)
     <ellipse class="doorway" cx={sill.x} cy={sill.y - 70} rx="85" ry="135"/>
   }
+}
+
+// These figures can still be read when the picture is small, as on a phone.
+view SizedMisses(now: Snapshot, text_size: F64) {
+  // The picture's size in pixels, before any zoom.
+  var width = 860.0
+  var height = 600.0
+
+  fn follow_size(part: Element) {
+    picture = part.closest(".stage") else return
+    ResizeObserver(_ => {
+      @width = F64(picture.client_width)
+      @height = F64(picture.client_height)
+    }).observe(picture)
+  }
+
+  <g on.mount={follow_size(element)}>
+    <Misses
+      ways={now.misses}
+      font_size={max(text_size, motion.camera.grain(@width, @height) * 10.0).to_int_clamped()}
+      taken={if @shows_loads { load_plots(now, text_size.to_int_clamped()) } else { [] }}
+      frame={motion.camera.all_in_view(@width, @height)}
+    />
+  </g>
+}
+
+fn load_plots(now: Snapshot, font_size: Int) -> List<Plot> {
+  List.filled_by(now.loads.size, at => {
+    middle = now.pose.spots[at].moved(0, -workshop.mobile.pieces[at].rope / 2)
+    Plot.for_words(kilograms(now.loads[at]), font_size, middle)
+  })
 }
 
 view LoadLabel(at: Int, pose: Pose, load: Int) {

@@ -1,5 +1,5 @@
-import test_tabs { BrowserTab, css, open_tab }
-import ./helpers { open_lesson }
+import test_tabs { BrowserTab, css, open_tab, wait }
+import ./helpers { crowded_plan, open_lesson }
 
 with test_tabs
 
@@ -107,10 +107,29 @@ test "those who are cut off have one missing bridge, with its figure" {
   expect tab.texts(css("time")) == ["10:20"] and tab.texts(css(".miss text")) == ["8.7 m gap"]
 
   // Cell 2 is at x = -312 and the garden at 1,035, and their doorways are 2 m and 2.8 m from those.
-  expect attributes(tab, ".miss line", ["x1", "x2"]) == ["-112", "755"]
+  expect attributes(tab, ".missing-bridge line", ["x1", "x2"]) == ["-112", "755"]
 }
 
 test "no bridge is drawn as missing if no doorways face each other" {
   tab = at_twenty_past_ten("cell.kite.200_garden.under0.100")
   expect tab.count(css(".person.is-waiting")) == 2 and tab.count(css(".miss")) == 0
+}
+
+test "each missing bridge's figure can be read, in any window and among the loads" {
+  set_time_limit(120s)
+  tab = at_twenty_past_ten(crowded_plan)
+  expect tab.count(css(".person")) == 22
+  if each(false, true) { tab.click("Show loads") }
+  for (width, height) in [(1400, 900), (900, 600), (360, 740)] {
+    tab.resize(width, height)
+    wait(1s)
+    (figures, all) = (tab.bounding_boxes(css(".miss text")), tab.bounding_boxes(css(".sky text")))
+    expect figures.size >= 4 and figures.size == tab.count(css(".missing-bridge"))
+    picture = tab.bounding_box(css(".stage"))
+    for figure in figures {
+      expect all.count(other => other.overlaps(figure)) == 1 and figure.height >= 10.0
+      expect picture.x <= figure.x <= picture.x + picture.width - figure.width
+      expect picture.y <= figure.y <= picture.y + picture.height - figure.height
+    }
+  }
 }

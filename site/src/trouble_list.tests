@@ -39,7 +39,7 @@ test "the rings are on the line's own doorways, until the clock moves" {
   // Both of these are missing at 20:00, and Cell 1 – Belfry is drawn first.
   for at, number in [2, 3] {
     tab.click(line(number))
-    miss = css(".miss:nth-child({at + 1} of .miss) line")
+    miss = css(":nth-child({at + 1} of .missing-bridge) > line")
     expect tab.attribute(css(":nth-child(1 of .doorway)"), "cx") == tab.attribute(miss, "x1")
     expect tab.attribute(css(":nth-child(2 of .doorway)"), "cx") == tab.attribute(miss, "x2")
   }

@@ -54,11 +54,11 @@
 .robe-1 { --robe: #a8323e }
 .robe-2 { --robe: #e9a820 }
 .robe-3 { --robe: #d4562c }
-.person, .bridge, .miss { pointer-events: none }
+.person, .bridge, .missing-bridge, .miss { pointer-events: none }
 
 /* The day is being replayed while a beam swings, so nobody is shown until it has settled. */
-.person, .bridge, .miss { transition: opacity 0.3s }
-.is-swinging :is(.person, .bridge, .miss) { visibility: hidden; opacity: 0; transition: none }
+.person, .bridge, .missing-bridge, .miss { transition: opacity 0.3s }
+.is-swinging :is(.person, .bridge, .missing-bridge, .miss) { visibility: hidden; opacity: 0; transition: none }
 
 .robe, .head { stroke: #4a2a20; stroke-width: 4 }
 .robe { fill: var(--robe) }
@@ -76,7 +76,8 @@
 .handrail { stroke: #d9573c; stroke-width: 9 }
 .stringer { stroke: var(--dark-timber); stroke-width: 10 }
 .planks { stroke: #eab04a; stroke-width: 24; stroke-dasharray: 20 8 }
-.miss line { stroke: #ff3d68; stroke-width: 17; stroke-dasharray: 4 30; stroke-linecap: round }
+.missing-bridge line { stroke: #ff3d68; stroke-width: 17; stroke-dasharray: 4 30; stroke-linecap: round }
+.missing-bridge path { stroke: #b3123a; stroke-width: 1; vector-effect: non-scaling-stroke }
 .doorway { fill: #ffd97066; stroke: #ff3d68; stroke-width: 3; vector-effect: non-scaling-stroke; pointer-events: none }
 .load { fill: #22304d }
 .miss text { fill: #b3123a }
@@ -111,7 +112,7 @@
 
 @media (prefers-reduced-motion: no-preference) {
   .ripple { animation: appear 0.9s ease-in-out infinite alternate }
-  .bridge, .miss { animation: appear 0.25s }
+  .bridge, .missing-bridge, .miss { animation: appear 0.25s }
   .is-walking .body { animation: waddle 0.22s ease-in-out infinite alternate }
   .is-tending .rake { animation: waddle 0.7s ease-in-out infinite alternate }
   .is-ringing .bell { animation: peal 0.45s ease-in-out infinite alternate }

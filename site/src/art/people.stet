@@ -1,5 +1,7 @@
 // The residents, and the bridges that they cross.
+import ../labels { Plot, spread_out }
 import ../names { miss_text }
+import ../pose { Point }
 import ../snapshot { Crossway, Figure }
 
 pub view Person(figure: Figure, number: Int) {
@@ -67,13 +69,30 @@ pub view Bridge(way: Crossway) {
   </g>
 }
 
-pub view Miss(way: Crossway) {
-  (west, east) = (way.west, way.east)
+// The figures keep clear of each other and of what's `taken`, and are drawn over all the lines.
+pub view Misses(ways: [Crossway], font_size: Int, taken: [Plot], frame: Plot) {
+  wanted = ways.map(way => figure_plot(way, font_size))
+  placed = spread_out(wanted, taken, frame)
 
-  <g class="miss">
-    <line x1={west.x} y1={west.y + 9} x2={east.x} y2={east.y + 9}/>
-    <text x={(west.x + east.x) / 2} y={max(west.y, east.y) + 40} dy="1em">
-      {miss_text(way.gap)}
-    </text>
-  </g>
+  for at, way in ways key way.link {
+    (west, east, figure) = (way.west, way.east, placed[at].middle)
+    <g class="missing-bridge">
+      <line x1={west.x} y1={west.y + 9} x2={east.x} y2={east.y + 9}/>
+      if placed[at] != wanted[at] {
+        <path d="M {(west.x + east.x) / 2} {(west.y + east.y) / 2 + 9} L {figure.x} {figure.y}"/>
+      }
+    </g>
+  }
+  for at, way in ways key way.link {
+    <g class="miss" font-size={font_size}>
+      <text x={placed[at].middle.x} y={placed[at].middle.y} dy="0.35em">{miss_text(way.gap)}</text>
+    </g>
+  }
+}
+
+// A figure belongs below its lower doorway, or below the middle of a bridge that's very steep.
+fn figure_plot(way: Crossway, font_size: Int) -> Plot {
+  (west, east) = (way.west, way.east)
+  deck = Point { x: (west.x + east.x) / 2, y: min(max(west.y, east.y), (west.y + east.y) / 2 + 130) }
+  Plot.for_words(miss_text(way.gap), font_size, deck.moved(0, 40 + font_size * 65 / 100))
 }
