@@ -40,7 +40,13 @@ view Sky() {
   // Every drawing is restyled when this changes, so it moves in steps.
   live night = (@light.night * 25.0).round() / 25.0
 
-  <section id="sky" class="sky" class.is-dark={@night > 0.4} style.--night={@night} aria-label="The sky">
+  <section
+    id="sky"
+    class="sky"
+    class.is-dark={@night > 0.4}
+    style.--night={@night}
+    aria-label="The sky"
+  >
     <Backdrop light={@light} time={clock.time}/>
     <Tray/>
     <Stage/>

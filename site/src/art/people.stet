@@ -93,6 +93,10 @@ pub view Misses(ways: [Crossway], font_size: Int, taken: [Plot], frame: Plot) {
 // A figure belongs below its lower doorway, or below the middle of a bridge that's very steep.
 fn figure_plot(way: Crossway, font_size: Int) -> Plot {
   (west, east) = (way.west, way.east)
-  deck = Point { x: (west.x + east.x) / 2, y: min(max(west.y, east.y), (west.y + east.y) / 2 + 130) }
+  deck = Point {
+    x: (west.x + east.x) / 2,
+    y: min(max(west.y, east.y), (west.y + east.y) / 2 + 130),
+  }
+
   Plot.for_words(miss_text(way.gap), font_size, deck.moved(0, 40 + font_size * 65 / 100))
 }

@@ -1,0 +1,104 @@
+// The search for the one small change that helps a monastery most.
+import ./changes { Setting, with_setting }
+import ./day { Day }
+import ./drags { length_step }
+import ./goals { Goal }
+import ./mobile { Mobile }
+import ./pieces { Knot, Rope, Span }
+import ./report { Report }
+
+// A new value for one setting of the piece at this position.
+pub data Change { at: Int, setting: Setting, from: Int, to: Int }
+
+const most_length_steps = 20
+const most_knot_steps = 10
+
+// They're in the order that ties go: by steps, piece, setting and value.
+fn changes_to_try(mobile: Mobile) -> List<Change> {
+  var changes = List<Change>()
+  for steps in 1..=most_length_steps {
+    for at, piece in mobile.pieces {
+      for setting in Setting.all {
+        if setting != :rope and piece.kind != :beam { continue }
+        if setting == :knot and steps > most_knot_steps { continue }
+        (from, distance) =
+          (setting.of(piece), steps * if setting == :knot { 1 } else { length_step })
+        for to in [from - distance, from + distance] {
+          if is_in_range(setting, to) { changes.push(Change { at, setting, from, to }) }
+        }
+      }
+    }
+  }
+
+  changes
+}
+
+fn is_in_range(setting: Setting, value: Int) -> Bool {
+  match setting {
+    :rope => Rope.of(value) is not none
+    :span => Span.of(value) is not none
+    :knot => Knot.of(value) is not none
+  }
+}
+
+// What a day is ranked by. `excess` is how far the lean's figure is past the sky's limit, in tenths
+// of a degree.
+data Outcome { met: List<Goal>, offices_kept: Int, excess: Int, harmony: Int }
+
+fn outcome_of(mobile: Mobile, goals: [Goal]) -> Outcome {
+  report = Report(Day(mobile))
+  tenths = (report.steepest_degrees * 10.0).round().to_int_clamped()
+  Outcome {
+    met: goals.filter(goal => goal.is_met(report)),
+    offices_kept: report.attendance.sum(),
+    excess: goals.sum(goal => if goal is :lean_within(limit) {
+      max(tenths - limit * 10, 0)
+    } else {
+      0
+    }),
+    harmony: report.harmony(),
+  }
+}
+
+fn Outcome.rank(self) -> (Int, Int, Int) { (@met.size, @offices_kept, -@excess) }
+
+fn Outcome.gives_up_nothing(self, present: Outcome) -> Bool {
+  @offices_kept >= present.offices_kept and present.met.all(goal => @met.has(goal))
+}
+
+// `changed` is the monastery that the change makes, and `harmony` is that monastery's.
+pub data Suggestion { change: Change, changed: Mobile, harmony: Int, gained: List<Goal> }
+
+// A search goes a few changes at a time, so that it can say how far it has got.
+pub type Search {
+  mobile: Mobile,
+  goals: List<Goal>,
+  present: Outcome,
+  changes: List<Change>,
+  tried: Int,
+  rank_to_beat: (Int, Int, Int),
+  pub readonly best: Suggestion?,
+}
+
+pub fn Search.new(take mobile: Mobile, take goals: List<Goal>) -> Search {
+  present = outcome_of(mobile, goals)
+  changes = changes_to_try(mobile)
+  Search { mobile, goals, present, changes, tried: 0, rank_to_beat: present.rank(), best: none }
+}
+
+pub fn Search.is_done(self) -> Bool { @tried == @changes.size }
+
+// How many changes have been tried, and how many there are.
+pub fn Search.progress(self) -> (Int, Int) { (@tried, @changes.size) }
+
+pub fn Search.try_next(edit self) {
+  change = @changes.get(@tried) else return
+  changed = with_setting(@mobile, change.at, change.setting, change.to)
+  outcome = outcome_of(changed, @goals)
+  @tried += 1
+  if outcome.rank() > @rank_to_beat and outcome.gives_up_nothing(@present) {
+    gained = outcome.met.filter(goal => not @present.met.has(goal))
+    @best = Suggestion { change, changed, harmony: outcome.harmony, gained }
+    @rank_to_beat = outcome.rank()
+  }
+}
