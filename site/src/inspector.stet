@@ -4,7 +4,7 @@ import ./changes { Setting, levelest_knot, with_setting }
 import ./clock
 import ./drags { length_step }
 import ./loads { rope_loads }
-import ./names { kilograms, lean_text, meters, piece_name }
+import ./names { kilograms, lean_text, piece_name, setting_text }
 import ./pieces {
   leftmost_knot, longest_rope, longest_span, rightmost_knot, shortest_rope, shortest_span,
 }
@@ -79,7 +79,7 @@ view Details(at: Int) {
 view Slider(at: Int, setting: Setting, label: Str, low: Int, high: Int) {
   piece = workshop.mobile.pieces.get(at) else return
   amount = setting.of(piece)
-  shown = if setting == :knot { "{amount}%" } else { meters(amount) }
+  shown = setting_text(setting, amount)
 
   <label class="setting">
     <span>{label}</span>

@@ -1,6 +1,7 @@
 // The choice of lesson, and how far the monastery has got toward its goals.
 import icons { Icon }
 import widgets/tabs
+import ./advice { Advice }
 import ./clock
 import ./goals { Goal }
 import ./lessons { Lesson }
@@ -47,6 +48,7 @@ pub view LessonPanel() {
     <ul class="goals" aria-label="Goals">
       for at, goal in @lesson.goals() key at { <GoalRow goal={goal}/> }
     </ul>
+    if not workshop.is_passed { <Advice/> }
     if @lesson == :old_house {
       <button class="primary" on.click={go_to(:first_bridge)}>"Learn to hang your own"</button>
     } else if workshop.is_passed {

@@ -1,5 +1,6 @@
 // What the page calls things.
 import ./bridges { Floor, Gap, Link, greatest_step, longest_bridge }
+import ./changes { Setting }
 import ./day { Day }
 import ./hours { clock_time, day_length }
 import ./mobile { Mobile }
@@ -7,6 +8,7 @@ import ./pieces { Hook, Kind }
 import ./pose { Point, degrees }
 import ./report { Activity, Stretch, activity_of }
 import ./residents { Resident }
+import ./suggestions { Change }
 import ./troubles { Trouble }
 
 // A piece has a number only if there are others of its kind.
@@ -38,6 +40,22 @@ pub fn lean_text(lean: Int) -> Text {
 pub fn kilograms(weight: Int) -> Text { "{weight.with_commas()} kg" }
 
 pub fn meters(centimeters: Int) -> Text { "{(F64(centimeters) / 100.0).to_fixed(1)} m" }
+
+pub fn setting_text(setting: Setting, value: Int) -> Text {
+  if setting == :knot { "{value}%" } else { meters(value) }
+}
+
+// As in "Cell 2's rope, from 4.0 m to 2.6 m."
+pub fn change_text(mobile: Mobile, change: Change) -> Text {
+  var values = [change.from, change.to].map(value => setting_text(change.setting, value))
+
+  // A link's lengths can fall between two steps, and 1.05 m and 1.15 m would both read 1.1 m.
+  if values[0] == values[1] {
+    values = [change.from, change.to].map(value => "{(F64(value) / 100.0).to_fixed(2)} m")
+  }
+
+  "{piece_name(mobile, change.at)}'s {change.setting.name}, from {values[0]} to {values[1]}."
+}
 
 // Why there's no bridge. The figure is the whole step or gap.
 pub fn miss_text(gap: Gap) -> Text {

@@ -1,6 +1,7 @@
 // The picture of the monastery. Its units are centimeters.
 import browser
 import extra/zoomable { Zoomable }
+import ./advice
 import ./art/kite { Kite }
 import ./art/people { Bridge, Misses, Person }
 import ./art/rooms
@@ -127,6 +128,7 @@ view HungPiece(at: Int, pose: Pose) {
     id="piece-{at}"
     class="piece {piece.kind.name}"
     class.is-knocking={workshop.report.knocking.has(at)}
+    class.is-suggested={advice.suggestion?.change.at == at}
     role="button"
     tabindex="0"
     aria-label={piece_name(workshop.mobile, at)}

@@ -43,7 +43,7 @@ fn is_in_range(setting: Setting, value: Int) -> Bool {
 
 // What a day is ranked by. `excess` is how far the lean's figure is past the sky's limit, in tenths
 // of a degree.
-data Outcome { met: List<Goal>, offices_kept: Int, excess: Int, harmony: Int }
+data Outcome { met: List<Goal>, offices_kept: Int, excess: Int, harmony: Int, lean: F64 }
 
 fn outcome_of(mobile: Mobile, goals: [Goal]) -> Outcome {
   report = Report(Day(mobile))
@@ -57,6 +57,7 @@ fn outcome_of(mobile: Mobile, goals: [Goal]) -> Outcome {
       0
     }),
     harmony: report.harmony(),
+    lean: report.steepest_degrees,
   }
 }
 
@@ -66,8 +67,8 @@ fn Outcome.gives_up_nothing(self, present: Outcome) -> Bool {
   @offices_kept >= present.offices_kept and present.met.all(goal => @met.has(goal))
 }
 
-// `changed` is the monastery that the change makes, and `harmony` is that monastery's.
-pub data Suggestion { change: Change, changed: Mobile, harmony: Int, gained: List<Goal> }
+// `changed` is the monastery that the change makes, and the figures are that monastery's.
+pub data Suggestion { change: Change, changed: Mobile, harmony: Int, lean: F64, gained: List<Goal> }
 
 // A search goes a few changes at a time, so that it can say how far it has got.
 pub type Search {
@@ -86,8 +87,6 @@ pub fn Search.new(take mobile: Mobile, take goals: List<Goal>) -> Search {
   Search { mobile, goals, present, changes, tried: 0, rank_to_beat: present.rank(), best: none }
 }
 
-pub fn Search.is_done(self) -> Bool { @tried == @changes.size }
-
 // How many changes have been tried, and how many there are.
 pub fn Search.progress(self) -> (Int, Int) { (@tried, @changes.size) }
 
@@ -98,7 +97,7 @@ pub fn Search.try_next(edit self) {
   @tried += 1
   if outcome.rank() > @rank_to_beat and outcome.gives_up_nothing(@present) {
     gained = outcome.met.filter(goal => not @present.met.has(goal))
-    @best = Suggestion { change, changed, harmony: outcome.harmony, gained }
+    @best = Suggestion { change, changed, harmony: outcome.harmony, lean: outcome.lean, gained }
     @rank_to_beat = outcome.rank()
   }
 }

@@ -2,11 +2,12 @@ import ./changes { with_piece }
 import ./hours { Office }
 import ./lessons { Lesson }
 import ./monasteries { drawn_monastery, from_link }
+import ./names { change_text }
 import ./pieces { Piece, new_piece }
 
 fn best_for(mobile: Mobile, lesson: Lesson) -> Suggestion? {
   var search = Search(mobile, lesson.goals())
-  while not search.is_done() { search.try_next() }
+  for _ in 0..search.progress().1 { search.try_next() }
   search.best
 }
 
@@ -26,7 +27,8 @@ test "of two changes that do as well in as many steps, the earlier piece's wins"
   expect found.change == Change { at: 1, setting: :rope, from: 400, to: 260 }
   expect found.harmony == 50 and found.gained == [Goal.attend(:tending)]
   goals = Lesson.first_bridge.goals()
-  expect outcome_of(with_setting(mobile, 2, :rope, 340), goals) == outcome_of(found.changed, goals)
+  expect outcome_of(with_setting(mobile, 2, :rope, 340), goals).rank()
+    == outcome_of(found.changed, goals).rank()
 }
 
 test "a smaller lean helps too, and suggestions can run out before a lesson is passed" {
@@ -118,7 +120,8 @@ fn model_best(mobile: Mobile, goals: [Goal]) -> Suggestion? {
     if rank <= to_beat or rank.1 < to_beat.1 { continue }
     if goals.any(goal => goal.is_met(present) and not goal.is_met(report)) { continue }
     gained = goals.filter(goal => goal.is_met(report) and not goal.is_met(present))
-    helpful.push((Suggestion { change, changed, harmony: report.harmony(), gained }, rank))
+    (harmony, lean) = (report.harmony(), report.steepest_degrees)
+    helpful.push((Suggestion { change, changed, harmony, lean, gained }, rank))
   }
 
   top = try helpful.map(it => it.1).max()
@@ -138,4 +141,10 @@ test "the suggestion is the model's, under the goals of several skies" {
   }
 
   expect helped > 0
+}
+
+test "a change's two values never read the same" {
+  mobile = from_link("cell.kite.105")
+  texts = [115, 125].map(to => change_text(mobile, Change { at: 0, setting: :rope, from: 105, to }))
+  expect texts == ["Cell's rope, from 1.05 m to 1.15 m.", "Cell's rope, from 1.1 m to 1.3 m."]
 }

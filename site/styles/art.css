@@ -89,6 +89,7 @@
 .piece:hover .grip { fill: #ffffff30 }
 .piece[aria-pressed="true"] .grip { fill: #ffe9a84d; stroke: #fff3cf }
 .piece.is-knocking .grip { fill: #d81f4b33; stroke: #d81f4b; stroke-dasharray: 6 4 }
+.piece.is-suggested .grip { stroke: #00c2a8; stroke-width: 4; stroke-dasharray: none }
 .piece:focus-visible .grip { stroke: currentColor }
 
 .hook { cursor: pointer; outline: none }

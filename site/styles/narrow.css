@@ -17,8 +17,8 @@
   /* Only the lesson's words come before the sky. */
   .sky { order: 1 }
   .inspector:has(.setting) { order: 2; position: static; box-shadow: none }
-  .timeline { order: 3 }
-  .lesson > :not(h2, .brief), .lift, .inspector { order: 4 }
+  .advice, .timeline { order: 3 }
+  .lesson > :not(h2, .brief, .advice), .lift, .inspector { order: 4 }
 
   .lesson-tabs { max-width: 360px }
   .sky { height: min(100vw + 100px, 85dvh); min-height: 340px }

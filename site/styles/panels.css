@@ -80,6 +80,20 @@ h1 {
 
 .lesson > .link { justify-self: start }
 
+.advice { display: grid; justify-items: start; font-size: 13px }
+.advice .row { --gap: 8px; flex-wrap: nowrap; width: 100% }
+.advice .row button { background: #f3ead5 }
+.advice .row button:hover { background: #eadfc8 }
+.advice progress { flex: 1; min-width: 0; height: 6px }
+.advice small { color: #54473b; font-variant-numeric: tabular-nums; white-space: nowrap }
+.advice ul { padding-left: 18px }
+.advice li { margin: 0 }
+.advice > .primary { margin-top: 8px }
+
+/* Its edge has the color of the outline round the piece. */
+.advice [role="status"]:has(:where(p:not(.sr-only))) { margin-top: 8px; padding-left: 10px; border-left: 4px solid #d9cbb0 }
+.advice [role="status"]:has(p > strong) { border-color: #00c2a8 }
+
 .passed {
   display: grid;
   gap: 6px;
