@@ -75,6 +75,14 @@ pub view Help() {
         <p class="muted">
           "The arrow keys move the piece that has the focus, and go further with Shift."
         </p>
+        <p>
+          <strong>"Troubles. "</strong>
+          "This tab of the chart says who missed each office that's a goal, and why. Press a line to stop the clock at its closing bell, with a ring round each doorway. Someone who's cut off has no doorway near enough to wait at."
+        </p>
+        <p>
+          <strong>"Suggestions. "</strong>
+          "“Suggest a change” tries each rope and span by up to 2 m, and each knot by up to ten points. It offers the best change that loses no goal and no harmony, and “Try it” makes it. Suggestions can run out before a lesson is passed."
+        </p>
       </div>
     </div>
     <button class="primary" autofocus on.click={@is_helping = false}>"Back to the sky"</button>

@@ -73,6 +73,13 @@ test "the help says where a stone mustn't hang" {
   expect tab.has_text(css(".help"), "A stone mustn't hang in a bridge's way.")
 }
 
+test "the help explains the troubles and the suggestions" {
+  tab = open_lesson("A Branch")
+  tab.press("?")
+  expect tab.has_text(css(".help"), "says who missed each office that's a goal, and why")
+  expect tab.has_text(css(".help"), "Suggestions can run out before a lesson is passed.")
+}
+
 test "all that's drawn as a button answers both Enter and Space" {
   key = each("enter", "space")
   tab = open_lesson("A Branch")
