@@ -125,7 +125,7 @@ pub spec fn is_adjusted(before: Mobile, after: Mobile) -> Bool {
 pub fn with_setting(mobile: Mobile, at: Int, setting: Setting, value: Int) -> Mobile {
   require 0 <= at < mobile.pieces.size
   claim never panics
-  claim is_adjusted(mobile, result)
+  claim is_adjusted(mobile, result) and result.beds() == mobile.beds()
   claim every other, piece in mobile.pieces { other == at or result.pieces[other] == piece }
   claim every other: Setting {
     other == setting or other.of(result.pieces[at]) == other.of(mobile.pieces[at])

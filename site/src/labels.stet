@@ -18,6 +18,14 @@ pub fn Plot.overlaps(self, other: Plot) -> Bool {
     and (@middle.y - other.middle.y).abs() < @half_height + other.half_height
 }
 
+// One is wholly beside, above or below the other.
+spec fn are_apart(a: Plot, b: Plot) -> Bool {
+  a.middle.x + a.half_width <= b.middle.x - b.half_width
+    or b.middle.x + b.half_width <= a.middle.x - a.half_width
+    or a.middle.y + a.half_height <= b.middle.y - b.half_height
+    or b.middle.y + b.half_height <= a.middle.y - a.half_height
+}
+
 fn Plot.is_inside(self, frame: Plot) -> Bool {
   (@middle.x - frame.middle.x).abs() <= frame.half_width - @half_width
     and (@middle.y - frame.middle.y).abs() <= frame.half_height - @half_height
@@ -32,12 +40,23 @@ const moves: List<Point> = List
 // Each stays where it's wanted if it can. Otherwise it goes to a place nearby in the frame that's
 // clear of the earlier ones, and of those that are `fixed`.
 pub fn spread_out(wanted: [Plot], fixed: [Plot], frame: Plot) -> List<Plot> {
+  // None is left out or shrunk, and none overlaps another.
+  claim result.size == wanted.size
+  claim every at, plot in result {
+    plot == Plot { ..wanted[at], middle: plot.middle }
+      and (every other in fixed { are_apart(other, plot) })
+      and every earlier in 0..at { are_apart(result[earlier], plot) }
+  }
+
   var taken = fixed.list()
   for plot in wanted { taken.push(clear_of(taken, plot, frame)) }
   taken[fixed.size..]
 }
 
 fn clear_of(taken: [Plot], plot: Plot, frame: Plot) -> Plot {
+  claim result == Plot { ..plot, middle: result.middle }
+  claim every other in taken { are_apart(other, result) }
+
   for move in moves {
     middle = plot.middle.moved(move.x * plot.half_width, move.y * 2 * plot.half_height)
     moved = Plot { ..plot, middle }

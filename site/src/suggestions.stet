@@ -45,7 +45,19 @@ fn is_in_range(setting: Setting, value: Int) -> Bool {
 // of a degree.
 data Outcome { met: List<Goal>, offices_kept: Int, excess: Int, harmony: Int, lean: F64 }
 
+spec fn describes(outcome: Outcome, mobile: Mobile, goals: [Goal]) -> Bool {
+  report = Report(Day(mobile))
+  outcome.harmony == report.harmony()
+    and outcome.harmony
+      == (if mobile.beds() == 0 { 0 } else { outcome.offices_kept * 100 / (mobile.beds() * 4) })
+    and every goal: Goal {
+      outcome.met.has(goal) == (goals.has(goal) and goal.is_met(report))
+    }
+}
+
 fn outcome_of(mobile: Mobile, goals: [Goal]) -> Outcome {
+  claim describes(result, mobile, goals)
+
   report = Report(Day(mobile))
   tenths = (report.steepest_degrees * 10.0).round().to_int_clamped()
   Outcome {
@@ -70,6 +82,17 @@ fn Outcome.gives_up_nothing(self, present: Outcome) -> Bool {
 // `changed` is the monastery that the change makes, and the figures are that monastery's.
 pub data Suggestion { change: Change, changed: Mobile, harmony: Int, lean: F64, gained: List<Goal> }
 
+// The monastery's day has exactly the harmony promised, which is no less than before, and meets
+// every goal that was met.
+spec fn is_true(suggestion: Suggestion, mobile: Mobile, goals: [Goal]) -> Bool {
+  (before, after) = (Report(Day(mobile)), Report(Day(suggestion.changed)))
+  suggestion.harmony == after.harmony()
+    and after.harmony() >= before.harmony()
+    and every goal in goals {
+      if goal.is_met(before) { goal.is_met(after) }
+    }
+}
+
 // A search goes a few changes at a time, so that it can say how far it has got.
 pub type Search {
   mobile: Mobile,
@@ -80,8 +103,15 @@ pub type Search {
   rank_to_beat: (Int, Int, Int),
   pub readonly best: Suggestion?,
 }
+  claim describes(@present, @mobile, @goals)
+  claim if @best is some(found) { is_true(found, @mobile, @goals) }
+  claim if @best is some(found) {
+    found.changed == with_setting(@mobile, found.change.at, found.change.setting, found.change.to)
+  }
 
 pub fn Search.new(take mobile: Mobile, take goals: List<Goal>) -> Search {
+  claim result.mobile == mobile and result.goals == goals
+
   present = outcome_of(mobile, goals)
   changes = changes_to_try(mobile)
   Search { mobile, goals, present, changes, tried: 0, rank_to_beat: present.rank(), best: none }
@@ -91,6 +121,8 @@ pub fn Search.new(take mobile: Mobile, take goals: List<Goal>) -> Search {
 pub fn Search.progress(self) -> (Int, Int) { (@tried, @changes.size) }
 
 pub fn Search.try_next(edit self) {
+  claim @mobile == old @mobile and @goals == old @goals
+
   change = @changes.get(@tried) else return
   changed = with_setting(@mobile, change.at, change.setting, change.to)
   outcome = outcome_of(changed, @goals)

@@ -21,9 +21,46 @@ pub fn Reason.link(self) -> Link? {
 // One line of the list. `residents` has their numbers, in the chart's order.
 pub data Trouble { office: Office, reason: Reason, residents: List<Int> }
 
+// How many times these lines name a resident for an office.
+spec fn times_named(troubles: [Trouble], office: Office, number: Int) -> Int {
+  troubles.sum(it => if it.office == office {
+    it.residents.count(named => named == number)
+  } else {
+    0
+  })
+}
+
+// Whether there's such a resident, and the closing bell finds them anywhere but the office's room.
+spec fn misses(day: Day, office: Office, number: Int) -> Bool {
+  residents = day.scenes[office.ends].residents
+  if not 0 <= number < residents.size { return false }
+  :inside(room, _) = residents[number].place else return true
+  if office == :sleep {
+    room != residents[number].home
+  } else {
+    day.mobile.pieces[room].kind != office.room
+  }
+}
+
 pub fn troubles_of(day: Day, goals: [Goal]) -> List<Trouble> {
+  // Everyone who misses a listed office is named exactly once for it, and nobody else is.
+  claim every office: Office {
+    every number: Int {
+      times_named(result, office, number)
+        == if goals.has(:attend(office)) and misses(day, office, number) { 1 } else { 0 }
+    }
+  }
+
   var troubles = List<Trouble>()
-  for office in Office.all {
+  for done, office in Office.all {
+    invariant every other: Office {
+      every number: Int {
+        is_listed = Int(other) < done and goals.has(:attend(other))
+        times_named(troubles, other, number)
+          == if is_listed and misses(day, other, number) { 1 } else { 0 }
+      }
+    }
+
     if goals.has(:attend(office)) { troubles.append(troubles_at(day, office)) }
   }
 
@@ -31,8 +68,23 @@ pub fn troubles_of(day: Day, goals: [Goal]) -> List<Trouble> {
 }
 
 fn troubles_at(day: Day, office: Office) -> List<Trouble> {
+  claim every other: Office {
+    every number: Int {
+      times_named(result, other, number)
+        == if other == office and misses(day, office, number) { 1 } else { 0 }
+    }
+  }
+
   var troubles = List<Trouble>()
   for number, resident in day.scenes[office.ends].residents {
+    invariant every trouble in troubles { trouble.office == office }
+    invariant every other: Office {
+      every named: Int {
+        times_named(troubles, other, named)
+          == if other == office and named < number and misses(day, office, named) { 1 } else { 0 }
+      }
+    }
+
     if is_attending(day.mobile, resident, office) { continue }
     reason = reason_for(day, office, resident)
     if troubles.find_where(trouble => trouble.reason == reason) is some(at) {
