@@ -289,3 +289,75 @@ progress | prove Progress.receive | a link keeps the last one's mark
 progress | prove Progress.receive | a link clears every sky's work
 - @drafts.retain(draft => draft.lesson != :visit)
 + @drafts.clear()
+
+# Troubles.
+
+troubles | prove troubles_of | an office that isn't a goal has its troubles listed
+- if goals.has(:attend(office)) { troubles
++ if office == :sleep or goals.has(:attend(office)) { troubles
+
+troubles | prove troubles_at | a trouble names only its first resident
+- troubles[at].residents.push(number)
++ troubles[at].residents[0] = number
+
+troubles | test troubles | the shortest trouble comes first
+- -trouble.residents.size
++ trouble.residents.size
+
+cutoffs | test troubles | a trouble's doorways are the closest across, and not straight
+- gap.across * gap.across + gap.drop * gap.drop
++ gap.across
+
+cutoffs | test troubles | a trouble's doorways needn't be near the room that's wanted
+- joined_to(rooms_for(mobile, office, resident.home), nearby)
++ Set.of(rooms_for(mobile, office, resident.home))
+
+cutoffs | test troubles | a trouble at night leads toward any cell
+- if office == :sleep or rooms.is_empty()
++ if rooms.is_empty()
+
+snapshot | test snapshot | at a bell, a trouble is drawn for the next office
+- office_at(minute - 1), resident
++ office_at(minute), resident
+
+trouble_list | test trouble_list | a trouble stays highlighted once the clock has moved
+- clock.minute != office.ends
++ clock.minute < office.begins
+
+labels | prove clear_of | the troubles' figures only keep clear of the first
+- not taken.any(other => other.overlaps(moved))
++ not (taken.size > 0 and taken[0].overlaps(moved))
+
+# Suggestions.
+
+suggestions | prove Search.try_next | a suggestion may lower the harmony
+- @offices_kept >= present.offices_kept and
++ @offices_kept >= present.offices_kept - 1 and
+
+suggestions | prove Search.try_next | a suggestion may trade one goal for another
+- present.met.all(goal => @met.has(goal))
++ @met.size >= present.met.size
+
+suggestions | test suggestions | a tie between suggestions goes to the last
+- outcome.rank() > @rank_to_beat
++ outcome.rank() >= @rank_to_beat
+
+suggestions | test suggestions | a suggestion puts offices before goals
+- (@met.size, @offices_kept, -@excess)
++ (@offices_kept, @met.size, -@excess)
+
+suggestions | test suggestions | a suggestion lessens a lean that's within the limit
+- max(tenths - limit * 10, 0)
++ tenths - limit * 10
+
+advice | test advice | a suggestion comes back with its monastery
+- restart on workshop.lesson, workshop.mobile
++ restart on workshop.lesson
+
+advice | test advice | a suggestion comes back with its sky
+- restart on workshop.lesson, workshop.mobile
++ restart on workshop.mobile
+
+advice | test advice | the search for a suggestion goes on after "Stop"
+-   search.stop()\n
++ \n

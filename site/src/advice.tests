@@ -128,11 +128,13 @@ test "any change ends a search and withdraws a reply, and so does leaving the sk
   expect_no_search_or_reply(tab)
 }
 
-test "a reply doesn't follow the player to a sky that has the same monastery" {
+test "a reply doesn't follow the player to a sky that has the same monastery, or back" {
   tab = open_tab("/?plan=")
   expect ask(tab) == [nothing_helps]
-  tab.click("Open Sky")
-  expect_no_search_or_reply(tab)
+  for sky in ["Open Sky", "A Friend's Monastery"] {
+    tab.click(sky)
+    expect_no_search_or_reply(tab)
+  }
 }
 
 test "a reply stays through all that doesn't change its monastery" {
