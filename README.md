@@ -87,11 +87,17 @@ in steps of 0.1 m, or a knot by up to ten points. It skips values beyond a setti
   first in a shared link, then rope, span, knot, and then the smaller value.
 - A suggestion on show is true. "Try it" gives exactly the harmony promised, never lowers it, and
   never loses a met goal. It's one step of Undo, and until then nothing is changed or saved.
+- The piece is outlined. The reply gives both values, the harmony to come, any goals gained, and the
+  new lean if that's past the limit now and would change.
 - The day plays on during the search, which can be stopped. Any change to the monastery, even by
   Undo or another tab, ends the search and withdraws its answer. So does leaving the sky.
 
 **Suggestions can run out before a lesson is passed.** They look only one small change ahead, and
 never hang a piece or take one down.
+
+Each change takes a whole day to judge. On a desktop computer, the search took 13 seconds for 22
+residents in 27 pieces. The slowest one tried, a restless day under 171 beams, would take about half
+an hour.
 
 ## Your work
 
@@ -151,6 +157,12 @@ of its day. The day's claims are in day.stet, and rules.stet spells them out.
 - **What's handed to the picture** (snapshot.stet). Its loads are that minute's, and its bridges are
   exactly those that stand. Even between two minutes, nobody is on a bridge whose ends are too far
   apart. That leaves out the swing after a piece is hung, when nobody is shown.
+- **The troubles** (troubles.stet). The list has everyone who misses an office among the goals
+  exactly once for it, and nobody else.
+- **A suggestion** (suggestions.stet). Whatever the search finds is the monastery that it was given
+  with that one setting changed. Its day has exactly the harmony promised, which is no lower than
+  before, and meets every goal that was met. That's by the day's report, which is only tested.
+- **The missing bridges' figures** (labels.stet). The space that each is given overlaps no other's.
 
 Where the proofs stop:
 
@@ -169,6 +181,12 @@ Where the proofs stop:
 - That the other pieces keep their hooks and settings when one is taken down, how far a drag moves a
   piece, and that a plan reads back as it was written.
 - The day's report, what knocks, and the goals. Every lesson has a solution that passes.
+- Each trouble's reason, doorways, figures and place in the list, and that the search finds the best
+  change whenever one helps. These are compared with plain models.
+- That the page searches the monastery on show, and withdraws a suggestion when that changes. That
+  it stays lively meanwhile is checked by `slow/search_in_chromium.py`, which takes two minutes, and
+  which the gate doesn't run.
+- That a missing bridge's figure fits the space that it's given, and stays in the picture.
 - When the page asks, which link it keeps, whether that passes, and what Undo, Redo and "Start over"
   bring back. Drawn sessions in two tabs are compared with a plain model (sessions.tests).
 - All that the page shows and does: the drawing, the figures, the chart, dragging, Undo, saving and
@@ -178,7 +196,7 @@ Where the proofs stop:
 
 The tests draw monasteries of any shape, with stacked rooms, towers and stones (monasteries.tests).
 slow/mistakes.txt lists mistakes that a test or a proof has to catch. The gate doesn't run
-`slow/plant_mistakes.py`, which plants each in a copy and checks that, in 7 to 15 minutes.
+`slow/plant_mistakes.py`, which plants each in a copy and checks that, in 15 to 25 minutes.
 
 ## The code
 
@@ -190,10 +208,11 @@ The styles are in site/styles.
 | The mobile | pieces, mobile, loads, pose, changes, drags, plans |
 | The day | hours, bridges, routes, residents, scene, rules, day, report |
 | The lessons | goals, lessons, progress |
-| What to show | snapshot, camera, daylight, names |
+| Mending a day | cutoffs, troubles, suggestions |
+| What to show | snapshot, camera, labels, daylight, names |
 | The page's state | workshop, clock, pointer, motion, bell |
-| The views | app, stage, hooks, tray, inspector, lesson_panel, timeline, controls, toolbar, commands, sharing, art/ |
+| The views | app, stage, hooks, tray, inspector, lesson_panel, advice, timeline, trouble_list, controls, toolbar, commands, sharing, art/ |
 
 It uses Stet's look, icons, zoomable, undo, tabs, dialog, toasts, tooltips and shortcuts. It leaves
 out extra/data_table, since the day's lanes are a chart on one axis of time, with no columns to sort
-or search.
+or search, and the troubles are sentences in a fixed order.
