@@ -105,7 +105,7 @@ test "no button of the toolbar or the lesson replaces the player's work unless t
   work = plan_on_show(tab)
   tab.reload()
 
-  buttons = "{each(".toolbar", ".lesson")} button"
+  buttons = each(".toolbar button", ".lesson button:not(.advice *)", ".advice button")
   for number in 1..=tab.count(css(buttons)) {
     button = css("{buttons}:nth-of-type({number})")
     if tab.is_disabled(button) { continue }
