@@ -69,7 +69,7 @@ nobody else. Each is judged at the closing bell, and gets the first reason that 
 
 Residents with the same office, reason and doorways share a line, whichever side they're on. Lines
 go by office, then most residents first, then the chart's order of names. Pressing one stops the
-clock at that bell and highlights its doorways, for as long as the clock stays and the line is listed.
+clock at that bell and highlights its doorways, while the clock stays and the line is listed.
 
 Whenever someone is cut off, in any office, the picture draws their missing bridge like a near miss.
 Its figure is the step, or the gap if the step is within its limit. A figure that would overprint
@@ -95,9 +95,8 @@ in steps of 0.1 m, or a knot by up to ten points. It skips values beyond a setti
 **Suggestions can run out before a lesson is passed.** They look only one small change ahead, and
 never hang a piece or take one down.
 
-Each change takes a whole day to judge. On a desktop computer, the search took 13 seconds for 22
-residents in 27 pieces. The slowest one tried, a restless day under 171 beams, would take about half
-an hour.
+Each change takes a whole day to judge. In one trial, the search took 13 seconds for 22 residents in
+27 pieces. The slowest that was tried, a restless day under 171 beams, would take half an hour.
 
 ## Your work
 
@@ -196,7 +195,7 @@ Where the proofs stop:
 
 The tests draw monasteries of any shape, with stacked rooms, towers and stones (monasteries.tests).
 slow/mistakes.txt lists mistakes that a test or a proof has to catch. The gate doesn't run
-`slow/plant_mistakes.py`, which plants each in a copy and checks that, in 15 to 25 minutes.
+`slow/plant_mistakes.py`, which plants each in a copy and checks that, in about 15 minutes.
 
 ## The code
 
