@@ -19,11 +19,13 @@ tried only in Chromium.
 ## Using it
 
 - Pick a piece from the tray, and then a hook. A beam can also go on a hook that's in use.
+- To repeat a piece with all that hangs from it, select it, press "Copy it", and then a hook.
 - Drag a piece up or down to change its rope. Sideways, a beam slides through its knot, and a room
   stretches the beam that holds it. The sliders and the arrow keys do the same.
 - The chart shows the whole day, with red wherever someone waits for a missing bridge. Queuing for
   one that stands is charted as walking. Press the chart to go to that hour.
-- The chart's "Troubles" tab says who missed an office, and why. Press a line to see it happen.
+- The chart's "Troubles" tab says who missed an office, and why, and how many lines that takes.
+  Press a line to see it happen.
 - While a goal is unmet, "Suggest a change" looks for one small change that helps.
 - Press `?` for the rules and the shortcuts.
 
@@ -51,6 +53,24 @@ The first three are the brief's. The rest were chosen here.
 9. A stone also knocks if, at any minute, it overlaps the walkway of a bridge that stands. That's
    the rectangle from one doorway across to the other, and from the lower doorway to 1.5 m above the
    higher. The bridge's rooms aren't counted for it, and the bridge is still crossed.
+
+## Copies
+
+"Copy it" picks up a copy of the selected piece and of everything that hangs from it.
+
+- A copy that would exceed the kite's lift is refused whole, with its weight, as soon as "Copy it"
+  is pressed. Otherwise the clock waits and the piece is let go of, as for a piece from the tray.
+- Every free hook lights up, even within what's being copied. One that's in use never does, even for
+  a beam. A hook's preview is the copy's top piece, on its own rope.
+- Pressing a hook hangs the copy once, as one step of Undo, which brings back the monastery exactly
+  as it was. The copy's top piece is then selected, and has the focus.
+- A copy is whole and exact. It has the original's ropes, spans and knots, with left and right as
+  they were. Each new cell brings two new residents.
+- Every piece that was there keeps its hook, its settings and its place in a shared link. The new
+  pieces come last, in their originals' order. Names and numbers follow from that.
+- Until it's hung, nothing is changed or saved. Escape or "Cancel" puts the copy back. So does
+  picking from the tray, selecting a piece, leaving the sky, or any change to the monastery, even by
+  Undo, "Try it" or another tab.
 
 ## Troubles
 
