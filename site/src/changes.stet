@@ -91,6 +91,36 @@ pub spec fn burden_apart_from(mobile: Mobile, top: Int, count: Int) -> Int {
   })
 }
 
+// The positions of a piece and of all that hangs from it, in order.
+fn branch_of(mobile: Mobile, top: Int) -> List<Int> {
+  var branch = List<Int>()
+  for at, piece in mobile.pieces {
+    if at == top or (piece.hook.holder() is some(holder) and branch.has(holder)) { branch.push(at) }
+  }
+
+  branch
+}
+
+// What a copy of a piece, with all that hangs from it, would add to the kite's burden.
+pub fn copy_burden(mobile: Mobile, top: Int) -> Int {
+  branch_of(mobile, top).sum(at => mobile.pieces[at].kind.burden())
+}
+
+// Hangs a copy of a piece, and of all that hangs from it, on a free hook.
+pub fn with_copy(mobile: Mobile, top: Int, hook: Hook) -> Mobile {
+  require 0 <= top < mobile.pieces.size
+
+  originals = branch_of(mobile, top)
+  copies = originals.map(at => {
+    if at == top { return Piece { ..mobile.pieces[top], hook } }
+    rehooked(mobile.pieces[at], holder => {
+      mobile.pieces.size + (originals.find(holder) else panic("its holder is copied too"))
+    })
+  })
+
+  Mobile.of(mobile.lift, mobile.pieces + copies)
+}
+
 fn rehooked(piece: Piece, renumber: fn(Int) -> Int) -> Piece {
   hook: Hook = match piece.hook {
     :kite => :kite

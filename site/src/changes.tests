@@ -1,5 +1,6 @@
 import ./mobile { Refusal }
-import ./monasteries { wild_monastery }
+import ./monasteries { from_link, wild_monastery }
+import ./plans { plan_of }
 import ./scene { Scene }
 
 fn branching(lift: Int = 9000) -> Mobile {
@@ -67,8 +68,10 @@ test "a setting stops at its limits" {
 expect levelest_knot(branching(), 0, [1, 1]) == 48 and levelest_knot(branching(), 0, [4, 4]) == 54
 
 // The way down to a piece from the kite, which doesn't depend on how the pieces are numbered.
-fn path_to(mobile: Mobile, at: Int) -> Text {
-  match mobile.pieces[at].hook {
+fn path_to(mobile: Mobile, at: Int) -> Text { path_to_hook(mobile, mobile.pieces[at].hook) }
+
+fn path_to_hook(mobile: Mobile, hook: Hook) -> Text {
+  match hook {
     :kite => ""
     :left(holder) => path_to(mobile, holder) + "l"
     :right(holder) => path_to(mobile, holder) + "r"
@@ -88,5 +91,39 @@ test "what isn't taken down keeps its place and its settings" (steps: List<(Piec
   for at, unwanted in before {
     expect by_path(without_piece(mobile, at))
       == before.filter(other => not other.0.starts_with(unwanted.0))
+  }
+}
+
+test "a copy's pieces come last, in their originals' order, though others lay between those" {
+  plan = "beam.kite.200.1400.50_beam.left0.157.803.45_garden.right0.600_stone.right1.250_"
+    + "tower.under2.120_cell.left1.400_refectory.under5.110"
+  copied = with_copy(from_link(plan), 1, :under(4))
+  expect plan_of(copied)
+    == plan + "_beam.under4.157.803.45_stone.right7.250_cell.left7.400_refectory.under9.110"
+  expect Scene.at_dawn(copied).residents.map(resident => resident.home) == [5, 5, 9, 9]
+}
+
+test "a copy needs a free hook, even if it's of a beam, and the lift for all of it" {
+  for hook in [Hook.kite, :left(0), :right(2), :under(0), :under(5)] {
+    expect with_copy(branching(), 2, hook) fails Refusal.no_free_hook
+  }
+
+  // The cell, its two residents and the stone beneath it weigh 1,020 kg.
+  expect copy_burden(branching(), 1) == 1020
+  expect with_copy(branching(3020), 1, :left(2)).spare_lift() == 0
+  expect with_copy(branching(3019), 1, :left(2)) fails Refusal.too_heavy(1)
+}
+
+test "a copy is its original over again, on any free hook" (steps: List<(Piece, u8)>, choice: u8) {
+  mobile = Mobile.of(24_000, wild_monastery(steps).pieces)
+  (before, hooks) = (by_path(mobile), mobile.free_hooks())
+  for top, original in before {
+    hook = hooks[(top + Int(choice)) % hooks.size]
+    copies = before.filter_map(((path, piece)) => {
+      (path_to_hook(mobile, hook) + (try path.strip_prefix(original.0)), piece)
+    })
+
+    expect by_path(with_copy(mobile, top, hook)) == before + copies
+    expect copy_burden(mobile, top) == copies.sum(it => it.1.kind.burden())
   }
 }
