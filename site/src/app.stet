@@ -8,6 +8,7 @@ import ./commands
 import ./daylight { light_at }
 import ./inspector { Inspector }
 import ./lesson_panel { LessonPanel, LessonTabs }
+import ./names { held_name }
 import ./stage { Stage }
 import ./timeline { Timeline }
 import ./toolbar { Toolbar }
@@ -56,9 +57,9 @@ view Sky() {
 }
 
 view Prompt() {
-  if workshop.in_hand is some(kind) {
+  if workshop.in_hand is some(held) {
     <div class="prompt" role="status">
-      <p>"Choose a hook for the {kind.title.lower_ascii()}."</p>
+      <p>"Choose a hook for the {held_name(held)}."</p>
       <button class="small" on.click={workshop.put_down()}>"Cancel"</button>
     </div>
   } else if clock.has_run_out {

@@ -1,8 +1,8 @@
-// The hooks that light up while a piece is in hand.
-import ./art/rooms { Drawing }
-import ./changes { hooks_for }
+// The hooks that light up while a piece or a copy is in hand.
+import ./art/rooms { Drawing, Hung }
+import ./held { Held }
 import ./names { hook_name }
-import ./pieces { Hook, Kind, new_piece }
+import ./pieces { Hook, new_piece }
 import ./pose { Point, Pose }
 import ./workshop
 
@@ -13,10 +13,10 @@ fn hang_on(hook: Hook) {
 }
 
 // `size` is a radius that's comfortable to press, at the picture's scale.
-pub view OfferedHooks(kind: Kind, pose: Pose, size: F64) {
-  for at, hook in hooks_for(workshop.mobile, kind) key at {
+pub view OfferedHooks(held: Held, pose: Pose, size: F64) {
+  for at, hook in held.hooks(workshop.mobile) key at {
     <OfferedHook
-      kind={kind}
+      held={held}
       hook={hook}
       point={pose.hook_point(workshop.mobile, hook)}
       size={size}
@@ -25,13 +25,18 @@ pub view OfferedHooks(kind: Kind, pose: Pose, size: F64) {
   }
 }
 
-view OfferedHook(kind: Kind, hook: Hook, point: Point, size: F64, is_first: Bool) {
-  rope = new_piece(kind, hook).rope
+view OfferedHook(held: Held, hook: Hook, point: Point, size: F64, is_first: Bool) {
+  piece = match held {
+    :from_tray(kind) => new_piece(kind, hook)
+    :copy_of(top) => workshop.mobile.pieces.get(top) else return
+  }
 
   <g class="offer" transform="translate({point.x} {point.y})">
     <g class="preview">
-      <line class="rope" y2={rope} stroke-width="8"/>
-      <g transform="translate(0 {rope})"><Drawing kind={kind}/></g>
+      <line class="rope" y2={piece.rope} stroke-width="8"/>
+      <g transform="translate(0 {piece.rope})">
+        if held is :copy_of(_) { <Hung piece={piece}/> } else { <Drawing kind={piece.kind}/> }
+      </g>
     </g>
     <g
       class="hook"

@@ -31,6 +31,13 @@ pub view Inspector() {
   </section>
 }
 
+fn pick_copy() {
+  workshop.pick_copy()
+
+  // On a phone, the hooks may have been scrolled away.
+  if workshop.in_hand is not none { Window.scroll_into_view("sky") }
+}
+
 view Details(at: Int) {
   live rooms = whereabouts(clock.scene.residents)
 
@@ -66,6 +73,9 @@ view Details(at: Int) {
         "Level it"
       </button>
     }
+    <button class="small" data-tip="What hangs from it is copied too" on.click={pick_copy()}>
+      "Copy it"
+    </button>
     <button
       class="small"
       data-tip="What hangs from it comes down too"

@@ -2,9 +2,10 @@
 import ./bridges { Floor, Gap, Link, greatest_step, longest_bridge }
 import ./changes { Setting }
 import ./day { Day }
+import ./held { Held }
 import ./hours { clock_time, day_length }
 import ./mobile { Mobile }
-import ./pieces { Hook, Kind }
+import ./pieces { Hook }
 import ./pose { Point, degrees }
 import ./report { Activity, Stretch, activity_of }
 import ./residents { Resident }
@@ -27,8 +28,16 @@ pub fn hook_name(mobile: Mobile, hook: Hook) -> Text {
   }
 }
 
-pub fn refusal_text(mobile: Mobile, kind: Kind) -> Text {
-  "The kite can't lift a {kind.title.lower_ascii()}. It would add {kilograms(kind.burden())}, "
+// A copy's name is kept short, since on a phone a prompt of two lines could cover a hook.
+pub fn held_name(held: Held) -> Text {
+  match held {
+    :from_tray(kind) => kind.title.lower_ascii()
+    :copy_of(_) => "copy"
+  }
+}
+
+pub fn refusal_text(mobile: Mobile, held: Held) -> Text {
+  "The kite can't lift a {held_name(held)}. It would add {kilograms(held.burden(mobile))}, "
     + "with only {kilograms(mobile.spare_lift())} to spare."
 }
 

@@ -51,8 +51,8 @@ pub view Stage() {
       if @shows_loads {
         for at, load in @now.loads key at { <LoadLabel at={at} pose={@now.pose} load={load}/> }
       }
-      if workshop.in_hand is some(kind) {
-        <OfferedHooks kind={kind} pose={@now.pose} size={@text_size}/>
+      if workshop.in_hand is some(held) {
+        <OfferedHooks held={held} pose={@now.pose} size={@text_size}/>
       }
     </svg>
   </Zoomable>
@@ -142,11 +142,7 @@ view HungPiece(at: Int, pose: Pose) {
     on.keydown.space.prevent={workshop.select(at)}
   >
     <Grip piece={piece}/>
-    if piece.kind == :beam {
-      <rooms.Beam left={-left_arm(piece)} right={piece.span - left_arm(piece)}/>
-    } else {
-      <rooms.Drawing kind={piece.kind}/>
-    }
+    <rooms.Hung piece={piece}/>
   </g>
 }
 

@@ -1,5 +1,6 @@
 // The pieces to pick from, and how much more the kite can lift.
 import ./art/rooms { Drawing }
+import ./held { Held }
 import ./names { kilograms }
 import ./pieces { Kind }
 import ./workshop
@@ -27,7 +28,7 @@ view TrayButton(kind: Kind) {
     class="plain"
     class.is-too-heavy={kind.burden() > workshop.mobile.spare_lift()}
     aria-label="Hang a {kind.title.lower_ascii()}"
-    aria-pressed={workshop.in_hand == kind}
+    aria-pressed={workshop.in_hand == Held.from_tray(kind)}
     data-tip={purpose(kind)}
     data-tip-side="right"
     on.click={workshop.pick(kind)}

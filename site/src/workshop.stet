@@ -3,12 +3,13 @@ import storage
 import extra/undo
 import widgets/dialog
 import widgets/toasts
-import ./changes { with_piece, without_piece }
+import ./changes { without_piece }
 import ./day { Day }
+import ./held { Held }
 import ./lessons { Lesson }
 import ./mobile { Mobile }
 import ./names { refusal_text }
-import ./pieces { Hook, Kind, new_piece }
+import ./pieces { Hook, Kind }
 import ./progress { Progress }
 import ./report { Report }
 
@@ -27,8 +28,8 @@ var set_aside = Map<Lesson, SetAside>()
 // Whatever the player does, the kite on show is the lesson's own.
 tested claim @mobile.lift == @lesson.lift
 
-// The kind of piece that has been picked from the tray, and is waiting for a hook.
-pub var in_hand: Kind? = none
+// What's waiting for a hook. A copy names its original by position, so any change puts it back.
+pub var in_hand: Held? = none
 pub var selected: Int? = none
 
 // A drag is a trial, which shows each change as it's made, and is then kept as one step or dropped.
@@ -90,21 +91,29 @@ pub fn select_nothing() {
 
 // Picking the same kind again puts it back.
 pub fn pick(kind: Kind) {
-  was_in_hand = @in_hand == kind
+  was_in_hand = @in_hand == Held.from_tray(kind)
   put_down()
-  if was_in_hand { return }
-  if kind.burden() > @mobile.spare_lift() { refuse(kind) } else { @in_hand = kind }
+  if not was_in_hand { pick_up(:from_tray(kind)) }
 }
 
-fn refuse(kind: Kind) { toasts.show(refusal_text(@mobile, kind)) }
+// If the copy is refused, its original stays selected.
+pub fn pick_copy() { pick_up(:copy_of(@selected else return)) }
+
+fn pick_up(held: Held) {
+  if held.burden(@mobile) > @mobile.spare_lift() { return refuse(held) }
+  put_down()
+  @in_hand = held
+}
+
+fn refuse(held: Held) { toasts.show(refusal_text(@mobile, held)) }
 
 pub fn hang_on(hook: Hook) {
-  kind = @in_hand else return
+  held = @in_hand else return
   put_down()
 
   // A beam that takes over a hook also takes the position of the piece that was on it.
   at = @mobile.piece_on(hook) else @mobile.pieces.size
-  change_to(with_piece(@mobile, new_piece(kind, hook)) catch _ { return refuse(kind) })
+  change_to(held.hung_on(@mobile, hook) catch _ { return refuse(held) })
   @selected = at
 }
 
@@ -175,7 +184,9 @@ pub fn start_drag(at: Int, pointer: Int) {
 
 pub fn try_out(take changed: Mobile) {
   if not @is_trying { @trial = Trial { before: @mobile } }
-  if changed != @mobile { @mobile = changed }
+  if changed == @mobile { return }
+  if @in_hand is some(:copy_of(_)) { @in_hand = none }
+  @mobile = changed
 }
 
 pub fn keep_trial() {

@@ -1,5 +1,6 @@
 // The pieces. Each is drawn below the origin, which is where its rope is tied.
-import ../pieces { Kind }
+import ../pieces { Kind, Piece }
+import ../pose { left_arm }
 
 pub view Drawing(kind: Kind) {
   match kind {
@@ -12,8 +13,17 @@ pub view Drawing(kind: Kind) {
   }
 }
 
+// A beam is drawn here with its own span and knot.
+pub view Hung(piece: Piece) {
+  if piece.kind == :beam {
+    <Beam left={-left_arm(piece)} right={piece.span - left_arm(piece)}/>
+  } else {
+    <Drawing kind={piece.kind}/>
+  }
+}
+
 // A bamboo pole, whose ends are at `left` and `right`.
-pub view Beam(left: Int, right: Int) {
+view Beam(left: Int, right: Int) {
   <rect class="bamboo" x={left - 24} y="-15" width={right - left + 48} height="30" rx="15"/>
   <line class="joints" x1={left + 60} x2={right} y1="0" y2="0"/>
   <circle class="timber" cx={left} r="19"/>

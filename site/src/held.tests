@@ -1,0 +1,122 @@
+import test_tabs { BrowserTab, css, open_tab }
+import ./helpers { open_lesson, plan_on_show }
+
+with test_tabs
+
+const one_pair = "beam.kite.200.1400.50_beam.left0.150.620.45_cell.left1.400_cell.right1.430"
+
+// The monastery is paused at dawn.
+fn open_plan(plan: Str) -> BrowserTab {
+  tab = open_tab("/?plan={plan}")
+  tab.type("Time of day", "0")
+  tab
+}
+
+fn pick_copy(tab: BrowserTab, name: Str) {
+  tab.press_in(name, "enter")
+  tab.click("Copy it")
+}
+
+fn lit_hooks(tab: BrowserTab) -> List<Text> {
+  List.filled_by(tab.count(css(".hook")), at => {
+    tab.name_of(css(":nth-child({at + 1} of .offer) > .hook"))
+  })
+}
+
+test "a pair of cells is copied with its beam, as one step that's saved" {
+  tab = open_plan(one_pair)
+  pick_copy(tab, "Beam 2")
+  expect tab.is_visible("Choose a hook for the copy.")
+  expect lit_hooks(tab)
+    == ["Hang it from the right end of Beam 1", "Hang it under Cell 1", "Hang it under Cell 2"]
+
+  tab.click("Hang it from the right end of Beam 1")
+  expect tab.texts(css("h3")) == ["Beam 3"] and tab.is_focused("Beam 3") and lit_hooks(tab) == []
+  expect tab.has_text(css(".reading"), "Its rope carries 1,480 kg.") and tab.is_visible("8 at home")
+  expect tab.texts(css(".goals li:nth-child(4) :is(.goal, .figure)"))
+    == ["Everyone sleeps at home", "8 of 8"]
+
+  two_pairs = one_pair + "_beam.right0.150.620.45_cell.left4.400_cell.right4.430"
+  expect plan_on_show(tab) == two_pairs
+  tab.click("Undo")
+  expect plan_on_show(tab) == one_pair
+  tab.click("Redo")
+  expect plan_on_show(tab) == two_pairs
+  tab.reload()
+  expect plan_on_show(tab) == two_pairs
+}
+
+fn go_by_keys(tab: BrowserTab, target: Str, key: Str) {
+  for _ in 0..40 {
+    if not tab.is_focused(target) { tab.press(key) }
+  }
+
+  expect tab.is_focused(target)
+}
+
+test "a copy is hung within its own original, with the keyboard alone" {
+  set_time_limit(120s)
+  key = each("enter", "space")
+  tab = open_plan("cell.kite.200_garden.under0.100")
+  go_by_keys(tab, "Cell", "shift+tab")
+  tab.press(key)
+  go_by_keys(tab, "Copy it", "shift+tab")
+  tab.press(key)
+  expect tab.is_focused("Hang it under Garden")
+  tab.press(key)
+  tab.press("l")
+  expect tab.texts(css(".load")) == ["3,240 kg", "2,520 kg", "1,620 kg", "900 kg"]
+  tab.press("down")
+  expect plan_on_show(tab) == "cell.kite.200_garden.under0.100_cell.under1.210_garden.under2.100"
+  tab.press("ctrl+z")
+  expect plan_on_show(tab) == "cell.kite.200_garden.under0.100_cell.under1.200_garden.under2.100"
+}
+
+test "a copy's residents come after those who were there" {
+  plan = "beam.kite.200.1400.50_beam.left0.157.803.45_garden.right0.600_stone.right1.250_"
+    + "tower.under2.120_cell.left1.400_refectory.under5.110"
+  tab = open_plan(plan)
+  pick_copy(tab, "Beam 2")
+  tab.press_in("Hang it under Bell tower", "enter")
+  expect plan_on_show(tab)
+    == plan + "_beam.under4.157.803.45_stone.right7.250_cell.left7.400_refectory.under9.110"
+  expect tab.texts(css(".lanes .lane > span")) == ["Aster", "Bede", "Cirro", "Dove"]
+
+  // Nobody can leave home here, so the troubles say who lives where.
+  tab.click("Troubles")
+  expect tab.has_text(css(".troubles"), "Aster and Bede are cut off at Cell 1 – Refectory 2,")
+  expect tab.has_text(css(".troubles"), "Cirro and Dove are cut off at Refectory 1 – Cell 2,")
+}
+
+test "a hook's preview is the copy's top piece, with its own rope, span and knot" {
+  tab = open_plan(one_pair)
+  preview = ":nth-child(2 of .offer) > .preview"
+  pick_copy(tab, "Beam 2")
+  expect tab.attribute(css("{preview} > .rope"), "y2") == "150"
+  expect tab.attribute(css("{preview} > g"), "transform") == "translate(0 150)"
+  expect ["first", "last"].map(end => tab.attribute(css("{preview} circle:{end}-of-type"), "cx"))
+    == [some("-279"), some("341")]
+
+  // A cell from the tray would hang under Cell 1 by a rope of 100.
+  pick_copy(tab, "Cell 2")
+  expect tab.attribute(css("{preview} > .rope"), "y2") == "430"
+  expect tab.count(css("{preview} .wall")) == 1
+  expect tab.attribute("Hang a cell", "aria-pressed") == "false"
+}
+
+test "a copy that the kite can't lift is refused whole, though its top piece would fit" {
+  tab = open_lesson("A Branch")
+  pick_copy(tab, "Beam")
+  expect tab.is_visible(
+    "The kite can't lift a copy. It would add 1,660 kg, with only 1,240 kg to spare."
+  )
+  expect lit_hooks(tab) == [] and tab.count(css(".piece")) == 3 and tab.is_disabled("Undo")
+  expect tab.texts(css("h3")) == ["Beam"] and tab.is_focused("Copy it")
+}
+
+test "a copy that takes the very last of the lift is hung" {
+  tab = open_plan("tower.kite.200_" + List.filled_by(5, at => "tower.under{at}.100").join("_"))
+  pick_copy(tab, "Bell tower 1")
+  tab.press("enter")
+  expect tab.texts(css(".lift span")) == ["Carrying 12,000 of 12,000 kg", "0 kg to spare"]
+}
