@@ -1,4 +1,4 @@
-import test_tabs { BrowserTab, css, open_tab }
+import test_tabs { BrowserTab, becomes_true, css, open_tab, wait }
 import ./helpers { open_lesson, plan_on_show }
 
 with test_tabs
@@ -119,4 +119,111 @@ test "a copy that takes the very last of the lift is hung" {
   pick_copy(tab, "Bell tower 1")
   tab.press("enter")
   expect tab.texts(css(".lift span")) == ["Carrying 12,000 of 12,000 kg", "0 kg to spare"]
+}
+
+fn saved(tab: BrowserTab) -> Text? { tab.stored(:local, "hanging-monastery") }
+
+type Way = escape | cancel | other_sky | other_piece | same_piece
+
+test "a copy that's put back leaves the link, what's saved, Undo and Redo as they were" {
+  set_time_limit(120s)
+  tab = open_plan(one_pair)
+  tab.press_in("Cell 1", "down")
+  tab.click("Undo")
+  before = saved(tab)
+  for way in Way.all {
+    pick_copy(tab, "Cell 2")
+    expect lit_hooks(tab).size == 3 and saved(tab) == before
+    match way {
+      :escape => tab.press("escape")
+      :cancel => tab.click("Cancel")
+      :other_sky => {
+        tab.click("Open Sky")
+        expect lit_hooks(tab) == []
+        tab.click("A Friend's Monastery")
+      }
+      :other_piece => tab.click("Beam 1")
+      :same_piece => tab.press_in("Cell 2", "enter")
+    }
+
+    expect lit_hooks(tab) == [] and plan_on_show(tab) == one_pair and saved(tab) == before
+  }
+
+  tab.click("Redo")
+  expect plan_on_show(tab) == one_pair.replace("left1.400", "left1.410") and tab.is_disabled("Redo")
+  for _ in 0..2 { tab.click("Undo") }
+  expect plan_on_show(tab) == "" and tab.is_disabled("Undo")
+}
+
+test "picking from the tray puts the copy back, even for a piece of the same kind" {
+  kind = each("stone", "cell")
+  tab = open_plan(one_pair)
+  pick_copy(tab, "Cell 2")
+  tab.click("Hang a {kind}")
+  tab.click("Hang it under Cell 1")
+  expect plan_on_show(tab) == "{one_pair}_{kind}.under2.100" and lit_hooks(tab) == []
+}
+
+test "Undo, Redo and an arrow key each put the copy back" {
+  tab = open_plan(one_pair)
+  for (key, rope) in [("down", 440), ("ctrl+z", 430), ("ctrl+shift+z", 440)] {
+    pick_copy(tab, "Beam 2")
+    expect lit_hooks(tab).size == 3
+    tab.press_in("Cell 2", key)
+    expect lit_hooks(tab) == [] and plan_on_show(tab) == one_pair.replace("430", "{rope}")
+  }
+}
+
+test "another tab puts the copy back by changing this sky, but not by changing another" {
+  first = open_plan(one_pair)
+  pick_copy(first, "Cell 2")
+  second = open_lesson("A Branch")
+  second.press_in("Garden", "down")
+  expect lit_hooks(first).size == 3
+  second.click("A Friend's Monastery")
+  second.press_in("Cell 1", "down")
+  expect lit_hooks(first) == []
+}
+
+test "of two tabs that each hold a copy, the first to hang it puts the other's back" {
+  first = open_plan(one_pair)
+  second = open_tab("/")
+  pick_copy(first, "Beam 2")
+  pick_copy(second, "Cell 2")
+  second.press("enter")
+  first.press("enter")
+  for tab in [first, second] {
+    expect lit_hooks(tab) == [] and plan_on_show(tab) == "{one_pair}_cell.right0.430"
+  }
+}
+
+test "a suggestion stays while a copy is held, and trying it puts the copy back" {
+  set_time_limit(120s)
+  plan = "beam.kite.200.700.63_cell.left0.500_beam.right0.100.450.74_stone.left2.610_"
+    + "garden.right2.380"
+  tab = open_plan(plan)
+  tab.click("Suggest a change")
+  expect becomes_true(20s, () => tab.is_visible("Try it"))
+  pick_copy(tab, "Stone")
+  expect lit_hooks(tab).size == 3 and tab.is_visible("Stone's rope, from 6.1 m to 7.4 m.")
+  tab.click("Try it")
+  expect lit_hooks(tab) == [] and plan_on_show(tab) == plan.replace("610", "740")
+}
+
+test "the clock waits while a copy is held" {
+  tab = open_lesson("A Branch")
+  pick_copy(tab, "Cell")
+  tab.click("Play")
+  wait(2s)
+  expect tab.texts(css("time")) == ["07:00"]
+  tab.press("escape")
+  wait(1050ms)
+  expect tab.texts(css("time")) == ["07:12"]
+}
+
+test "a double press on a hook hangs one copy" {
+  tab = open_plan(one_pair)
+  pick_copy(tab, "Cell 2")
+  tab.double_click("Hang it under Cell 1")
+  expect plan_on_show(tab) == "{one_pair}_cell.under2.430"
 }

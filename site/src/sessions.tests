@@ -27,6 +27,7 @@ const bridge_solution = "beam.kite.200.800.55_cell.left0.400_garden.right0.370"
 type Move =
   | go_to(Sky)
   | build
+  | copy_top(is_hung: Bool)
   | undo
   | redo
   | start_over(agrees: Bool)
@@ -40,7 +41,7 @@ const moves: List<Move> = [
   :go_to(:bridge), :go_to(:open), :go_to(:friend), :go_to(:bridge), :go_to(:open), :go_to(:friend),
   :build, :build, :build, :undo, :undo, :undo, :redo, :redo, :start_over(true), :start_over(false),
   :start_over(true), :see_solution(true), :see_solution(false), :open_link(true), :open_link(true),
-  :open_link(false), :reload, :change_tabs,
+  :open_link(false), :reload, :change_tabs, :copy_top(true), :copy_top(false),
 ]
 
 // The plans that Undo and Redo would bring back, with the nearest last.
@@ -104,6 +105,18 @@ fn Model.make(edit self, move: Move, edit rng: Rng) {
 
       expect plan_on_show(tab) != plan
       @change_to(plan_on_show(tab))
+    }
+    // A copy that isn't hung is left in hand, for the next move to deal with.
+    :copy_top(is_hung) => {
+      if plan.is_empty() { return }
+      tab.press_in(css("#piece-0"), "enter")
+      tab.press_in("Copy it", "enter")
+      if not is_hung or tab.count(css(".hook")) == 0 { return }
+      tab.press("enter")
+      doubled = plan_on_show(tab)
+      expect doubled.starts_with("{plan}_")
+      expect doubled.split('_').list().size == 2 * plan.split('_').list().size
+      @change_to(doubled)
     }
     :undo => {
       tab.press("ctrl+z")
