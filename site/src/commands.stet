@@ -65,6 +65,10 @@ pub view Help() {
           "A stone mustn't hang in a bridge's way. If it does at any hour, it counts as knocking, though the bridge is still crossed."
         </p>
         <p>
+          <strong>"Copies. "</strong>
+          "“Copy it” picks up a copy of the selected piece and of all that hangs from it, if the kite can lift them. Press a free hook to hang it, with the same ropes, spans and knots. Escape puts it back."
+        </p>
+        <p>
           <strong>"The day. "</strong>
           "It always begins at 07:00, with everyone in bed. Each change that you make replays it up to the hour on the clock. If there's no room for an office, it's spent at home."
         </p>

@@ -80,6 +80,12 @@ test "the help explains the troubles and the suggestions" {
   expect tab.has_text(css(".help"), "Suggestions can run out before a lesson is passed.")
 }
 
+test "the help explains copying" {
+  tab = open_lesson("A Branch")
+  tab.press("?")
+  expect tab.has_text(css(".help"), "“Copy it” picks up a copy of the selected piece")
+}
+
 test "all that's drawn as a button answers both Enter and Space" {
   key = each("enter", "space")
   tab = open_lesson("A Branch")

@@ -1,5 +1,6 @@
-import test_tabs { BrowserTab, becomes_true, css, open_tab, wait }
+import test_tabs { BrowserTab, becomes_true, css, open_blank_tab, open_tab, wait }
 import ./helpers { open_lesson, plan_on_show }
+import ./lessons { Lesson }
 
 with test_tabs
 
@@ -226,4 +227,68 @@ test "a double press on a hook hangs one copy" {
   pick_copy(tab, "Cell 2")
   tab.double_click("Hang it under Cell 1")
   expect plan_on_show(tab) == "{one_pair}_cell.under2.430"
+}
+
+// A second tap at once, in the same place, would be ignored as a double press.
+fn tap_in_turn(tab: BrowserTab, targets: [Str]) {
+  for target in targets {
+    tab.tap(target)
+    wait(1s)
+  }
+}
+
+fn on_phone(width: Int, height: Int, address: Str) -> BrowserTab {
+  tab = open_blank_tab()
+  tab.add_touch_screen()
+  tab.resize(width, height)
+  tab.visit(address)
+  tab
+}
+
+test "a garden is copied on a phone, and the day follows" {
+  set_time_limit(120s)
+  tab = on_phone(390, 800, "/")
+  tap_in_turn(tab, ["A Branch"])
+  expect tab.is_visible("Harmony 50%")
+  tap_in_turn(tab, ["Garden", "Copy it", "Hang it under Cell", "Troubles"])
+  expect tab.texts(css("h3")) == ["Garden 2"] and tab.texts(css("output")) == ["5.7 m"]
+  expect tab.is_visible("Harmony 25%") and tab.texts(css(".figure")).has("11.0°")
+  expect tab.texts(css(".troubles li"))[0]
+    == "Tending: Aster and Bede wait at Cell – Garden 1, a 1.9 m step, with Garden 1 higher."
+}
+
+test "on a phone, a copy's hooks are brought into view, and the prompt covers none" {
+  set_time_limit(120s)
+  tab = on_phone(360, 500, "/?plan=beam.kite.100.3600.25_tower.right0.100_beam.left0.100.3600.50")
+  wait(1s)
+  tab.press_in("Beam 1", "enter")
+  expect not tab.overflows_horizontally(css("html"))
+  tab.focus("Share")
+  tab.scroll_by(css(".tray"), 0.0, 500.0)
+  wait(1s)
+  tap_in_turn(tab, ["Copy it"])
+  (prompt, hooks) = (tab.bounding_box(css(".prompt")), tab.bounding_boxes(css(".hook path")))
+  expect prompt.y >= 0.0 and hooks.size == 3
+  expect hooks.all(hook => prompt.y + prompt.height < hook.y < 500.0 - hook.height)
+}
+
+test "a copy can be hung in every sky" {
+  set_time_limit(120s)
+  tab = open_plan("")
+  for lesson in Lesson.all {
+    tab.click(css("[role=tab]", showing: lesson.title))
+
+    // Some kites have too little lift to spare for two beams, until a room is taken down.
+    if tab.count(css(".piece")) > 0 {
+      tab.press_in(css(":nth-last-child(1 of .piece)"), "enter")
+      tab.press("delete")
+    }
+
+    before = tab.count(css(".piece"))
+    tab.press_in("Hang a beam", "enter")
+    tab.press_in(css(".offer:last-of-type > .hook"), "enter")
+    tab.click("Copy it")
+    tab.press("enter")
+    expect tab.count(css(".piece")) == before + 2
+  }
 }
