@@ -37,10 +37,13 @@ task swing_after_hanging {
   @sway = []
 }
 
-// How far each beam was from its new lean, if the change was to hang one more piece.
+// How far each beam was from its new lean, if the change was to hang one more piece, or a copy.
+// Only a copy adds several and leaves the first of them selected.
 fn jolt_between(before: Mobile, after: Mobile) -> List<Int> {
   count = before.pieces.size
-  if after.pieces.size != count + 1 or after.pieces[..count] != before.pieces[..] { return [] }
+  added = after.pieces.size - count
+  was_hung = added == 1 or (added > 1 and workshop.selected == count)
+  if not was_hung or after.pieces[..count] != before.pieces[..] { return [] }
   (was, now) = (Scene.at_dawn(before).pose.leans, Scene.at_dawn(after).pose.leans)
   List.filled_by(count, at => was[at] - now[at])
 }
