@@ -143,7 +143,12 @@ view Legend(lanes: Lanes) {
         <li><i class="standing"></i>"the bridge stands"</li>
         <li><i class="crossing"></i>"someone crosses"</li>
       }
-      :troubles => <li>"Press a line to see it at the closing bell."</li>
+      :troubles => if not trouble_list.listed.is_empty() {
+        <li class="line-count">
+          <strong>"{trouble_list.listed.size.with_noun("line", "lines")} in all."</strong>
+          " Press a line to see it at the closing bell."
+        </li>
+      }
     }
     <li class="harmony" data-tip="The share of all four offices that the residents keep">
       "Harmony {workshop.report.harmony()}%"

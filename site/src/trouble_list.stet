@@ -5,7 +5,7 @@ import ./names { trouble_text }
 import ./troubles { Reason, Trouble, troubles_of }
 import ./workshop
 
-live listed = troubles_of(workshop.day, workshop.lesson.goals())
+pub live listed = troubles_of(workshop.day, workshop.lesson.goals())
 
 // This leaves out the names and the figures, so a line stays pressed while it's being mended.
 var pressed: (Office, Reason)? = none

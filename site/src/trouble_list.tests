@@ -1,5 +1,5 @@
-import test_tabs { BrowserTab, css, open_blank_tab, wait }
-import ./helpers { open_lesson }
+import test_tabs { BrowserTab, css, open_blank_tab, open_tab, wait }
+import ./helpers { crowded_plan, open_lesson }
 
 with test_tabs
 
@@ -66,6 +66,26 @@ test "the list follows each change, and the rings go with their line" {
   tab.type("Rope", "370")
   expect tab.is_visible("Nobody misses anything that this sky asks for.")
   expect lines(tab) == [] and tab.count(css(".doorway")) == 0
+}
+
+fn line_count(tab: BrowserTab) -> List<Text> { tab.texts(css(".line-count strong")) }
+
+test "the number of lines is given, and follows each change" {
+  tab = open_troubles("The Tide")
+  expect line_count(tab) == ["5 lines in all."]
+  tab.click("The First Bridge")
+  expect line_count(tab) == ["1 line in all."]
+  tab.click("Show me one way")
+  expect line_count(tab) == [] and tab.is_visible("Nobody misses anything that this sky asks for.")
+}
+
+test "the number of lines is in view when most of them aren't" {
+  tab = open_tab("/?plan={crowded_plan}")
+  tab.resize(920, 800)
+  tab.click("Troubles")
+  expect line_count(tab) == ["23 lines in all."] and lines(tab).size == 23
+  count = tab.bounding_box(css(".line-count"))
+  expect count.y + count.height <= 800.0 < tab.bounding_box(line(23)).y
 }
 
 test "another sky has its own list, and none of this one's rings" {
