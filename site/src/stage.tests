@@ -83,7 +83,7 @@ test "nothing covers the middle of a hook at any edge of the picture, in any win
     )
   )
 
-  for (width, height) in [(1280, 800), (1100, 600), (800, 600), (360, 740)] {
+  for (width, height) in [(1280, 800), (1100, 600), (920, 600), (800, 600), (360, 740)] {
     tab.resize(width, height)
     expect not tab.bounding_box("Zoom in").overlaps(tab.bounding_box(css(".monastery")))
     covers = tab.bounding_boxes(css(".sky :is(.toolbar, .tray, .prompt, button)"))

@@ -1,5 +1,5 @@
-import test_tabs { BrowserTab, css }
-import ./helpers { open_lesson }
+import test_tabs { BrowserTab, css, open_tab }
+import ./helpers { crowded_plan, open_lesson }
 
 with test_tabs
 
@@ -62,4 +62,24 @@ test "a bridge is named for its rooms, and a tower's upper floor is its belfry" 
   tab.click("Bridges")
   expect tab.texts(css(".lanes .lane > span"))
     == ["Cell 1 – Belfry", "Bell tower – Cell 2", "Belfry – Refectory", "Refectory – Garden"]
+}
+
+// The widths are on both sides of each change of layout.
+test "the dial has room for every office's name, on each tab and in any window" {
+  set_time_limit(120s)
+  tab = open_tab("/?plan={crowded_plan}")
+  tab.click("Pause")
+  tab.click(each("Residents", "Bridges", "Troubles"))
+  for width in [320, 360, 600, 601, 860, 861, 920, 1000, 1060, 1061, 1101, 1180, 1181, 1400] {
+    tab.resize(width, 800)
+    expect tab.texts(css(".dial > span"))
+      == ["07:00 Tending", "16:00 Supper", "20:00 Meditation", "00:00 Sleep"]
+    expect not tab.overflows_horizontally(css(".dial > span"))
+
+    // The lanes and the playhead share the dial's axis.
+    dial = tab.bounding_box(css(".dial"))
+    for part in tab.bounding_boxes(css(".lane > svg, .playhead")) {
+      expect (part.x, part.width) == (dial.x, dial.width)
+    }
+  }
 }

@@ -125,7 +125,7 @@ test "on a phone, pressing a line brings its doorways into view" {
 
 test "the three tabs fit beside the dial, in any window" {
   tab = open_lesson("The Tide")
-  for width in [1400, 1100, 861, 600, 360] {
+  for width in [1400, 1100, 1061, 861, 601, 600, 360] {
     tab.resize(width, 700)
     expect not tab.overflows_horizontally(css(".heading [role=tablist]"))
     expect not tab.bounding_box("Troubles").overlaps(tab.bounding_box(css(".dial")))

@@ -1,6 +1,6 @@
 /* In a narrow window, the page is one column that scrolls. */
 
-@media (max-width: 1100px) {
+@media (max-width: 1180px) {
   .timeline { --names: 180px; grid-template-columns: 120px minmax(0, 1fr) }
   .heading [role="tablist"] { gap: 6px }
   .heading [role="tab"] { font-size: 12px }
@@ -48,13 +48,32 @@
   .troubles button { padding-block: 8px }
 }
 
-/* A phone gives each lane the whole width, with its name written on it. */
-@media (max-width: 560px) {
+/* Where a column of names would leave no room for "Meditation", the tabs go above the dial, and
+   each lane has the whole width, with its name written on it. */
+@media (max-width: 600px), (860px < width <= 1060px) {
   .timeline { --names: 0px }
-  .lane { position: relative; grid-template-columns: minmax(0, 1fr); line-height: 16px }
+  .lane { position: relative; grid-template-columns: minmax(0, 1fr) }
   .lane > span { position: absolute; right: 0; padding-right: 4px; color: #241c14; pointer-events: none }
+  .dial { font-size: min(10.5px, 2.85vw) }
+  .playhead { top: 32px }
+}
+
+/* Beside the panel, the tabs' row is taken from the sky. The lanes scroll, and the playhead passes
+   behind the tabs. */
+@media (860px < width <= 1060px) {
+  .timeline { grid-template-rows: 182px auto }
+  .thumbnail { height: clamp(20px, (100dvh - 552px) / 6, 40px) }
+  .chart { scroll-padding-top: 68px }
+  .lane { height: 14px }
+  .lane > svg { height: 13px }
+  .lane.heading { display: contents }
+  .heading [role="tablist"] { position: sticky; z-index: 2; top: 0; padding-bottom: 4px; background: #fbf6ea }
+  .dial { position: sticky; z-index: 1; top: 32px; margin-bottom: 5px; box-shadow: 0 5px #fbf6ea }
+  .playhead { z-index: 1 }
+}
+
+@media (max-width: 600px) {
+  .lane { line-height: 16px }
   .lane > svg { height: 16px; margin-bottom: 2px }
   .lane.heading { gap: 4px }
-  .dial { font-size: 10.5px }
-  .playhead { top: 32px }
 }
