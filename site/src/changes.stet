@@ -93,22 +93,82 @@ pub spec fn burden_apart_from(mobile: Mobile, top: Int, count: Int) -> Int {
 
 // The positions of a piece and of all that hangs from it, in order.
 fn branch_of(mobile: Mobile, top: Int) -> List<Int> {
+  claim result.size == branch_count(mobile, top, mobile.pieces.size)
+  claim every rank, at in result {
+    0 <= at < mobile.pieces.size
+      and hangs_from(mobile, at, top)
+      and rank == branch_count(mobile, top, at)
+  }
+
+  claim every at in 0..mobile.pieces.size {
+    if hangs_from(mobile, at, top) { result.get(branch_count(mobile, top, at)) == at }
+  }
+
+  claim result.sum(at => mobile.pieces[at].kind.burden())
+    == mobile.burden() - burden_apart_from(mobile, top, mobile.pieces.size)
+
   var branch = List<Int>()
   for at, piece in mobile.pieces {
+    invariant branch.size == branch_count(mobile, top, at)
+    invariant every rank, other in branch {
+      0 <= other < at
+        and hangs_from(mobile, other, top)
+        and rank == branch_count(mobile, top, other)
+    }
+
+    invariant every other in 0..at {
+      if hangs_from(mobile, other, top) { branch.get(branch_count(mobile, top, other)) == other }
+    }
+
+    invariant branch.sum(other => mobile.pieces[other].kind.burden())
+      == mobile.pieces[..at].sum(other => other.kind.burden()) - burden_apart_from(mobile, top, at)
+
     if at == top or (piece.hook.holder() is some(holder) and branch.has(holder)) { branch.push(at) }
   }
 
   branch
 }
 
+// How many of the first `count` pieces are `top`, or hang from it.
+spec fn branch_count(mobile: Mobile, top: Int, count: Int) -> Int {
+  range_list(0, count).count(at => hangs_from(mobile, at, top))
+}
+
 // What a copy of a piece, with all that hangs from it, would add to the kite's burden.
 pub fn copy_burden(mobile: Mobile, top: Int) -> Int {
+  claim result == mobile.burden() - burden_apart_from(mobile, top, mobile.pieces.size)
+
   branch_of(mobile, top).sum(at => mobile.pieces[at].kind.burden())
 }
 
 // Hangs a copy of a piece, and of all that hangs from it, on a free hook.
 pub fn with_copy(mobile: Mobile, top: Int, hook: Hook) -> Mobile {
   require 0 <= top < mobile.pieces.size
+
+  // Nothing that was there is disturbed.
+  claim if succeeds {
+    result.lift == mobile.lift and result.pieces[..mobile.pieces.size] == mobile.pieces
+  }
+
+  // The copy is whole and exact, and nothing else is added.
+  claim if succeeds {
+    result.pieces.size == mobile.pieces.size + branch_count(mobile, top, mobile.pieces.size)
+      and every at, original in mobile.pieces {
+        if hangs_from(mobile, at, top) {
+          result.pieces[copy_position(mobile, top, at)] == Piece {
+            ..original,
+            hook: if at == top { hook } else { copy_hook(mobile, top, original.hook) },
+          }
+        }
+      }
+  }
+
+  // On a free hook, it's refused exactly when it's too heavy. On any other, it always is.
+  claim succeeds
+    == (mobile.is_free(hook) and mobile.burden() + copy_burden(mobile, top) <= mobile.lift)
+  claim if succeeds {
+    result.burden() == mobile.burden() + copy_burden(mobile, top)
+  }
 
   originals = branch_of(mobile, top)
   copies = originals.map(at => {
@@ -118,7 +178,53 @@ pub fn with_copy(mobile: Mobile, top: Int, hook: Hook) -> Mobile {
     })
   })
 
+  prove copies.map(piece => piece.kind.burden())
+    == originals.map(at => mobile.pieces[at].kind.burden())
+  prove copies.sum(piece => piece.kind.burden()) == copy_burden(mobile, top)
+  prove every rank, at in originals {
+    copies[rank] == Piece {
+      ..mobile.pieces[at],
+      hook: if at == top { hook } else { copy_hook(mobile, top, mobile.pieces[at].hook) },
+    }
+  }
+
+  prove every rank, at in originals {
+    at == top
+      or (mobile.pieces[at].hook.holder() is some(holder)
+        and 0 <= branch_count(mobile, top, holder) < rank
+        and originals[branch_count(mobile, top, holder)] == holder)
+  }
+
+  prove if mobile.is_free(hook) {
+    every later in 0..copies.size {
+      every earlier in 0..later { copies[earlier].hook != copies[later].hook }
+    }
+  }
+
+  prove if mobile.is_free(hook) {
+    every piece in copies {
+      every other in mobile.pieces { piece.hook != other.hook }
+    }
+  }
+
+  prove originals[0] == top
+  prove (mobile.pieces + copies)[mobile.pieces.size].hook == hook
   Mobile.of(mobile.lift, mobile.pieces + copies)
+}
+
+// The copies come last, in their originals' order.
+spec fn copy_position(mobile: Mobile, top: Int, original: Int) -> Int {
+  mobile.pieces.size + branch_count(mobile, top, original)
+}
+
+// The same hook, on the copy of its holder.
+spec fn copy_hook(mobile: Mobile, top: Int, hook: Hook) -> Hook {
+  match hook {
+    :kite => :kite
+    :left(at) => :left(copy_position(mobile, top, at))
+    :right(at) => :right(copy_position(mobile, top, at))
+    :under(at) => :under(copy_position(mobile, top, at))
+  }
 }
 
 fn rehooked(piece: Piece, renumber: fn(Int) -> Int) -> Piece {
