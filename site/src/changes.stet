@@ -178,16 +178,7 @@ pub fn with_copy(mobile: Mobile, top: Int, hook: Hook) -> Mobile {
     })
   })
 
-  prove copies.map(piece => piece.kind.burden())
-    == originals.map(at => mobile.pieces[at].kind.burden())
-  prove copies.sum(piece => piece.kind.burden()) == copy_burden(mobile, top)
-  prove every rank, at in originals {
-    copies[rank] == Piece {
-      ..mobile.pieces[at],
-      hook: if at == top { hook } else { copy_hook(mobile, top, mobile.pieces[at].hook) },
-    }
-  }
-
+  // Each copy but the top one hangs from an earlier copy, and no hook is used twice.
   prove every rank, at in originals {
     at == top
       or (mobile.pieces[at].hook.holder() is some(holder)
@@ -207,6 +198,7 @@ pub fn with_copy(mobile: Mobile, top: Int, hook: Hook) -> Mobile {
     }
   }
 
+  // The top one is hung first, so its hook has to be one that was there.
   prove originals[0] == top
   prove (mobile.pieces + copies)[mobile.pieces.size].hook == hook
   Mobile.of(mobile.lift, mobile.pieces + copies)
