@@ -156,6 +156,11 @@ of its day. The day's claims are in day.stet, and rules.stet spells them out.
   its left end. Recording one sky's work leaves the others' work, the last link and every passed
   mark in place. Recording a link leaves the other skies' work and marks, and marks the friend's sky
   exactly when it's told that the monastery passes.
+- **A copy** (changes.stet). It has one new piece for the original and for each that hangs from it,
+  and no others. Each has its original's kind and settings, and all but the top one hang from the
+  same hook of their holder's copy. They come last, in their originals' order. The lift, and every
+  piece that was there, stay as they were. A copy is refused exactly when its hook isn't free or
+  it's too heavy.
 - **The residents.** The day begins with two at home in each cell. Nobody appears or vanishes, and
   everyone is in a real room or on a bridge.
 - **The ropes** (loads.stet). Each rope's load is the weight of the pieces and people below it, with
@@ -195,7 +200,9 @@ Where the proofs stop:
 
 - That the page's monastery always has the open lesson's lift, through Undo and links too. That's
   checked after each event of the page's tests.
-- The tray's own refusal of a piece that's too heavy, which comes before a hook is chosen.
+- The page's own refusal of a piece or a copy that's too heavy, which comes before a hook is chosen.
+- That the page copies the selected piece, which hooks it offers, what puts a copy back, and that
+  one Undo takes a copy down again.
 - Where residents go when there's no way through, how fast they walk, and where they stand and sit.
 - That the other pieces keep their hooks and settings when one is taken down, how far a drag moves a
   piece, and that a plan reads back as it was written.
@@ -224,7 +231,7 @@ The styles are in site/styles.
 
 | Part | Files |
 |-|-|
-| The mobile | pieces, mobile, loads, pose, changes, drags, plans |
+| The mobile | pieces, mobile, loads, pose, changes, held, drags, plans |
 | The day | hours, bridges, routes, residents, scene, rules, day, report |
 | The lessons | goals, lessons, progress |
 | Mending a day | cutoffs, troubles, suggestions |

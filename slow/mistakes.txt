@@ -361,3 +361,49 @@ advice | test advice | a suggestion comes back with its sky
 advice | test advice | the search for a suggestion goes on after "Stop"
 -   search.stop()\n
 + \n
+
+# Copies.
+
+changes | prove branch_of | a copy leaves out what hangs from its top piece's pieces
+- and branch.has(holder)) {
++ and holder == top) {
+
+changes | prove with_copy | a copy's top piece has the tray's rope
+- return Piece { ..mobile.pieces[top], hook } }
++ return Piece { ..mobile.pieces[top], hook, rope: 200 } }
+
+changes | test changes | a copy's pieces are taken to be next to each other in the link
+- (originals.find(holder) else panic("its holder is copied too"))
++ (holder - top)
+
+held | test held | a copy of a beam is offered hooks that are in use
+- :copy_of(_) => mobile.free_hooks()
++ :copy_of(top) => hooks_for(mobile, mobile.pieces[top].kind)
+
+held | test held | only a copy's top piece is weighed as it's picked up
+- :copy_of(top) => copy_burden(mobile, top)
++ :copy_of(top) => min(copy_burden(mobile, top), mobile.pieces[top].kind.burden())
+
+workshop | test held | a copy that takes the last of the lift is refused
+- held.burden(@mobile) > @mobile.spare_lift()
++ held.burden(@mobile) >= @mobile.spare_lift()
+
+workshop | test held | a copy stays in hand when a suggestion is tried
+-   if @in_hand is some(:copy_of(_)) { @in_hand = none }\n
++ 
+
+hooks | test held | a copied beam's preview has the tray's span
+- if held is :copy_of(_) {
++ if held is :copy_of(0) {
+
+inspector | test held | a copy's hooks are left scrolled away on a phone
+- if workshop.in_hand is not none {
++ if workshop.in_hand is none {
+
+motion | test motion | nothing swings under a copy of several pieces
+- workshop.selected == count
++ workshop.selected == count + 1
+
+timeline | test trouble_list | the troubles' count is of residents, not lines
+- trouble_list.listed.size.with_noun
++ trouble_list.listed.sum(it => it.residents.size).with_noun
