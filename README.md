@@ -222,7 +222,7 @@ Where the proofs stop:
 
 The tests draw monasteries of any shape, with stacked rooms, towers and stones (monasteries.tests).
 slow/mistakes.txt lists mistakes that a test or a proof has to catch. The gate doesn't run
-`slow/plant_mistakes.py`, which plants each in a copy and checks that, in about 15 minutes.
+`slow/plant_mistakes.py`, which plants each in a copy and checks that, in about 25 minutes.
 
 ## The code
 
