@@ -178,6 +178,12 @@ pub fn with_copy(mobile: Mobile, top: Int, hook: Hook) -> Mobile {
     })
   })
 
+  // The copies weigh what their originals do.
+  prove copies.map(piece => piece.kind.burden())
+    == originals.map(at => mobile.pieces[at].kind.burden())
+  prove (mobile.pieces + copies).sum(piece => piece.kind.burden())
+    == mobile.burden() + copy_burden(mobile, top)
+
   // Each copy but the top one hangs from an earlier copy, and no hook is used twice.
   prove every rank, at in originals {
     at == top
