@@ -143,23 +143,26 @@ Its limits:
 ## What's proved
 
 These hold for every monastery, including one from a link or from saved data, and for every minute
-of its day. The day's claims are in day.stet, and rules.stet spells them out.
+of its day. They're about the rules behind the page. How the page uses those rules, and all that it
+draws, is only tested. The day's claims are in day.stet, and rules.stet spells them out.
 
 - **The lift** (mobile.stet, changes.stet). The pieces and their residents never weigh more than the
   kite can lift. A piece on a free hook, or a beam on one that's in use, is refused exactly when
-  it's too heavy, and a refusal changes nothing. Hanging, taking down, adjusting and dragging all
-  leave the lift as it was, and a lesson's start, solution and saved work have that lesson's lift.
-  Taking a piece down sheds exactly its weight and that of what hangs from it. Every piece hangs
-  from a real hook, and no two share one.
-- **The player's work** (changes.stet, progress.stet). Hanging or adjusting a piece leaves every
-  other's settings and hook as they were, except that what hung where a beam is inserted moves to
-  its left end. Recording one sky's work leaves the others' work, the last link and every passed
-  mark in place. Recording a link leaves the other skies' work and marks, and marks the friend's sky
-  exactly when it's told that the monastery passes.
-- **A copy** (changes.stet). It has one new piece for the original and for each that hangs from it,
-  and no others. Each has its original's kind and settings, and all but the top one hang from the
-  same hook of their holder's copy. They come last, in their originals' order. The lift, and every
-  piece that was there, stay as they were. A copy is refused exactly when its hook isn't free or
+  it's too heavy, and a refusal changes nothing. No change to the pieces alters the lift, and a
+  lesson's start, solution and saved work all have that lesson's lift.
+- **Hanging and taking down** (mobile.stet, changes.stet). Every piece hangs from a real hook, and
+  no two share one. Hanging a piece leaves the others as they were, except that a beam on a hook
+  that's in use takes what hung there on its left end. Taking a piece down sheds exactly its weight
+  and that of what hangs from it.
+- **Adjusting** (changes.stet, drags.stet). Setting one rope, span or knot, as a slider does,
+  changes nothing else. A drag or an arrow key leaves every piece on its hook, but which setting it
+  changes, and by how much, is only tested.
+- **Saving** (progress.stet). Saving one sky leaves the other skies' work, every passed mark and the
+  last link as they were. Taking a link leaves the other skies' work and marks too. That the work
+  being saved comes back again is only tested.
+- **A copy** (changes.stet). It's the piece and all that hangs from it, and nothing more, with the
+  same settings and arranged the same way. The new pieces come last, in their originals' order, and
+  every piece that was there stays as it was. A copy is refused exactly when its hook isn't free or
   it's too heavy.
 - **The residents.** The day begins with two at home in each cell. Nobody appears or vanishes, and
   everyone is in a real room or on a bridge.
@@ -168,33 +171,34 @@ of its day. The day's claims are in day.stet, and rules.stet spells them out.
   day, and it's within the lift.
 - **The beams** (pose.stet). A beam's resting lean is how far its center of weight is from its knot,
   as a share of its length. The day begins at rest. Each minute, every beam swings a third of the
-  way to the rest that the loads give it, except while the mobile is held as rule 4 says. Every
-  piece is where those leans and the ropes put it.
+  way to its resting lean, except while the mobile is held as rule 4 says. Every piece is where
+  those leans and the ropes put it.
 - **The bridges** (bridges.stet). A bridge that's in use joins two real floors, whose doorways are
-  within 4 m across and 0.6 m in height, as measured from the ropes and the leans. It has one person
-  on it, who's across in eight minutes. There's no other way to change rooms.
+  within 4 m across and 0.6 m in height. It has one person on it, who's across in eight minutes.
+  There's no other way to change rooms.
 - **Setting out** (routes.stet). Someone in the right room for the hour stays there. Anyone else who
-  has a way through by bridges that stand makes for one with the fewest, and is never marked as
-  waiting. If nobody in the room is nearer to its doorway, they get nearer. Once there they set out,
-  unless the bridge is in use or the mobile is held. Nobody is marked as waiting at a bridge that
-  stands, though they may queue there.
-- **What's handed to the picture** (snapshot.stet). Its loads are that minute's, and its bridges are
-  exactly those that stand. Even between two minutes, nobody is on a bridge whose ends are too far
-  apart. That leaves out the swing after a piece is hung, when nobody is shown.
-- **The troubles** (troubles.stet). The list has everyone who misses an office among the goals
-  exactly once for it, and nobody else.
-- **A suggestion** (suggestions.stet). Whatever the search finds is the monastery that it was given
-  with that one setting changed. Its day has exactly the harmony promised, which is no lower than
-  before, and meets every goal that was met. That's by the day's report, which is only tested.
-- **The missing bridges' figures** (labels.stet). The space that each is given overlaps no other's.
+  can reach such a room by bridges that stand makes for the way with the fewest bridges. If they're
+  the nearest in their room to its doorway, they walk toward it. Once there they set out, unless the
+  bridge is in use or the mobile is held. Queuing for a bridge that stands never counts as waiting.
+- **The picture** (snapshot.stet). It's given that minute's loads, and exactly the bridges that
+  stand. Even between two minutes, a bridge with someone on it has its doorways close enough. That
+  leaves out the swing after a piece is hung, when the page hides everyone.
+- **The troubles** (troubles.stet). For each office among the goals, the list has everyone who
+  misses it exactly once, and nobody else.
+- **A suggestion** (suggestions.stet). It changes one setting of one piece. The new day has exactly
+  the harmony promised, which is no lower than before, and meets every goal that was met. Counting
+  the harmony and judging the goals are only tested. So is the rest of the reply: the old value, the
+  goals gained and the new lean.
+- **The missing bridges' figures** (labels.stet). The spaces set aside for them never overlap.
 
 Where the proofs stop:
 
-- They're about calls that return. They don't rule out a panic or an endless loop, except that
-  adjusting a piece can't panic.
-- They take the tables of weights and sizes (pieces.stet) and of offices (hours.stet) as given.
+- They don't rule out a panic or an endless loop, except in setting one rope, span or knot, which
+  can't panic.
+- They take the tables of weights and sizes (pieces.stet), offices (hours.stet) and lifts
+  (lessons.stet) as given.
 - They go a minute at a time, and don't say that anyone arrives, since a bridge may part first.
-- "A way through" means fewer than 100 bridges. The largest kite lifts 16 rooms.
+- "Setting out" covers ways of fewer than 100 bridges. The largest kite lifts only 16 rooms.
 
 ## What's only tested
 
@@ -203,9 +207,10 @@ Where the proofs stop:
 - The page's own refusal of a piece or a copy that's too heavy, which comes before a hook is chosen.
 - That the page copies the selected piece, which hooks it offers, what puts a copy back, and that
   one Undo takes a copy down again.
-- Where residents go when there's no way through, how fast they walk, and where they stand and sit.
-- That the other pieces keep their hooks and settings when one is taken down, how far a drag moves a
-  piece, and that a plan reads back as it was written.
+- Where residents go when no bridges lead to the right room, how fast they walk, and where they
+  stand and sit.
+- That the other pieces keep their hooks and settings when one is taken down, and that a link or a
+  saved monastery reads back as it was written.
 - The day's report, what knocks, and the goals. Every lesson has a solution that passes.
 - Each trouble's reason, doorways, figures and place in the list, and that the search finds the best
   change whenever one helps. These are compared with plain models.
