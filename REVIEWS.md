@@ -60,3 +60,54 @@ README.md doesn't name these two.
   same point, and a press there takes Beam 3's. Beam 2's needs the keyboard, or another change first.
 - **A link that's cut just after a piece opens as a smaller monastery**, with no warning. Cutting
   `_cell.right1.430` off the ticket's first link does that.
+
+## 2027-01-09, again, at 165adc1
+
+Three more small bugs, all in the controls. I found no wrong figure and no panic. The code hasn't
+changed since the review above, so its findings stand too.
+
+### What I tried
+
+I read the code, and drove the built site in Chromium where that review hadn't. Touch was emulated.
+
+- **One control after another:** a drag after a slider, shortcuts after the focused button has gone,
+  double presses on "Next", a drag that ends outside the picture, and a resize in mid-drag.
+- **Other screens:** pinches, swipes on the chart, tablets, phones on their side, and dark mode.
+- **Failures and wear:** storage that's blocked, a search while offline and then online, 30 presses
+  to start and stop one, memory over two minutes of play, and 1,010 changes undone to the limit.
+- **Whether anyone gets stuck**, which isn't proved, in 36,000 drawn monasteries. Nobody was left
+  walking in one room for the two hours before a bell while the mobile was still.
+- **The lessons:** the first by its own words, and four solutions sent as links, with extra text
+  after the plan as a mail program might add.
+
+### Bugs
+
+1. **Pinching to zoom changes the monastery, if a finger lands on a piece.**
+   - Input: on a touch screen of 390 by 800, open The Old House. Put one finger on Cell 1 and
+     another on the sky above it, in either order. Spread them, so that the one on the cell goes
+     30 px down and 20 px left.
+   - Right answer: the picture zooms in, as it does when both fingers are on the sky, and the rope
+     stays at 5.2 m. Small rooms are what a player zooms in on, and a pinch isn't a request to edit.
+   - What it did: it didn't zoom. The rope went to 8.9 m, and harmony from 100% to 18%, with no
+     message. That was saved, so after a reload Undo couldn't take it back. A tablet does the same.
+2. **After a piece's slider is used, the next drag of that piece does nothing.**
+   - Input: with a mouse, in a window of 1,280 by 800, open A Branch, and click the Garden. Click
+     the middle of the Rope slider, which gives 10.5 m. Then drag the Garden up by 80 px.
+   - Right answer: the Garden follows the pointer, to 6.7 m. README.md says that a drag changes a
+     piece's rope, and going between the slider and the piece is an ordinary way to tune it.
+   - What it did: the Garden stayed at 10.5 m for the whole drag. The same drag then worked on a
+     second try. A beam does the same after any of its three sliders is moved by an arrow key.
+3. **On a phone or in a short window, the help opens at its end.**
+   - Input: on a touch screen of 390 by 800, tap "How it works".
+   - Right answer: it opens at its title and the rules, which are what the player asked for.
+   - What it did: it opened 822 px down, partway through the keyboard's shortcuts. The title and
+     the paragraphs from "Ropes" to "Harmony", with "Copies", were all above the screen. In a window
+     of 1,366 by 650, it opens 126 px down.
+
+### For the owner to decide
+
+- **A swipe to scroll that starts on the chart also moves the clock, and stops it.** At 390 by 800,
+  swiping up from the middle of a lane took The Old House from 07:26 to 19:00. Nothing is lost.
+- **Zoomed in, the keyboard's focus goes to hooks that can't be seen.** In The Old House, press
+  "Zoom in" twice, pick a stone, and Tab through the six hooks. None of them is brought fully into
+  view.
