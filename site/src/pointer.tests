@@ -142,3 +142,37 @@ test "a second finger doesn't take over a drag, and an interrupted touch drops i
   tab.cancel_touch()
   expect tab.value("Rope") == "570" and tab.is_disabled("Undo")
 }
+
+// The mouse is pressed on the middle of a piece, and dragged down by this many pixels.
+fn drag_down(tab: BrowserTab, piece: Str, pixels: F64) {
+  (stage, box) = (tab.bounding_box(css(".stage")), tab.bounding_box(piece))
+  (x, y) = (box.x + box.width / 2.0 - stage.x, box.y + box.height / 2.0 - stage.y)
+  tab.point_at(css(".stage"), x, y)
+  tab.pointer_down()
+  tab.point_at(css(".stage"), x, y + pixels)
+  tab.pointer_up()
+}
+
+test "a drag works straight after a click on a slider, and each is a step to undo" {
+  tab = open_lesson("A Branch")
+  tab.click("Garden")
+  tab.click("Rope")
+  wait(1s)
+  expect tab.texts(css("output")) == ["10.5 m"]
+  drag_down(tab, "Garden", -80.0)
+  expect tab.texts(css("output")) == ["6.7 m"]
+  tab.click("Undo")
+  expect rope(tab) == ["10.5 m"]
+  tab.click("Undo")
+  expect rope(tab) == ["5.7 m"] and tab.is_disabled("Undo")
+}
+
+test "a drag works straight after an arrow key on a slider" {
+  tab = open_lesson("A Branch")
+  tab.click("Beam")
+  tab.press_in("Knot", "right")
+  wait(1s)
+  expect tab.texts(css("output")) == ["2.0 m", "8.0 m", "56%"]
+  drag_down(tab, "Beam", 60.0)
+  expect tab.texts(css("output")) == ["4.4 m", "8.0 m", "56%"]
+}
