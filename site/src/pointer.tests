@@ -176,3 +176,50 @@ test "a drag works straight after an arrow key on a slider" {
   drag_down(tab, "Beam", 60.0)
   expect tab.texts(css("output")) == ["4.4 m", "8.0 m", "56%"]
 }
+
+// These are the controls of A Branch while its beam is selected, apart from those that leave the
+// sky or empty it.
+const sliders: List<Text> = ["Rope", "Span", "Knot", "Time of day"]
+
+const buttons: List<Text> = [
+  "Level it", "Copy it", "Close", "Undo", "Redo", "Show loads", "Hang a stone", "Suggest a change",
+  "Hurry", "Bridges", "Beam", "Garden",
+]
+
+test "whichever control was used last, the first drag moves its piece, and is one step to undo" {
+  set_time_limit(300s)
+  tab = open_lesson("A Branch")
+  tab.set_frame_rate(4)
+  (piece, is_by_key) = (each("Beam", "Garden"), each(false, true))
+  for control in sliders + buttons {
+    // This selects the beam, and leaves something for both Undo and Redo.
+    for key in ["down", "up", "down", "ctrl+z"] { tab.press_in("Beam", key) }
+    tab.press("enter")
+    if is_by_key {
+      tab.press_in(control, if sliders.has(control) { "right" } else { "enter" })
+    } else {
+      tab.click(control)
+    }
+
+    wait(1s)
+    (before, was) = (ropes(tab), tab.bounding_box(css(".garden .grip")))
+
+    // The garden's outline is 430 cm high, so this is a meter.
+    drag_down(tab, piece, was.height / 4.3)
+    var expected = copy before
+    expected[if piece == "Beam" { 0 } else { 2 }] += 100
+    expect (control, ropes(tab)) == (control, expected)
+    tab.press("ctrl+z")
+    expect ropes(tab) == before
+  }
+}
+
+// The length of each rope that's drawn, which can be read without moving the focus.
+fn ropes(tab: BrowserTab) -> List<Int> {
+  List.filled_by(tab.count(css(".monastery > .rope")), at => {
+    line = css(":nth-child({at + 1} of .monastery > .rope)")
+    top = tab.attribute(line, "y1")?.to_int() else panic("a rope has a top")
+    foot = tab.attribute(line, "y2")?.to_int() else panic("a rope has a foot")
+    foot - top
+  })
+}
