@@ -54,6 +54,11 @@ The first three are the brief's. The rest were chosen here.
    the rectangle from one doorway across to the other, and from the lower doorway to 1.5 m above the
    higher. The bridge's rooms aren't counted for it, and the bridge is still crossed.
 
+## The controls
+
+- A drag with the mouse or with one finger moves its piece at the first try, whichever control was
+  used last, and is one step of Undo.
+
 ## Copies
 
 "Copy it" picks up a copy of the selected piece and of everything that hangs from it.

@@ -87,6 +87,11 @@ view Details(at: Int) {
 }
 
 view Slider(at: Int, setting: Setting, label: Str, low: Int, high: Int) {
+  fn slide_to(amount: Int) {
+    workshop.hold(:slider(setting))
+    workshop.try_out(with_setting(workshop.mobile, at, setting, amount))
+  }
+
   piece = workshop.mobile.pieces.get(at) else return
   amount = setting.of(piece)
   shown = setting_text(setting, amount)
@@ -101,10 +106,10 @@ view Slider(at: Int, setting: Setting, label: Str, low: Int, high: Int) {
       max={high}
       step={if setting == :knot { 1 } else { length_step }}
       value={amount}
-      on.input={workshop.try_out(with_setting(workshop.mobile, at, setting, value))}
-      on.change={workshop.keep_trial()}
-      on.pointerup={workshop.keep_trial()}
-      on.blur={workshop.keep_trial()}
+      on.input={slide_to(value)}
+      on.change={workshop.release(:slider(setting))}
+      on.pointerup={workshop.release(:slider(setting))}
+      on.blur={workshop.release(:slider(setting))}
     />
     <output>{shown}</output>
   </label>

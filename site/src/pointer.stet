@@ -10,19 +10,19 @@ data Drag { at: Int, start_x: F64, start_y: F64, axis: Axis? = none }
 // The latest drag. It lasts only as long as its trial, which anything else the player does ends.
 var drag: Drag? = none
 
-fn is_dragging(event: PointerEvent) -> Bool { workshop.trial?.pointer == event.id }
-
 pub fn grab(at: Int, event: PointerEvent) {
   // The frame round the picture would take this for the start of a pan.
   event.stop_propagation()
-  if event.button != 0 or (workshop.trial?.pointer is some(other) and other != event.id) { return }
-  workshop.start_drag(at, event.id)
+  if event.button != 0 { return }
+  if workshop.trial?.holder is some(:pointer(other)) and other != event.id { return }
+  workshop.select(at)
+  workshop.hold(:pointer(event.id))
   @drag = Drag { at, start_x: event.client_x, start_y: event.client_y }
 }
 
 // `grain` is how many centimeters a pixel covers.
 pub fn follow(event: PointerEvent, grain: F64) {
-  if not is_dragging(event) { return }
+  if not workshop.is_held_by(:pointer(event.id)) { return }
   held = @drag else panic("a drag's trial begins with a grab")
   original = workshop.trial?.before else panic("a drag has a trial")
   (across, down) = (event.client_x - held.start_x, event.client_y - held.start_y)
@@ -33,13 +33,9 @@ pub fn follow(event: PointerEvent, grain: F64) {
   workshop.try_out(dragged(original, held.at, axis, distance * grain))
 }
 
-pub fn release(event: PointerEvent) {
-  if is_dragging(event) { workshop.keep_trial() }
-}
+pub fn release(event: PointerEvent) { workshop.release(:pointer(event.id)) }
 
-pub fn cancel(event: PointerEvent) {
-  if is_dragging(event) { workshop.drop_trial() }
-}
+pub fn cancel(event: PointerEvent) { workshop.cancel(:pointer(event.id)) }
 
 pub fn press_key(at: Int, event: KeyEvent) {
   (axis, direction) = match event.key {

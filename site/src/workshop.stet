@@ -3,7 +3,7 @@ import storage
 import extra/undo
 import widgets/dialog
 import widgets/toasts
-import ./changes { without_piece }
+import ./changes { Setting, without_piece }
 import ./day { Day }
 import ./held { Held }
 import ./lessons { Lesson }
@@ -32,9 +32,11 @@ tested claim @mobile.lift == @lesson.lift
 pub var in_hand: Held? = none
 pub var selected: Int? = none
 
+// A trial is held by the pointer that's dragging a piece, or by a slider.
+pub type Holder = pointer(id: Int) | slider(Setting)
+
 // A drag is a trial, which shows each change as it's made, and is then kept as one step or dropped.
-// `pointer` is the one that's dragging a piece. A slider's trial has none.
-pub data Trial { before: Mobile, pointer: Int? = none }
+pub data Trial { before: Mobile, holder: Holder? = none }
 
 pub var trial: Trial? = none
 
@@ -177,9 +179,22 @@ pub fn change_to(take changed: Mobile) {
   keep_trial()
 }
 
-pub fn start_drag(at: Int, pointer: Int) {
-  select(at)
-  @trial = Trial { before: @mobile, pointer }
+pub fn is_held_by(holder: Holder) -> Bool { @trial?.holder == holder }
+
+// Starts a trial, unless this holder has one already.
+pub fn hold(holder: Holder) {
+  if is_held_by(holder) { return }
+  keep_trial()
+  @trial = Trial { before: @mobile, holder }
+}
+
+// A slider loses the focus after the next drag has begun, so a holder ends only its own trial.
+pub fn release(holder: Holder) {
+  if is_held_by(holder) { keep_trial() }
+}
+
+pub fn cancel(holder: Holder) {
+  if is_held_by(holder) { drop_trial() }
 }
 
 pub fn try_out(take changed: Mobile) {
@@ -189,7 +204,7 @@ pub fn try_out(take changed: Mobile) {
   @mobile = changed
 }
 
-pub fn keep_trial() {
+fn keep_trial() {
   before = @trial?.before else return
   @trial = none
   if before == @mobile { return }
