@@ -1,5 +1,5 @@
-import test_tabs { BrowserTab, becomes_true, css, open_blank_tab, open_tab, wait }
-import ./helpers { open_lesson, plan_on_show }
+import test_tabs { BrowserTab, becomes_true, css, open_tab, wait }
+import ./helpers { on_phone, open_lesson, plan_on_show, tap_in_turn }
 import ./lessons { Lesson }
 
 with test_tabs
@@ -227,22 +227,6 @@ test "a double press on a hook hangs one copy" {
   pick_copy(tab, "Cell 2")
   tab.double_click("Hang it under Cell 1")
   expect plan_on_show(tab) == "{one_pair}_cell.under2.430"
-}
-
-// A second tap at once, in the same place, would be ignored as a double press.
-fn tap_in_turn(tab: BrowserTab, targets: [Str]) {
-  for target in targets {
-    tab.tap(target)
-    wait(1s)
-  }
-}
-
-fn on_phone(width: Int, height: Int, address: Str) -> BrowserTab {
-  tab = open_blank_tab()
-  tab.add_touch_screen()
-  tab.resize(width, height)
-  tab.visit(address)
-  tab
 }
 
 test "a garden is copied on a phone, and the day follows" {

@@ -1,10 +1,26 @@
-import test_tabs { BrowserTab, open_tab }
+import test_tabs { BrowserTab, open_blank_tab, open_tab, wait }
 
 // The lesson is paused at dawn.
 pub fn open_lesson(title: Str) -> BrowserTab {
   tab = open_tab("/")
   tab.click(title)
   tab.click("Pause")
+  tab
+}
+
+// A second tap at once, in the same place, would be ignored as a double press.
+pub fn tap_in_turn(tab: BrowserTab, targets: [Str]) {
+  for target in targets {
+    tab.tap(target)
+    wait(1s)
+  }
+}
+
+pub fn on_phone(width: Int, height: Int, address: Str) -> BrowserTab {
+  tab = open_blank_tab()
+  tab.add_touch_screen()
+  tab.resize(width, height)
+  tab.visit(address)
   tab
 }
 
