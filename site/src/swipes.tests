@@ -1,4 +1,4 @@
-import test_tabs { BrowserTab, css, wait }
+import test_tabs { BrowserTab, becomes_true, css, wait }
 import ./helpers { on_phone, tap_in_turn }
 
 with test_tabs
@@ -9,12 +9,16 @@ fn old_house_with(piece: Str) -> BrowserTab {
   tab
 }
 
-// A finger lands on the middle of the target, and goes this many pixels. Returns how far down the
-// page was scrolled by that.
-fn swipe(tab: BrowserTab, target: Str, across: F64, down: F64) -> F64 {
+// A finger lands on the middle of the target, strays sideways by `wobble`, and then goes on to the
+// point that's this many pixels from the middle. Returns how far down that scrolled the page.
+fn swipe(tab: BrowserTab, target: Str, across: F64, down: F64, wobble: F64 = 0.0) -> F64 {
   box = tab.bounding_box(target)
   tab.finger_down(target, box.width / 2.0, box.height / 2.0)
   top = tab.bounding_box(css("main")).y
+  if wobble != 0.0 {
+    tab.finger_move(target, box.width / 2.0 + wobble, box.height / 2.0)
+  }
+
   tab.finger_move(target, box.width / 2.0 + across, box.height / 2.0 + down)
   tab.finger_up()
   wait(1s)
@@ -53,4 +57,53 @@ test "a tap or a drag along a slider is one step, and a swipe leaves Redo as it 
   expect settings(tab) == ["15.7 m"]
   tap_in_turn(tab, ["Undo", "Cell 1"])
   expect settings(tab) == ["10.5 m"]
+}
+
+// There's something for a swipe to spoil: a step to undo, one to redo, and a suggestion on show.
+fn at_work() -> BrowserTab {
+  tab = on_phone(390, 500, "/")
+  tab.set_frame_rate(4)
+  tap_in_turn(tab, ["The Level Beam", "Pause"])
+  for key in ["down", "down", "ctrl+z", "enter"] { tab.press_in("Beam", key) }
+  tab.tap("Suggest a change")
+  expect becomes_true(20s, () => tab.is_visible("Try it"))
+  tab
+}
+
+// All that the page shows, including its fields and disabled buttons, and all that it has saved.
+fn everything(tab: BrowserTab) -> (Text, List<Text?>) {
+  (tab.screen(), tab.stored_keys(:local).map(key => tab.stored(:local, key)))
+}
+
+const sliders: List<Text> = ["Rope", "Span", "Knot", "Time of day", css(".lanes .lane:first-child")]
+
+const buttons: List<Text> = [
+  "Level it", "Take it down", "Try it", "Hang a stone", "Undo", "Bridges",
+]
+
+test "a swipe only scrolls the page, wherever it starts and however it slants" {
+  set_time_limit(300s)
+  tab = at_work()
+  before = everything(tab)
+  (across, down, wobble) =
+    each((0.0, -60.0, 0.0), (-30.0, 60.0, 0.0), (60.0, -60.0, 0.0), (10.0, 80.0, 10.0))
+
+  for target in sliders + buttons {
+    expect swipe(tab, target, across, down, wobble: wobble) * down < 0.0
+    expect (target, everything(tab)) == (target, before)
+  }
+}
+
+// A phone's page coasts after a swipe, and goes a little further under the finger that stops it.
+test "a finger that stops the page coasting sets nothing" {
+  set_time_limit(120s)
+  tab = at_work()
+  before = everything(tab)
+  for target in sliders {
+    tab.finger_down(target, 100.0, 8.0)
+    tab.scroll_by(target, 0.0, 10.0)
+    tab.finger_up()
+    wait(1s)
+    expect (target, everything(tab)) == (target, before)
+  }
 }
