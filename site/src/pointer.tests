@@ -1,5 +1,5 @@
 import test_tabs { BrowserTab, css, open_blank_tab, wait }
-import ./helpers { open_lesson }
+import ./helpers { on_phone, open_lesson }
 
 with test_tabs
 
@@ -222,4 +222,20 @@ fn ropes(tab: BrowserTab) -> List<Int> {
     foot = tab.attribute(line, "y2")?.to_int() else panic("a rope has a foot")
     foot - top
   })
+}
+
+test "however far the page is scrolled, the picture stays put under a finger" {
+  set_time_limit(120s)
+  tab = on_phone(390, 800, "/")
+  tab.tap("Pause")
+  tab.scroll_by(css(".stage"), 0.0, -1000.0)
+  for _ in 0..4 {
+    tab.scroll_by(css(".stage"), 0.0, 100.0)
+    before = tab.bounding_box(css(".stage"))
+    tab.finger_down("Cell 1", 15.0, 15.0)
+    expect tab.bounding_box(css(".stage")) == before
+    tab.finger_up()
+    tab.press("escape")
+    expect tab.bounding_box(css(".stage")) == before
+  }
 }
