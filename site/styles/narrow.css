@@ -14,6 +14,9 @@
   .side-panel, .lesson { display: contents }
   .app :is(.side-panel, .lesson) > * { margin-inline: 16px }
 
+  /* The browser would scroll to keep what's below the settings still as they open, and move the sky. */
+  .app { overflow-anchor: none }
+
   /* Only the lesson's words come before the sky. */
   .sky { order: 1 }
   .inspector:has(.setting) { order: 2; position: static; box-shadow: none }
