@@ -58,6 +58,9 @@ The first three are the brief's. The rest were chosen here.
 
 - A drag with the mouse or with one finger moves its piece at the first try, whichever control was
   used last, and is one step of Undo.
+- A swipe that scrolls the page only scrolls it, even from a slider or the chart. So a finger sets
+  those only once it has slid along them, or been lifted in a tap. A touch that stops the page
+  coasting isn't a tap. A tap or a drag on a setting's slider is one step of Undo.
 
 ## Copies
 

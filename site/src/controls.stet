@@ -4,6 +4,7 @@ import ./bell
 import ./clock
 import ./hours { clock_time, day_length }
 import ./names { roll_call }
+import ./swipes { RangeInput }
 import ./workshop
 
 pub view ClockFace() {
@@ -44,13 +45,12 @@ pub view PlayButtons() {
 }
 
 pub view TimeSlider() {
-  <input
-    type="range"
+  <RangeInput
     aria-label="Time of day"
     aria-valuetext={clock_time(clock.minute)}
     min="0"
     max={day_length}
-    value={clock.minute}
-    on.input={clock.stop_at(value)}
+    amount={clock.minute}
+    on.slide={clock.stop_at(value)}
   />
 }

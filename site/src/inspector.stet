@@ -9,6 +9,7 @@ import ./pieces {
   leftmost_knot, longest_rope, longest_span, rightmost_knot, shortest_rope, shortest_span,
 }
 import ./scene { whereabouts }
+import ./swipes { RangeInput }
 import ./workshop
 
 pub view Inspector() {
@@ -98,18 +99,18 @@ view Slider(at: Int, setting: Setting, label: Str, low: Int, high: Int) {
 
   <label class="setting">
     <span>{label}</span>
-    <input
-      type="range"
+    <RangeInput
       aria-label={label}
       aria-valuetext={shown}
       min={low}
       max={high}
       step={if setting == :knot { 1 } else { length_step }}
-      value={amount}
-      on.input={slide_to(value)}
-      on.change={workshop.release(:slider(setting))}
-      on.pointerup={workshop.release(:slider(setting))}
-      on.blur={workshop.release(:slider(setting))}
+      amount={amount}
+      is_held={workshop.is_held_by(:slider(setting))}
+      on.aim={workshop.hold(:slider(setting))}
+      on.slide={slide_to(value)}
+      on.release={workshop.release(:slider(setting))}
+      on.cancel={workshop.cancel(:slider(setting))}
     />
     <output>{shown}</output>
   </label>

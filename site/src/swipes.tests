@@ -12,7 +12,10 @@ fn old_house_with(piece: Str) -> BrowserTab {
 // A finger lands on the middle of the target, strays sideways by `wobble`, and then goes on to the
 // point that's this many pixels from the middle. Returns how far down that scrolled the page.
 fn swipe(tab: BrowserTab, target: Str, across: F64, down: F64, wobble: F64 = 0.0) -> F64 {
+  // The target is brought into view, and then clear of the window's edges.
+  tab.scroll_by(target, 0.0, 0.0)
   box = tab.bounding_box(target)
+  tab.scroll_by(target, 0.0, box.y - 250.0)
   tab.finger_down(target, box.width / 2.0, box.height / 2.0)
   top = tab.bounding_box(css("main")).y
   if wobble != 0.0 {
@@ -77,9 +80,7 @@ fn everything(tab: BrowserTab) -> (Text, List<Text?>) {
 
 const sliders: List<Text> = ["Rope", "Span", "Knot", "Time of day", css(".lanes .lane:first-child")]
 
-const buttons: List<Text> = [
-  "Level it", "Take it down", "Try it", "Hang a stone", "Undo", "Bridges",
-]
+const buttons: List<Text> = ["Level it", "Take it down", "Try it", "Hang a cell", "Redo", "Bridges"]
 
 test "a swipe only scrolls the page, wherever it starts and however it slants" {
   set_time_limit(300s)
@@ -106,4 +107,30 @@ test "a finger that stops the page coasting sets nothing" {
     wait(1s)
     expect (target, everything(tab)) == (target, before)
   }
+}
+
+test "a tap on the chart or a drag along it still moves the clock" {
+  set_time_limit(120s)
+  tab = old_house_with("Cell 1")
+
+  // On a touch screen the slider's thumb is wide, which shortens its track.
+  (target, later) = each(("Time of day", "01:15"), (css(".lanes .lane:first-child"), "01:00"))
+  tap_in_turn(tab, [target])
+  expect tab.texts(css("time")) == ["19:00"]
+  expect swipe(tab, target, tab.bounding_box(css(".dial")).width / 4.0, 0.0) == 0.0
+  expect tab.texts(css("time")) == [later]
+}
+
+test "a slider answers the keys after a swipe, and an interrupted drag along it is dropped" {
+  set_time_limit(120s)
+  tab = old_house_with("Cell 1")
+  expect swipe(tab, "Rope", 0.0, -150.0) > 100.0
+  tab.press_in("Rope", "right")
+  expect settings(tab) == ["5.3 m"]
+  tab.finger_down("Rope", 100.0, 10.0)
+  tab.finger_move("Rope", 160.0, 10.0)
+  expect settings(tab) != ["5.3 m"]
+  tab.cancel_touch()
+  tab.press_in("Rope", "right")
+  expect settings(tab) == ["5.4 m"]
 }

@@ -47,7 +47,7 @@
   white-space: nowrap;
 }
 
-.lane > svg { width: 100%; height: 11px; border-radius: 2px; background: #efe6d1; cursor: pointer }
+.lane > svg { width: 100%; height: 11px; border-radius: 2px; background: #efe6d1; cursor: pointer; touch-action: pan-y pinch-zoom }
 .standing { fill: #dcb06a; background: #dcb06a }
 .crossing { fill: #4d4258; background: #4d4258 }
 
