@@ -82,3 +82,83 @@ test "a pinch with a finger on a lit hook zooms the picture, and hangs nothing" 
   expect zoom(tab) > 1.1
   expect tab.count(css(".piece")) == 13 and tab.count(css(".hook")) == 6
 }
+
+// A finger alone in the margin, which is the sky above the drawing, would scroll the page.
+type Place = sky | margin | room | beam | hook
+
+fn Place.spot(self, tab: BrowserTab, finger: Int) -> Spot {
+  match self {
+    :sky => Spot { x: if finger == 1 { 60.0 } else { 340.0 }, y: 90.0 + 5.0 * F64(finger) }
+    :margin => Spot { x: if finger == 1 { 15.0 } else { 375.0 }, y: 5.0 * F64(finger) }
+    :room => middle_of(tab, if finger == 1 { "Cell 1" } else { "Garden 2" })
+    :beam => middle_of(tab, if finger == 1 { "Beam 1" } else { "Beam 2" })
+    :hook => middle_of(tab, if finger == 1 { hook } else { "Hang it under Garden 1" })
+  }
+}
+
+fn Spot.distance(self, other: Spot) -> F64 { (@x - other.x).hypot(@y - other.y) }
+
+// What's saved, what's in hand, and whether there's anything to undo or redo.
+fn work(tab: BrowserTab) -> (List<Text?>, List<Text>, Bool, Bool) {
+  saved = tab.stored_keys(:local).map(key => tab.stored(:local, key))
+  (saved, tab.texts(css(".prompt")), tab.is_disabled("Undo"), tab.is_disabled("Redo"))
+}
+
+test "wherever two fingers land, they zoom by as much as they spread, and change nothing" {
+  set_time_limit(300s)
+  tab = old_house()
+  tab.set_frame_rate(4)
+  for key in ["down", "ctrl+z"] { tab.press_in("Cell 1", key) }
+  tap_in_turn(tab, ["Hang a stone"])
+  before = work(tab)
+
+  // The first finger may have begun a drag by the time that the second lands.
+  (first, drift) = each(
+    (Place.sky, 20.0),
+    (Place.margin, 0.0),
+    (Place.room, 0.0),
+    (Place.room, 20.0),
+    (Place.beam, 20.0),
+    (Place.hook, 20.0),
+  )
+
+  for second in Place.all {
+    (landing, other) = (first.spot(tab, 1), second.spot(tab, 2))
+    one = landing.moved(0.0, drift)
+    land(tab, 1, landing)
+    slide(tab, 1, one)
+    land(tab, 2, other)
+    down = if one.y > other.y { 40.0 } else { -40.0 }
+    slide(tab, 1, one.moved(0.0, down))
+    slide(tab, 2, other.moved(0.0, -down))
+    for finger in [1, 2] { tab.finger_up(finger: finger) }
+    spread = one.moved(0.0, 2.0 * down).distance(other) / one.distance(other)
+    expect (zoom(tab) - spread).abs() < 0.01
+    expect (second, work(tab)) == (second, before)
+    tab.press_in("The monastery", "0")
+    wait(1s)
+  }
+
+  // One finger alone still drags a piece, at the first try.
+  cell = middle_of(tab, "Cell 1")
+  land(tab, 1, cell)
+  slide(tab, 1, cell.moved(0.0, 30.0))
+  tab.finger_up()
+  expect tab.texts(css("output")) == ["8.9 m"] and zoom(tab) == 1.0
+}
+
+test "a pinch that strays onto the prompt changes nothing either, with a copy in hand" {
+  set_time_limit(120s)
+  tab = old_house()
+  tap_in_turn(tab, ["Cell 2", "Take it down", "Cell 1", "Copy it"])
+  before = work(tab)
+  expect tab.has_text(css(".prompt"), "copy")
+  (cell, prompt) = (middle_of(tab, "Cell 1"), middle_of(tab, css(".prompt p")))
+  if each(true, false) {
+    pinch(tab, cell, prompt, 0.0, 30.0)
+  } else {
+    pinch(tab, prompt, cell, 0.0, -30.0)
+  }
+
+  expect work(tab) == before
+}
