@@ -61,6 +61,11 @@ The first three are the brief's. The rest were chosen here.
 - A swipe that scrolls the page only scrolls it, even from a slider or the chart. So a finger sets
   those only once it has slid along them, or been lifted in a tap. A touch that stops the page
   coasting isn't a tap. A tap or a drag on a setting's slider is one step of Undo.
+- Two fingers on the picture are a pinch, wherever they land. The second drops a drag that the first
+  began, as Escape does. Until both are lifted, neither changes a setting or hangs a piece, and
+  what's in hand stays there. A finger on the prompt, the toolbar or the tray counts for that too,
+  though it doesn't zoom.
+- So scrolling and zooming never change the monastery, what's saved, Undo or Redo.
 
 ## Copies
 

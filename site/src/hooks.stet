@@ -3,6 +3,7 @@ import ./art/rooms { Drawing, Hung }
 import ./held { Held }
 import ./names { hook_name }
 import ./pieces { Hook, new_piece }
+import ./pointer
 import ./pose { Point, Pose }
 import ./workshop
 
@@ -14,18 +15,21 @@ fn hang_on(hook: Hook) {
 
 // `size` is a radius that's comfortable to press, at the picture's scale.
 pub view OfferedHooks(held: Held, pose: Pose, size: F64) {
+  // A pinch can bring the hooks back, and the focus would then scroll the page under the fingers.
+  var wants_focus = not pointer.is_pinching
+
   for at, hook in held.hooks(workshop.mobile) key at {
     <OfferedHook
       held={held}
       hook={hook}
       point={pose.hook_point(workshop.mobile, hook)}
       size={size}
-      is_first={at == 0}
+      takes_focus={@wants_focus and at == 0}
     />
   }
 }
 
-view OfferedHook(held: Held, hook: Hook, point: Point, size: F64, is_first: Bool) {
+view OfferedHook(held: Held, hook: Hook, point: Point, size: F64, takes_focus: Bool) {
   piece = match held {
     :from_tray(kind) => new_piece(kind, hook)
     :copy_of(top) => workshop.mobile.pieces.get(top) else return
@@ -42,9 +46,9 @@ view OfferedHook(held: Held, hook: Hook, point: Point, size: F64, is_first: Bool
       class="hook"
       role="button"
       tabindex="0"
-      autofocus={is_first}
+      autofocus={takes_focus}
       aria-label="Hang it {hook_name(workshop.mobile, hook)}"
-      on.pointerdown={event.stop_propagation()}
+      on.pointerdown={_ = pointer.withhold(event)}
       on.click={hang_on(hook)}
       on.keydown.enter={hang_on(hook)}
       on.keydown.space.prevent={hang_on(hook)}

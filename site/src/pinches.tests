@@ -3,22 +3,22 @@ import ./helpers { on_phone, tap_in_turn }
 
 with test_tabs
 
-// In pixels, from the top left corner of the picture's frame.
+// In pixels, from the top left corner of the sky.
 data Spot { x: F64, y: F64 }
 
 fn Spot.moved(self, across: F64, down: F64) -> Spot { Spot { x: @x + across, y: @y + down } }
 
 fn middle_of(tab: BrowserTab, target: Str) -> Spot {
-  (frame, box) = (tab.bounding_box(css(".stage")), tab.bounding_box(target))
-  Spot { x: box.x + box.width / 2.0 - frame.x, y: box.y + box.height / 2.0 - frame.y }
+  (sky, box) = (tab.bounding_box(css(".sky")), tab.bounding_box(target))
+  Spot { x: box.x + box.width / 2.0 - sky.x, y: box.y + box.height / 2.0 - sky.y }
 }
 
 fn land(tab: BrowserTab, finger: Int, spot: Spot) {
-  tab.finger_down(css(".stage"), spot.x, spot.y, finger: finger)
+  tab.finger_down(css(".sky"), spot.x, spot.y, finger: finger)
 }
 
 fn slide(tab: BrowserTab, finger: Int, spot: Spot) {
-  tab.finger_move(css(".stage"), spot.x, spot.y, finger: finger)
+  tab.finger_move(css(".sky"), spot.x, spot.y, finger: finger)
 }
 
 // The first finger goes this far, and the second goes as far the other way.
@@ -89,7 +89,7 @@ type Place = sky | margin | room | beam | hook
 fn Place.spot(self, tab: BrowserTab, finger: Int) -> Spot {
   match self {
     :sky => Spot { x: if finger == 1 { 60.0 } else { 340.0 }, y: 90.0 + 5.0 * F64(finger) }
-    :margin => Spot { x: if finger == 1 { 15.0 } else { 375.0 }, y: 5.0 * F64(finger) }
+    :margin => Spot { x: if finger == 1 { 15.0 } else { 375.0 }, y: 6.0 + 5.0 * F64(finger) }
     :room => middle_of(tab, if finger == 1 { "Cell 1" } else { "Garden 2" })
     :beam => middle_of(tab, if finger == 1 { "Beam 1" } else { "Beam 2" })
     :hook => middle_of(tab, if finger == 1 { hook } else { "Hang it under Garden 1" })
@@ -161,4 +161,48 @@ test "a pinch that strays onto the prompt changes nothing either, with a copy in
   }
 
   expect work(tab) == before
+}
+
+test "one finger presses a hook, but not while there has been a second" {
+  set_time_limit(120s)
+  tab = old_house()
+  tap_in_turn(tab, ["Hang a stone"])
+  for order in [[1, 2], [2, 1]] {
+    for finger in [1, 2] { land(tab, finger, Place.hook.spot(tab, finger)) }
+    for finger in order { tab.finger_up(finger: finger) }
+    wait(1s)
+  }
+
+  expect tab.count(css(".piece")) == 13
+  tab.tap(hook)
+  expect tab.count(css(".piece")) == 14
+}
+
+test "a finger that was lifted off the sky doesn't make the next one a pinch" {
+  set_time_limit(120s)
+  tab = old_house()
+  stray = middle_of(tab, "Garden 2")
+  land(tab, 1, stray)
+  tab.press("delete")
+  slide(tab, 1, stray.moved(0.0, -350.0))
+  tab.finger_up()
+  tab.press("ctrl+z")
+  wait(1s)
+  cell = middle_of(tab, "Cell 1")
+  land(tab, 2, cell)
+  slide(tab, 2, cell.moved(0.0, 30.0))
+  tab.finger_up(finger: 2)
+  expect tab.texts(css("output")) == ["8.9 m"]
+}
+
+test "the page stays put as a pinch brings back hooks that are out of view" {
+  set_time_limit(120s)
+  tab = old_house()
+  tap_in_turn(tab, ["Zoom in", "Zoom in", "Hang a stone"])
+  tab.scroll_by(css(".sky"), 0.0, -1000.0)
+  (before, beam) = (tab.bounding_box(css(".sky")), middle_of(tab, "Beam 1"))
+  land(tab, 1, beam)
+  expect tab.count(css(".hook")) == 0
+  land(tab, 2, beam.moved(0.0, -100.0))
+  expect tab.count(css(".hook")) == 6 and tab.bounding_box(css(".sky")) == before
 }

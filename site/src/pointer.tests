@@ -133,10 +133,10 @@ test "however a drag is ended, its finger has no say in the next change" {
   expect tab.value("Rope") == "600"
 }
 
-test "a second finger doesn't take over a drag, and an interrupted touch drops it" {
+test "the mouse doesn't take over a finger's drag, and an interrupted touch drops it" {
   set_time_limit(120s)
   tab = with_finger_on_garden()
-  tab.finger_down(css(".cell .grip"), 30.0, 30.0, finger: 2)
+  tab.click("Cell")
   tab.finger_move(css(".garden .grip"), 30.0, 60.0)
   expect tab.texts(css("h3")) == ["Garden"] and tab.value("Rope") != "570"
   tab.cancel_touch()

@@ -101,7 +101,7 @@ pub fn pick(kind: Kind) {
 // If the copy is refused, its original stays selected.
 pub fn pick_copy() { pick_up(:copy_of(@selected else return)) }
 
-fn pick_up(held: Held) {
+pub fn pick_up(held: Held) {
   if held.burden(@mobile) > @mobile.spare_lift() { return refuse(held) }
   put_down()
   @in_hand = held
