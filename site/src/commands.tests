@@ -1,5 +1,5 @@
-import test_tabs { css }
-import ./helpers { open_lesson }
+import test_tabs { BrowserTab, css, open_tab, role }
+import ./helpers { on_phone, open_lesson }
 
 with test_tabs
 
@@ -107,4 +107,26 @@ test "every tooltip is on a button, or else the help repeats it" {
   tip = tab.attribute(out_of_reach, "data-tip") else panic("it has a tip")
   tab.press("?")
   expect tab.has_text(css(".help"), tip)
+}
+
+test "the help opens at its title every time, on a phone and in a short window" {
+  set_time_limit(120s)
+  is_phone = each(true, false)
+  tab = if is_phone { on_phone(390, 800, "/") } else { open_tab("/") }
+  if not is_phone { tab.resize(1366, 650) }
+  opening = css(".help :is(h2, .stack:first-child > p:first-child)")
+  tab.click("How it works")
+  expect shows_in_dialog(tab, opening)
+  tab.scroll_by(css(".help"), 0.0, 2000.0)
+  expect not shows_in_dialog(tab, opening)
+  tab.click("Back to the sky")
+  tab.press("?")
+  expect shows_in_dialog(tab, opening)
+  tab.press("escape")
+  expect not tab.is_visible("Back to the sky")
+}
+
+fn shows_in_dialog(tab: BrowserTab, target: Str) -> Bool {
+  frame = tab.bounding_box(role(:dialog))
+  tab.bounding_boxes(target).all(box => frame.y <= box.y <= frame.y + frame.height - box.height)
 }
