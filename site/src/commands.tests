@@ -1,4 +1,4 @@
-import test_tabs { BrowserTab, css, open_tab, role }
+import test_tabs { BrowserTab, becomes_true, css, open_tab, role }
 import ./helpers { on_phone, open_lesson }
 
 with test_tabs
@@ -129,4 +129,30 @@ test "the help opens at its title every time, on a phone and in a short window" 
 fn shows_in_dialog(tab: BrowserTab, target: Str) -> Bool {
   frame = tab.bounding_box(role(:dialog))
   tab.bounding_boxes(target).all(box => frame.y <= box.y <= frame.y + frame.height - box.height)
+}
+
+test "every dialog opens at its title, in any window" {
+  set_time_limit(180s)
+  tab = open_lesson("A Branch")
+  tab.press_in("Garden", "down")
+  button = each("How it works", "Share", "Start over", "Show me one way")
+  for (width, height) in [(320, 640), (568, 320), (640, 240), (1366, 650), (1920, 1200)] {
+    tab.resize(width, height)
+    tab.press_in(button, "enter")
+    expect (width, shows_in_dialog(tab, css("dialog h2"))) == (width, true)
+    tab.press("escape")
+  }
+}
+
+test "the keyboard alone scrolls the help, and closes it" {
+  set_time_limit(120s)
+  tab = open_lesson("A Branch")
+  tab.resize(390, 800)
+  tab.press("?")
+  expect not shows_in_dialog(tab, "Back to the sky")
+  tab.press("end")
+  expect becomes_true(5s, () => shows_in_dialog(tab, "Back to the sky"))
+  tab.press("tab")
+  tab.press("enter")
+  expect not tab.is_visible("Back to the sky")
 }
