@@ -66,6 +66,8 @@ The first three are the brief's. The rest were chosen here.
   what's in hand stays there. A finger on the prompt, the toolbar or the tray counts for that too,
   though it doesn't zoom.
 - So scrolling and zooming never change the monastery, what's saved, Undo or Redo.
+- "How it works" and "Share" open at their titles, in any window. The keyboard alone can scroll the
+  help and close it.
 
 ## Copies
 

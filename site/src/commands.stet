@@ -45,7 +45,8 @@ pub fn press_key(event: KeyEvent) {
 pub view Help() {
   if not @is_helping { return }
   <dialog.Dialog class="help" aria-label="How it works" on.close={@is_helping = false}>
-    <h2>"How it works"</h2>
+    // A dialog opens scrolled to whatever has the focus.
+    <h2 tabindex="-1" autofocus>"How it works"</h2>
     <div class="columns">
       <div class="stack">
         <p>
@@ -89,6 +90,6 @@ pub view Help() {
         </p>
       </div>
     </div>
-    <button class="primary" autofocus on.click={@is_helping = false}>"Back to the sky"</button>
+    <button class="primary" on.click={@is_helping = false}>"Back to the sky"</button>
   </dialog.Dialog>
 }

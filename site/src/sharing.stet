@@ -22,7 +22,10 @@ pub view ShareDialog(on.close) {
   var link = "{window.location.origin}/?plan={plan_of(workshop.mobile)}"
   var outcome = ""
 
-  <dialog.Dialog class="stack" aria-label="Share this monastery" on.close={on.close()}>
+  // In a short window, it would open scrolled down to the button that has the focus.
+  task show_title { Window.scroll("share", 0, 0) }
+
+  <dialog.Dialog id="share" class="stack" aria-label="Share this monastery" on.close={on.close()}>
     <h2>"Share this monastery"</h2>
     <label>
       "Link"

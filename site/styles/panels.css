@@ -206,4 +206,5 @@ h1 {
 
 dialog { background: #fbf6ea }
 .help { width: min(780px, 100vw - 32px); max-width: none }
+.help h2 { outline: none }
 .help .columns { --column-width: 280px; margin: 14px 0 }
