@@ -1,4 +1,4 @@
-import test_tabs { BrowserTab, css, role }
+import test_tabs { BrowserTab, css, open_tab, role }
 import ./helpers { on_phone, tap_in_turn }
 
 with test_tabs
@@ -23,4 +23,22 @@ test "on a narrow phone, the toolbar leaves the zoom buttons clear" {
   tap_in_turn(tab, ["Pause", "Zoom in"])
   expect tab.bounding_box(css(".monastery")).width == 2.0 * F64(width)
   expect not tab.is_visible(role(:dialog))
+}
+
+// The widths are on both sides of each change of layout.
+test "from 320 px up, every button on the sky is whole, big enough to press, and covers no other" {
+  set_time_limit(180s)
+  tab = if each(true, false) { on_phone(390, 800, "/") } else { open_tab("/") }
+  tab.click("Pause")
+  height = each(360, 640, 1000)
+  for width in [
+    320, 335, 350, 360, 375, 384, 390, 600, 601, 860, 861, 1060, 1061, 1180, 1181, 1920,
+  ] {
+    tab.resize(width, height)
+    check_buttons(tab)
+    tray = tab.bounding_box(css(".tray"))
+    for button in tab.bounding_boxes(css(":is(.toolbar, .zoomable-buttons) > button")) {
+      expect min(button.width, button.height) >= 24.0 and not button.overlaps(tray)
+    }
+  }
 }
