@@ -68,6 +68,8 @@ The first three are the brief's. The rest were chosen here.
 - So scrolling and zooming never change the monastery, what's saved, Undo or Redo.
 - "How it works" and "Share" open at their titles, in any window. The keyboard alone can scroll the
   help and close it.
+- From 320 px wide up, each of the toolbar's buttons and the zoom buttons is wholly in view, and
+  covers no other. Below 390 px, the toolbar's get narrower to make room.
 
 ## Copies
 

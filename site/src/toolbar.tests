@@ -36,6 +36,9 @@ test "from 320 px up, every button on the sky is whole, big enough to press, and
   ] {
     tab.resize(width, height)
     check_buttons(tab)
+
+    // These tabs draw no scrollbars. A real one would push the tray up into the buttons.
+    expect not tab.overflows_horizontally(css(".tray"))
     tray = tab.bounding_box(css(".tray"))
     for button in tab.bounding_boxes(css(":is(.toolbar, .zoomable-buttons) > button")) {
       expect min(button.width, button.height) >= 24.0 and not button.overlaps(tray)

@@ -27,17 +27,24 @@
   .sky { height: min(100vw + 100px, 85dvh); min-height: 340px }
   .stage { inset: 6px 0 calc(84px + var(--button-strip)) }
   .land { bottom: 76px; height: 13% }
-  .toolbar { bottom: 88px; left: 8px; padding: 0 }
   .toasts { --toasts-inset: auto 16px 16px }
+
+  /* The toolbar's buttons get narrower where they would reach the zoom buttons. */
+  .toolbar { bottom: 88px; left: 8px; max-width: calc(100% - 126px); padding: 0 }
+  .toolbar > button { flex-shrink: 1; min-width: 0; padding-inline: 0 }
 
   .tray {
     inset: auto 0 0;
-    grid-template-columns: repeat(6, 1fr);
+    grid-template-columns: repeat(6, minmax(0, 1fr));
     width: auto;
     max-height: none;
     border-radius: 0;
     box-shadow: none;
   }
+
+  /* The tray mustn't scroll, since its scrollbar would push it up into the toolbar. */
+  .tray button { grid-template-columns: minmax(0, 1fr); font-size: min(12px, 3.3vw); white-space: nowrap }
+  .tray .thumbnail { max-width: 100% }
 
   .timeline {
     grid-template: "clock" auto "chart" auto "legend" auto / minmax(0, 1fr);
