@@ -240,11 +240,13 @@ Where the proofs stop:
 - All that the page shows and does: the drawing, the figures, the chart, dragging, Undo, saving and
   links. Between two minutes, the picture is a blend of both, unless that would part a bridge under
   someone.
+- All of "The controls". Swipes start from each kind of control, pinches from each pair of places,
+  and drags after each kind of control. Touch is only emulated.
 - When the bell is struck, and that it's silent while it's switched off. How it sounds isn't tested.
 
 The tests draw monasteries of any shape, with stacked rooms, towers and stones (monasteries.tests).
 slow/mistakes.txt lists mistakes that a test or a proof has to catch. The gate doesn't run
-`slow/plant_mistakes.py`, which plants each in a copy and checks that, in about 25 minutes.
+`slow/plant_mistakes.py`, which plants each in a copy and checks that, in about 40 minutes.
 
 ## The code
 
@@ -258,7 +260,7 @@ The styles are in site/styles.
 | The lessons | goals, lessons, progress |
 | Mending a day | cutoffs, troubles, suggestions |
 | What to show | snapshot, camera, labels, daylight, names |
-| The page's state | workshop, clock, pointer, motion, bell |
+| The page's state | workshop, clock, pointer, swipes, motion, bell |
 | The views | app, stage, hooks, tray, inspector, lesson_panel, advice, timeline, trouble_list, controls, toolbar, commands, sharing, art/ |
 
 It uses Stet's look, icons, zoomable, undo, tabs, dialog, toasts, tooltips and shortcuts. It leaves

@@ -407,3 +407,29 @@ motion | test motion | nothing swings under a copy of several pieces
 timeline | test trouble_list | the troubles' count is of residents, not lines
 - trouble_list.listed.size.with_noun
 + trouble_list.listed.sum(it => it.residents.size).with_noun
+
+# The controls.
+
+workshop | test pointer | a slider's blur ends a drag
+- if is_held_by(holder) { keep_trial() }
++ if is_held_by(holder) or @is_trying { keep_trial() }
+
+swipes | test swipes | a slanting swipe moves a slider
+- @is_scrolling = can_scroll(event)
++ @is_scrolling = false
+
+swipes | test swipes | a finger that stops the page coasting is a tap
+- @top).abs() >= 1.0
++ @top).abs() >= 100.0
+
+pointer | test pinches | a pinch loses what's in hand
+- was_in_hand: workshop.in_hand,
++ was_in_hand: none,
+
+pointer | test pinches | the zoom jumps if the first finger has moved
+-   if @withheld?.id == event.id { @withheld = Finger.of(event) }\n
++ 
+
+pointer | test pinches | a finger that's lifted off the sky is still counted
+-     @fingers.clear()\n
++ 
