@@ -266,3 +266,7 @@ The styles are in site/styles.
 It uses Stet's look, icons, zoomable, undo, tabs, dialog, toasts, tooltips and shortcuts. It leaves
 out extra/data_table, since the day's lanes are a chart on one axis of time, with no columns to sort
 or search, and the troubles are sentences in a fixed order.
+
+The zoomable frame has no way to take over a finger that's already down. So when a pinch begins on a
+piece or a hook, pointer.stet sends the frame a press of its own making. Stet counts any such event
+as a use of `browser.Navigation`, though this one goes nowhere.
