@@ -1,5 +1,7 @@
-import test_tabs { BrowserTab, becomes_true, css, open_blank_tab, open_tab, wait }
-import ./helpers { crowded_plan, open_lesson, plan_on_show }
+import test_tabs { BrowserTab, becomes_true, css, open_tab, wait }
+import ./helpers {
+  crowded_plan, on_phone, open_lesson, open_plan, plan_on_show, saved, tap_in_turn,
+}
 
 with test_tabs
 
@@ -27,7 +29,7 @@ fn expect_no_search_or_reply(tab: BrowserTab) {
 test "The Tide's suggestion changes nothing until it's tried, and is then one step of Undo" {
   set_time_limit(180s)
   tab = open_lesson("The Tide")
-  (plan, saved) = (plan_on_show(tab), tab.stored(:local, "hanging-monastery"))
+  (plan, before) = (plan_on_show(tab), saved(tab))
   expect ask(tab) == [
     "Bell tower's rope, from 6.0 m to 5.8 m.",
     "Harmony would be 100%.",
@@ -40,7 +42,7 @@ test "The Tide's suggestion changes nothing until it's tried, and is then one st
   ]
 
   expect tab.attribute(css(".is-suggested"), "aria-label") == "Bell tower"
-  expect tab.is_disabled("Undo") and tab.stored(:local, "hanging-monastery") == saved
+  expect tab.is_disabled("Undo") and saved(tab) == before
   tab.reload()
   expect plan_on_show(tab) == plan
   expect_no_search_or_reply(tab)
@@ -151,8 +153,7 @@ test "a reply stays through all that doesn't change its monastery" {
 
 test "the day plays on during a search, which shows its progress and can be stopped" {
   set_time_limit(180s)
-  tab = open_tab("/?plan={crowded_plan}")
-  tab.type("Time of day", "200")
+  tab = open_plan(crowded_plan, minute: 200)
   tab.click("Play")
   tab.click("Suggest a change")
   wait(155ms)
@@ -184,12 +185,8 @@ test "suggestions work by keyboard" {
 }
 
 test "on a phone, a suggestion shows together with its piece" {
-  tab = open_blank_tab()
-  tab.add_touch_screen()
-  tab.resize(360, 740)
-  tab.visit("/")
-  tab.tap("The Level Beam")
-  wait(1s)
+  tab = on_phone(360, 740, "/")
+  tap_in_turn(tab, ["The Level Beam"])
   tab.tap("Suggest a change")
   _ = wait_for_reply(tab)
   (piece, button) = (tab.bounding_box(css(".is-suggested")), tab.bounding_box("Try it"))

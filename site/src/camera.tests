@@ -1,9 +1,8 @@
 import ./changes { hooks_for }
 import ./lessons { Lesson }
 import ./mobile { Mobile }
-import ./monasteries { drawn_monastery, wild_monastery }
+import ./monasteries { drawn_monastery, from_link, wild_monastery }
 import ./pieces { Piece }
-import ./plans { mobile_from }
 
 // The margins are wider than most swings, so a room has to keep out of them too.
 fn expect_all_in_picture(day: Day) {
@@ -38,7 +37,7 @@ test "so does every room of a monastery of any shape" (seed: Int) {
 test "a piece that's lifted above the kite is in the picture" {
   plan = "beam.kite.100.3600.55_garden.left0.2000_cell.under1.100_beam.right0.100.3600.55_"
     + "stone.left3.100_beam.right3.100.800.50"
-  day = Day(mobile_from(plan, Lesson.branch.lift) else panic("the plan is sound"))
+  day = Day(from_link(plan, lift: Lesson.branch.lift))
   expect Camera.framing(day).top < F64(day.scenes[0].pose.spots[5].y)
 }
 

@@ -1,10 +1,9 @@
 import ./bridges { doorway, storey_height }
 import ./changes { with_setting }
 import ./lessons { Lesson }
-import ./plans { mobile_from }
 import ./pose { Pose, resting_leans, swung_toward }
 import ./hours { Office }
-import ./monasteries { drawn_monastery }
+import ./monasteries { drawn_monastery, from_link }
 import ./pieces { Kind, Piece }
 import ./scene { has_footing, whereabouts }
 
@@ -191,5 +190,5 @@ test "nobody sets out while a bridge is holding the mobile still" {
 test "a bridge holds the mobile until its resident is across, even once the danger has passed" {
   plan = "beam.kite.100.1575.86_cell.left0.966_beam.right0.100.1283.78_beam.right2.100.540.75_"
     + "tower.right3.275_refectory.under4.508_cell.left3.832_garden.left2.898"
-  expect_holds_to_last(Day(mobile_from(plan, 12_000) else panic("the plan is sound")))
+  expect_holds_to_last(Day(from_link(plan)))
 }

@@ -1,8 +1,8 @@
-import ./plans { mobile_from, plan_of }
+import ./monasteries { from_link }
+import ./plans { plan_of }
 
 fn seesaw() -> Mobile {
-  mobile_from("beam.kite.200.1000.25_cell.left0.300_garden.right0.400_stone.under1.100", 9000)
-    else panic("the plan is sound")
+  from_link("beam.kite.200.1000.25_cell.left0.300_garden.right0.400_stone.under1.100")
 }
 
 fn after_drag(at: Int, axis: Axis, distance: F64) -> Text {

@@ -1,9 +1,4 @@
-import ./day { Day }
-import ./plans { mobile_from }
-
-fn report_for(plan: Str) -> Report {
-  Report(Day(mobile_from(plan, 9000) else panic("the plan is sound")))
-}
+import ./monasteries { report_for }
 
 test "a bridge that forms later only counts once someone has used it" {
   var report = report_for("beam.kite.200.800.55_cell.left0.600_garden.right0.570")

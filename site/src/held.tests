@@ -1,17 +1,10 @@
 import test_tabs { BrowserTab, becomes_true, css, open_tab, wait }
-import ./helpers { on_phone, open_lesson, plan_on_show, tap_in_turn }
+import ./helpers { on_phone, open_lesson, open_plan, plan_on_show, saved, tap_in_turn }
 import ./lessons { Lesson }
 
 with test_tabs
 
 const one_pair = "beam.kite.200.1400.50_beam.left0.150.620.45_cell.left1.400_cell.right1.430"
-
-// The monastery is paused at dawn.
-fn open_plan(plan: Str) -> BrowserTab {
-  tab = open_tab("/?plan={plan}")
-  tab.type("Time of day", "0")
-  tab
-}
 
 fn pick_copy(tab: BrowserTab, name: Str) {
   tab.press_in(name, "enter")
@@ -121,8 +114,6 @@ test "a copy that takes the very last of the lift is hung" {
   tab.press("enter")
   expect tab.texts(css(".lift span")) == ["Carrying 12,000 of 12,000 kg", "0 kg to spare"]
 }
-
-fn saved(tab: BrowserTab) -> Text? { tab.stored(:local, "hanging-monastery") }
 
 type Way = escape | cancel | other_sky | other_piece | same_piece
 

@@ -1,10 +1,19 @@
 import test_tabs { BrowserTab, open_blank_tab, open_tab, wait }
 
+pub const storage_key = "hanging-monastery"
+
 // The lesson is paused at dawn.
 pub fn open_lesson(title: Str) -> BrowserTab {
   tab = open_tab("/")
   tab.click(title)
   tab.click("Pause")
+  tab
+}
+
+// The link's monastery is paused at this minute of its day.
+pub fn open_plan(plan: Str, minute: Int = 0) -> BrowserTab {
+  tab = open_tab("/?plan={plan}")
+  tab.type("Time of day", "{minute}")
   tab
 }
 
@@ -22,6 +31,38 @@ pub fn on_phone(width: Int, height: Int, address: Str) -> BrowserTab {
   tab.resize(width, height)
   tab.visit(address)
   tab
+}
+
+// The Old House is paused, and then these are tapped.
+pub fn old_house_on_phone(taps: [Str] = []) -> BrowserTab {
+  tab = on_phone(390, 800, "/")
+  tap_in_turn(tab, ["Pause"])
+  tap_in_turn(tab, taps)
+  tab
+}
+
+// All that the page has saved, under any key.
+pub fn saved(tab: BrowserTab) -> List<Text?> {
+  tab.stored_keys(:local).map(key => tab.stored(:local, key))
+}
+
+// Saves one sky's plan, as another tab would. The text is written out here, and has only the fields
+// that are needed, so these tests also show that work from an older page still opens.
+pub fn store_plan(
+  tab: BrowserTab,
+  sky: Str,
+  plan: Str,
+  is_latest: Bool = true,
+  is_passed: Bool = false,
+  sent: Str = "",
+  is_heard: Bool = true,
+) {
+  latest = if is_latest { `"latest":"` + sky + `",` } else { "" }
+  mark = if is_passed { `,"is_passed":true` } else { "" }
+  draft = `{"lesson":"` + sky + `","plan":"` + plan + `"` + mark + "}"
+  link = if sent.is_empty() { "" } else { `,"sent":"` + sent + `"` }
+  text = `{` + latest + `"drafts":[` + draft + "]" + link + "}"
+  tab.store(:local, storage_key, text, is_heard: is_heard)
 }
 
 // The plan in the link that "Share" gives.

@@ -7,11 +7,16 @@ import ./day { Day }
 import ./mobile { Mobile }
 import ./pieces { Hook, Kind, Piece }
 import ./plans { mobile_from }
+import ./report { Report }
 import ./scene { Scene, whereabouts }
 
 const kinds: List<Kind> = [:cell, :cell, :cell, :garden, :garden, :refectory, :tower, :stone]
 
-pub fn from_link(plan: Str) -> Mobile { mobile_from(plan, 12_000) else panic("the plan is sound") }
+pub fn from_link(plan: Str, lift: Int = 12_000) -> Mobile {
+  mobile_from(plan, lift) else panic("the plan is sound")
+}
+
+pub fn report_for(plan: Str) -> Report { Report(Day(from_link(plan))) }
 
 pub fn drawn_monastery(seed: Int) -> Mobile {
   var rng = random.new(seed)

@@ -1,5 +1,5 @@
 import test_tabs { BrowserTab, css, wait }
-import ./helpers { on_phone, tap_in_turn }
+import ./helpers { old_house_on_phone, saved, tap_in_turn }
 
 with test_tabs
 
@@ -34,17 +34,11 @@ fn zoom(tab: BrowserTab) -> F64 {
   tab.bounding_box(css(".monastery")).width / tab.bounding_box(css(".stage")).width
 }
 
-fn old_house() -> BrowserTab {
-  tab = on_phone(390, 800, "/")
-  tap_in_turn(tab, ["Pause"])
-  tab
-}
-
 const hook = "Hang it under Garden 2"
 
 test "a pinch with a finger on a piece zooms the picture, and changes nothing" {
   set_time_limit(120s)
-  tab = old_house()
+  tab = old_house_on_phone()
   cell = middle_of(tab, "Cell 1")
   match each("cell first", "sky first", "two pieces") {
     "cell first" => pinch(tab, cell, cell.moved(0.0, -110.0), -20.0, 30.0)
@@ -60,7 +54,7 @@ test "a pinch with a finger on a piece zooms the picture, and changes nothing" {
 
 test "a second finger drops a drag, and the first then moves nothing" {
   set_time_limit(120s)
-  tab = old_house()
+  tab = old_house_on_phone()
   cell = middle_of(tab, "Cell 1")
   land(tab, 1, cell)
   slide(tab, 1, cell.moved(0.0, 30.0))
@@ -75,8 +69,7 @@ test "a second finger drops a drag, and the first then moves nothing" {
 
 test "a pinch with a finger on a lit hook zooms the picture, and hangs nothing" {
   set_time_limit(120s)
-  tab = old_house()
-  tap_in_turn(tab, ["Hang a stone"])
+  tab = old_house_on_phone(taps: ["Hang a stone"])
   spot = middle_of(tab, hook)
   pinch(tab, spot, spot.moved(-20.0, -150.0), 10.0, 30.0)
   expect zoom(tab) > 1.1
@@ -100,13 +93,12 @@ fn Spot.distance(self, other: Spot) -> F64 { (@x - other.x).hypot(@y - other.y) 
 
 // What's saved, what's in hand, and whether there's anything to undo or redo.
 fn work(tab: BrowserTab) -> (List<Text?>, List<Text>, Bool, Bool) {
-  saved = tab.stored_keys(:local).map(key => tab.stored(:local, key))
-  (saved, tab.texts(css(".prompt")), tab.is_disabled("Undo"), tab.is_disabled("Redo"))
+  (saved(tab), tab.texts(css(".prompt")), tab.is_disabled("Undo"), tab.is_disabled("Redo"))
 }
 
 test "wherever two fingers land, they zoom by as much as they spread, and change nothing" {
   set_time_limit(300s)
-  tab = old_house()
+  tab = old_house_on_phone()
   tab.set_frame_rate(4)
   for key in ["down", "ctrl+z"] { tab.press_in("Cell 1", key) }
   tap_in_turn(tab, ["Hang a stone"])
@@ -149,8 +141,7 @@ test "wherever two fingers land, they zoom by as much as they spread, and change
 
 test "a pinch that strays onto the prompt changes nothing either, with a copy in hand" {
   set_time_limit(120s)
-  tab = old_house()
-  tap_in_turn(tab, ["Cell 2", "Take it down", "Cell 1", "Copy it"])
+  tab = old_house_on_phone(taps: ["Cell 2", "Take it down", "Cell 1", "Copy it"])
   before = work(tab)
   expect tab.has_text(css(".prompt"), "copy")
   (cell, prompt) = (middle_of(tab, "Cell 1"), middle_of(tab, css(".prompt p")))
@@ -165,8 +156,7 @@ test "a pinch that strays onto the prompt changes nothing either, with a copy in
 
 test "one finger presses a hook, but not while there has been a second" {
   set_time_limit(120s)
-  tab = old_house()
-  tap_in_turn(tab, ["Hang a stone"])
+  tab = old_house_on_phone(taps: ["Hang a stone"])
   for order in [[1, 2], [2, 1]] {
     for finger in [1, 2] { land(tab, finger, Place.hook.spot(tab, finger)) }
     for finger in order { tab.finger_up(finger: finger) }
@@ -180,7 +170,7 @@ test "one finger presses a hook, but not while there has been a second" {
 
 test "a finger that was lifted off the sky doesn't make the next one a pinch" {
   set_time_limit(120s)
-  tab = old_house()
+  tab = old_house_on_phone()
   stray = middle_of(tab, "Garden 2")
   land(tab, 1, stray)
   tab.press("delete")
@@ -197,8 +187,7 @@ test "a finger that was lifted off the sky doesn't make the next one a pinch" {
 
 test "the page stays put as a pinch brings back hooks that are out of view" {
   set_time_limit(120s)
-  tab = old_house()
-  tap_in_turn(tab, ["Zoom in", "Zoom in", "Hang a stone"])
+  tab = old_house_on_phone(taps: ["Zoom in", "Zoom in", "Hang a stone"])
   tab.scroll_by(css(".sky"), 0.0, -1000.0)
   (before, beam) = (tab.bounding_box(css(".sky")), middle_of(tab, "Beam 1"))
   land(tab, 1, beam)

@@ -1,4 +1,4 @@
-import test_tabs { BrowserTab, css, open_blank_tab, wait }
+import test_tabs { BrowserTab, css, wait }
 import ./helpers { on_phone, open_lesson }
 
 with test_tabs
@@ -81,10 +81,7 @@ test "a press on the empty sky lets go of the selection" {
 }
 
 test "a finger drags a room on a phone" {
-  tab = open_blank_tab()
-  tab.add_touch_screen()
-  tab.resize(390, 800)
-  tab.visit("/")
+  tab = on_phone(390, 800, "/")
   tab.click("A Branch")
   tab.click("Pause")
   wait(1s)
@@ -96,9 +93,7 @@ test "a finger drags a room on a phone" {
 }
 
 fn with_finger_on_garden() -> BrowserTab {
-  tab = open_blank_tab()
-  tab.add_touch_screen()
-  tab.visit("/")
+  tab = on_phone(1280, 800, "/")
   tab.click("A Branch")
   tab.click("Pause")
   wait(1s)

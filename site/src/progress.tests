@@ -1,5 +1,5 @@
 import test_tabs { css, open_tab }
-import ./helpers { open_lesson, plan_on_show }
+import ./helpers { open_lesson, plan_on_show, store_plan }
 
 with test_tabs
 
@@ -36,9 +36,7 @@ test "a second tab follows the first, and can't undo its work" {
 
 test "a saved plan that's too heavy for its kite isn't hung" {
   tab = open_tab("/")
-  plan = "tower.kite.200_tower.under0.200"
-  saved = `{"latest":"first_bridge","drafts":[{"lesson":"first_bridge","plan":"PLAN"}]}`
-  tab.store(:local, "hanging-monastery", saved.replace("PLAN", plan))
+  store_plan(tab, "first_bridge", "tower.kite.200_tower.under0.200")
   tab.reload()
   expect tab.is_visible("Carrying 760 of 1,700 kg")
 }
@@ -133,8 +131,7 @@ test "so does a change that this tab slept through" {
   tab = open_lesson("A Branch")
   tab.press_in("Garden", "down")
   tab.click("The Tide")
-  saved = `{"latest":"branch","drafts":[{"lesson":"branch","plan":"cell.kite.200"}]}`
-  tab.store(:local, "hanging-monastery", saved, is_heard: false)
+  store_plan(tab, "branch", "cell.kite.200", is_heard: false)
   tab.click("A Branch")
   expect plan_on_show(tab) == "cell.kite.200" and tab.is_disabled("Undo")
 }

@@ -1,7 +1,6 @@
 import ./bridges { Floor }
-import ./monasteries { drawn_monastery, with_stone_near_a_bridge }
+import ./monasteries { drawn_monastery, from_link, report_for, with_stone_near_a_bridge }
 import ./pieces { Piece }
-import ./plans { mobile_from }
 
 fn cell_and_garden(garden_rope: Int, span: Int = 800) -> Report {
   Report(Day(Mobile.of(2000, [
@@ -47,10 +46,6 @@ test "a night in someone else's cell isn't a night at home" {
   expect not is_attending(mobile, Resident { home: 1, place: :inside(0, Point {}) }, :sleep)
 }
 
-fn report_for(plan: Str) -> Report {
-  Report(Day(mobile_from(plan, 9000) else panic("the plan is sound")))
-}
-
 test "a lean to the left counts as much as one to the right" {
   // A cell and its residents pull on the left end alone. With the beam, that's 20 of 760 kg on the
   // right, and a lean of 473 in 1,000.
@@ -61,7 +56,7 @@ test "rooms are marked if they knock at any minute, and not just at dawn" {
   // The stone hangs 9 cm below the garden, which sinks by 26 cm as the residents walk in.
   plan =
     "beam.kite.200.400.16_beam.left0.200.800.55_cell.left1.400_garden.right1.370_stone.right0.960"
-  day = Day(mobile_from(plan, 9000) else panic("the plan is sound"))
+  day = Day(from_link(plan))
   expect knocking_pieces(day.mobile, day.scenes[0].pose.spots) == []
   expect Report(day).knocking == Set.of([3, 4])
 }
@@ -69,8 +64,7 @@ test "rooms are marked if they knock at any minute, and not just at dawn" {
 // Which pieces knock, if a stone's top is this far below the top of a tower that it overlaps
 // across.
 fn stone_beside_tower(drop: Int) -> List<Int> {
-  mobile = mobile_from("beam.kite.200.400.50_tower.left0.200_stone.right0.200", 9000)
-    else panic("the plan is sound")
+  mobile = from_link("beam.kite.200.400.50_tower.left0.200_stone.right0.200")
   knocking_pieces(mobile, [Point {}, Point {}, Point { x: 279, y: drop }])
 }
 
@@ -88,7 +82,7 @@ test "a stone knocks if it's in a walkway at any minute, and the bridge's rooms 
   expect report_for(stone_between_doorways(each(400, 610))).knocking == Set.of([3])
 
   // At 400, it only dips into the walkway once the residents cross.
-  day = Day(mobile_from(stone_between_doorways(400), 9000) else panic("the plan is sound"))
+  day = Day(from_link(stone_between_doorways(400)))
   [bridge] = Report(day).bridges else panic("there should be one bridge")
   expect stones_in_walkway(day.mobile, day.scenes[0].pose.spots, bridge.link) == []
 }
@@ -96,8 +90,7 @@ test "a stone knocks if it's in a walkway at any minute, and the bridge's rooms 
 // The doorways are at x = 200 and 500, and at y = 340 and 380, with either as the higher. So the
 // walkway runs from y = 190 to 380.
 fn is_in_walkway(west_y: Int, x: Int, y: Int) -> Bool {
-  mobile = mobile_from("cell.kite.200_cell.under0.200_stone.under1.200", 9000)
-    else panic("the plan is sound")
+  mobile = from_link("cell.kite.200_cell.under0.200_stone.under1.200")
   spots = [Point { y: west_y }, Point { x: 700, y: 40 - west_y }, Point { x, y }]
   link = Link { west: Floor { room: 0, level: 0 }, east: Floor { room: 1, level: 0 } }
   stones_in_walkway(mobile, spots, link) == [2]

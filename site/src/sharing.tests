@@ -1,5 +1,5 @@
 import test_tabs { css, open_tab, role }
-import ./helpers { open_lesson, plan_on_show }
+import ./helpers { open_lesson, plan_on_show, store_plan }
 
 with test_tabs
 
@@ -90,8 +90,7 @@ test "a link that's opened in another tab while the page asks is the one to star
 
 test "a friend's monastery that was saved without its link opens, and starts over to nothing" {
   tab = open_tab("/")
-  saved = `{"latest":"visit","drafts":[{"lesson":"visit","plan":"cell.kite.200"}]}`
-  tab.store(:local, "hanging-monastery", saved)
+  store_plan(tab, "visit", "cell.kite.200")
   tab.reload()
   expect plan_on_show(tab) == "cell.kite.200"
   tab.click("Start over")
@@ -101,8 +100,7 @@ test "a friend's monastery that was saved without its link opens, and starts ove
 
 test "a friend's copy that can't be hung gives way to the one that was sent" {
   tab = open_tab("/")
-  saved = `{"latest":"visit","drafts":[{"lesson":"visit","plan":"barn"}],"sent":"cell.kite.200"}`
-  tab.store(:local, "hanging-monastery", saved)
+  store_plan(tab, "visit", "barn", sent: "cell.kite.200")
   tab.reload()
   expect plan_on_show(tab) == "cell.kite.200"
 }
@@ -126,8 +124,7 @@ test "a link that doesn't pass takes the mark from the friend's sky, and from no
 
 test "a link to the very monastery that's there is taken too, though nothing is asked" {
   tab = open_tab("/")
-  saved = `{"drafts":[{"lesson":"visit","plan":"cell.kite.200","is_passed":true}]}`
-  tab.store(:local, "hanging-monastery", saved)
+  store_plan(tab, "visit", "cell.kite.200", is_latest: false, is_passed: true)
   expect tab.count(css(".seal.is-passed")) == 1
   tab.visit("/?plan=cell.kite.200")
   expect tab.count(css(".seal.is-passed")) == 0

@@ -2,7 +2,6 @@ import ./camera { Camera }
 import ./lessons { Lesson }
 import ./monasteries { drawn_monastery, from_link, wild_monastery }
 import ./pieces { Kind, Piece }
-import ./plans { mobile_from }
 import ./report { Report }
 import ./hours { Office }
 import ./troubles { troubles_of }
@@ -59,8 +58,7 @@ test "so can the longest chain that a link can hold" {
 
 // The bridge holds the mobile until 07:11, when the second resident steps off and it parts.
 test "a bridge isn't drawn parting under someone who has almost crossed it" {
-  mobile = mobile_from("beam.kite.200.880.55_cell.left0.600_garden.right0.640", 9000)
-    else panic("the plan is sound")
+  mobile = from_link("beam.kite.200.880.55_cell.left0.600_garden.right0.640")
   snapshot = Snapshot(Day(mobile), 10.4, [])
   [bridge] = snapshot.bridges else panic("there should be one bridge")
   expect bridge.west.x < snapshot.figures[1].feet.x < bridge.east.x

@@ -1,5 +1,5 @@
 import test_tabs { BrowserTab, css, open_tab, wait }
-import ./helpers { crowded_plan, open_lesson }
+import ./helpers { crowded_plan, open_lesson, open_plan, store_plan }
 
 with test_tabs
 
@@ -56,8 +56,7 @@ test "a stone in a bridge's way is marked, and the bridge is still crossed" {
 // This monastery is under the kite of "A Branch".
 fn with_beam_in_hand(plan: Str) -> BrowserTab {
   tab = open_lesson("A Branch")
-  saved = `{"latest":"branch","drafts":[{"lesson":"branch","plan":"PLAN"}]}`
-  tab.store(:local, "hanging-monastery", saved.replace("PLAN", plan))
+  store_plan(tab, "branch", plan)
   tab.reload()
   expect tab.count(css(".piece")) == plan.split('_').list().size
   tab.click("Hang a beam")
@@ -93,15 +92,10 @@ test "nothing covers the middle of a hook at any edge of the picture, in any win
   }
 }
 
-fn at_twenty_past_ten(plan: Str) -> BrowserTab {
-  tab = open_tab("/?plan={plan}")
-  tab.type("Time of day", "200")
-  tab
-}
-
 test "those who are cut off have one missing bridge, with its figure" {
-  tab = at_twenty_past_ten(
-    "beam.kite.200.1700.39_beam.left0.200.700.50_cell.left1.400_cell.right1.400_garden.right0.600"
+  tab = open_plan(
+    "beam.kite.200.1700.39_beam.left0.200.700.50_cell.left1.400_cell.right1.400_garden.right0.600",
+    minute: 200,
   )
 
   expect tab.texts(css("time")) == ["10:20"] and tab.texts(css(".miss text")) == ["8.7 m gap"]
@@ -111,13 +105,13 @@ test "those who are cut off have one missing bridge, with its figure" {
 }
 
 test "no bridge is drawn as missing if no doorways face each other" {
-  tab = at_twenty_past_ten("cell.kite.200_garden.under0.100")
+  tab = open_plan("cell.kite.200_garden.under0.100", minute: 200)
   expect tab.count(css(".person.is-waiting")) == 2 and tab.count(css(".miss")) == 0
 }
 
 test "each missing bridge's figure can be read, in any window and among the loads" {
   set_time_limit(120s)
-  tab = at_twenty_past_ten(crowded_plan)
+  tab = open_plan(crowded_plan, minute: 200)
   expect tab.count(css(".person")) == 22
   if each(false, true) { tab.click("Show loads") }
   for (width, height) in [(1400, 900), (900, 600), (360, 740)] {

@@ -1,13 +1,7 @@
 import test_tabs { BrowserTab, becomes_true, css, wait }
-import ./helpers { on_phone, tap_in_turn }
+import ./helpers { old_house_on_phone, on_phone, saved, tap_in_turn }
 
 with test_tabs
-
-fn old_house_with(piece: Str) -> BrowserTab {
-  tab = on_phone(390, 800, "/")
-  tap_in_turn(tab, ["Pause", piece])
-  tab
-}
 
 // A finger lands on the middle of the target, strays sideways by `wobble`, and then goes on to the
 // point that's this many pixels from the middle. Returns how far down that scrolled the page.
@@ -32,7 +26,7 @@ fn settings(tab: BrowserTab) -> List<Text> { tab.texts(css("output")) }
 
 test "a swipe that starts on a slider scrolls the page, and changes nothing" {
   set_time_limit(120s)
-  tab = old_house_with("Cell 1")
+  tab = old_house_on_phone(taps: ["Cell 1"])
   expect swipe(tab, "Rope", 0.0, -150.0) > 100.0
   expect settings(tab) == ["5.2 m"] and tab.value("Rope") == "520"
   expect tab.is_visible("Harmony 100%") and tab.is_disabled("Undo")
@@ -48,7 +42,7 @@ test "a swipe that starts on a slider scrolls the page, and changes nothing" {
 
 test "a tap or a drag along a slider is one step, and a swipe leaves Redo as it was" {
   set_time_limit(120s)
-  tab = old_house_with("Cell 1")
+  tab = old_house_on_phone(taps: ["Cell 1"])
   tap_in_turn(tab, ["Rope"])
   expect settings(tab) == ["10.5 m"]
   tap_in_turn(tab, ["Undo", "Cell 1"])
@@ -74,9 +68,7 @@ fn at_work() -> BrowserTab {
 }
 
 // All that the page shows, including its fields and disabled buttons, and all that it has saved.
-fn everything(tab: BrowserTab) -> (Text, List<Text?>) {
-  (tab.screen(), tab.stored_keys(:local).map(key => tab.stored(:local, key)))
-}
+fn everything(tab: BrowserTab) -> (Text, List<Text?>) { (tab.screen(), saved(tab)) }
 
 const sliders: List<Text> = ["Rope", "Span", "Knot", "Time of day", css(".lanes .lane:first-child")]
 
@@ -111,7 +103,7 @@ test "a finger that stops the page coasting sets nothing" {
 
 test "a tap on the chart or a drag along it still moves the clock" {
   set_time_limit(120s)
-  tab = old_house_with("Cell 1")
+  tab = old_house_on_phone(taps: ["Cell 1"])
 
   // On a touch screen the slider's thumb is wide, which shortens its track.
   (target, later) = each(("Time of day", "01:15"), (css(".lanes .lane:first-child"), "01:00"))
@@ -123,7 +115,7 @@ test "a tap on the chart or a drag along it still moves the clock" {
 
 test "a slider answers the keys after a swipe, and an interrupted drag along it is dropped" {
   set_time_limit(120s)
-  tab = old_house_with("Cell 1")
+  tab = old_house_on_phone(taps: ["Cell 1"])
   expect swipe(tab, "Rope", 0.0, -150.0) > 100.0
   tab.press_in("Rope", "right")
   expect settings(tab) == ["5.3 m"]

@@ -1,5 +1,5 @@
-import test_tabs { BrowserTab, css, open_blank_tab, open_tab, wait }
-import ./helpers { crowded_plan, open_lesson }
+import test_tabs { BrowserTab, css, open_tab, wait }
+import ./helpers { crowded_plan, on_phone, open_lesson, tap_in_turn }
 
 with test_tabs
 
@@ -108,15 +108,8 @@ test "the list works by keyboard" {
 }
 
 test "on a phone, pressing a line brings its doorways into view" {
-  tab = open_blank_tab()
-  tab.add_touch_screen()
-  tab.resize(360, 500)
-  tab.visit("/")
-  tab.tap("The Tide")
-  tab.tap("Troubles")
-
-  // A second tap at once, in the same place, would be ignored as a double press.
-  wait(1s)
+  tab = on_phone(360, 500, "/")
+  tap_in_turn(tab, ["The Tide", "Troubles"])
   tab.tap(line(5))
   expect not tab.overflows_horizontally(css("html"))
   rings = tab.bounding_boxes(css(".doorway"))
