@@ -195,3 +195,15 @@ test "on a phone, a suggestion shows together with its piece" {
   tab.tap("Try it")
   expect tab.is_visible("Harmony 50%")
 }
+
+test "a piece from the tray stays in hand when a suggestion is tried, but not through Undo" {
+  tab = open_lesson("The Level Beam")
+  _ = ask(tab)
+  tab.click("Hang a beam")
+  expect tab.count(css(".hook")) == 5
+  tab.click("Try it")
+  expect plan_on_show(tab).starts_with("beam.kite.200.860.45_")
+  expect tab.count(css(".hook")) == 5 and tab.is_visible("Choose a hook for the beam.")
+  tab.click("Undo")
+  expect tab.count(css(".hook")) == 0 and tab.count(css(".prompt")) == 0
+}

@@ -17,6 +17,18 @@ test "keys take a piece down, undo that and redo it" {
   expect tab.count(css(".piece")) == 2
 }
 
+test "Backspace on a slider takes its piece down, as a step after the slider's own" {
+  tab = open_lesson("A Branch")
+  tab.click("Garden")
+  for key in ["right", "backspace"] { tab.press_in("Rope", key) }
+  expect tab.count(css(".piece")) == 2
+  for rope in ["5.8 m", "5.7 m"] {
+    tab.click("Undo")
+    tab.press_in("Garden", "enter")
+    expect tab.texts(css("output")) == [rope]
+  }
+}
+
 test "a piece can be hung and adjusted with the keyboard alone" {
   tab = open_lesson("The First Bridge")
   tab.press_in("Hang a garden", "enter")

@@ -51,3 +51,28 @@ test "a beam that takes over a hook is the one that's selected" {
   expect tab.texts(css("h3")) == ["Beam 2"]
   expect tab.has_text(css(".reading"), "carries 760 kg.") and tab.has_text(css(".reading"), "left.")
 }
+
+test "each slider has its setting's range and step, and each key is one step to undo" {
+  set_time_limit(120s)
+  tab = open_lesson("A Branch")
+  tab.click("Beam")
+  for (keys, readings) in [
+    ("home", "1.0 m, 4.0 m, 10%"),
+    ("left right", "1.1 m, 4.1 m, 11%"),
+    ("end", "20.0 m, 36.0 m, 90%"),
+    ("right left", "19.9 m, 35.9 m, 89%"),
+  ] {
+    for slider in ["Rope", "Span", "Knot"] {
+      for key in keys.words() { tab.press_in(slider, key) }
+    }
+
+    expect tab.texts(css("output")).join(", ") == readings
+  }
+
+  for _ in 0..12 {
+    expect tab.is_enabled("Undo")
+    tab.click("Undo")
+  }
+
+  expect tab.is_disabled("Undo")
+}

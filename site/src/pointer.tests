@@ -1,5 +1,5 @@
 import test_tabs { BrowserTab, css, wait }
-import ./helpers { on_phone, open_lesson }
+import ./helpers { on_phone, open_lesson, open_plan, plan_on_show }
 
 with test_tabs
 
@@ -138,14 +138,29 @@ test "the mouse doesn't take over a finger's drag, and an interrupted touch drop
   expect tab.value("Rope") == "570" and tab.is_disabled("Undo")
 }
 
-// The mouse is pressed on the middle of a piece, and dragged down by this many pixels.
-fn drag_down(tab: BrowserTab, piece: Str, pixels: F64) {
+// The mouse is pressed on the middle of a piece, and dragged by this many pixels.
+fn drag_by(tab: BrowserTab, piece: Str, across: F64, down: F64) {
   (stage, box) = (tab.bounding_box(css(".stage")), tab.bounding_box(piece))
   (x, y) = (box.x + box.width / 2.0 - stage.x, box.y + box.height / 2.0 - stage.y)
   tab.point_at(css(".stage"), x, y)
   tab.pointer_down()
-  tab.point_at(css(".stage"), x, y + pixels)
+  tab.point_at(css(".stage"), x + across, y + down)
   tab.pointer_up()
+}
+
+// A test can press the right button, but can't move the mouse while it's down.
+test "a sideways drag only selects a piece that's under another, and the right button does nothing" {
+  plan = "beam.kite.200.800.50_cell.left0.200_garden.under1.100"
+  tab = open_plan(plan)
+  tab.reload()
+  wait(1s)
+  drag_by(tab, "Garden", 80.0, 0.0)
+  expect tab.texts(css("h3")) == ["Garden"] and tab.is_disabled("Undo")
+  expect plan_on_show(tab) == plan
+  wait(1s)
+  tab.right_click("Cell")
+  expect tab.texts(css("h3")) == ["Garden"] and tab.is_disabled("Undo")
+  expect plan_on_show(tab) == plan
 }
 
 test "a drag works straight after a click on a slider, and each is a step to undo" {
@@ -154,7 +169,7 @@ test "a drag works straight after a click on a slider, and each is a step to und
   tab.click("Rope")
   wait(1s)
   expect tab.texts(css("output")) == ["10.5 m"]
-  drag_down(tab, "Garden", -80.0)
+  drag_by(tab, "Garden", 0.0, -80.0)
   expect tab.texts(css("output")) == ["6.7 m"]
   tab.click("Undo")
   expect rope(tab) == ["10.5 m"]
@@ -168,7 +183,7 @@ test "a drag works straight after an arrow key on a slider" {
   tab.press_in("Knot", "right")
   wait(1s)
   expect tab.texts(css("output")) == ["2.0 m", "8.0 m", "56%"]
-  drag_down(tab, "Beam", 60.0)
+  drag_by(tab, "Beam", 0.0, 60.0)
   expect tab.texts(css("output")) == ["4.4 m", "8.0 m", "56%"]
 }
 
@@ -200,7 +215,7 @@ test "whichever control was used last, the first drag moves its piece, and is on
     (before, was) = (ropes(tab), tab.bounding_box(css(".garden .grip")))
 
     // The garden's outline is 430 cm high, so this is a meter.
-    drag_down(tab, piece, was.height / 4.3)
+    drag_by(tab, piece, 0.0, was.height / 4.3)
     var expected = copy before
     expected[if piece == "Beam" { 0 } else { 2 }] += 100
     expect (control, ropes(tab)) == (control, expected)

@@ -1,5 +1,5 @@
 import test_tabs { css, open_tab }
-import ./helpers { open_lesson, plan_on_show, store_plan }
+import ./helpers { open_lesson, plan_on_show, storage_key, store_plan }
 
 with test_tabs
 
@@ -39,6 +39,19 @@ test "a saved plan that's too heavy for its kite isn't hung" {
   store_plan(tab, "first_bridge", "tower.kite.200_tower.under0.200")
   tab.reload()
   expect tab.is_visible("Carrying 760 of 1,700 kg")
+}
+
+test "saved text that's cut short opens as a first visit" {
+  tab = open_lesson("A Branch")
+  tab.press_in("Garden", "down")
+  expect tab.texts(css("output")) == ["5.8 m"]
+  text = tab.stored(:local, storage_key) else panic("the change is saved")
+  tab.store(:local, storage_key, text[..text.size - 20], is_heard: false)
+  tab.reload()
+  expect tab.texts(css("h2")) == ["The Old House"] and tab.count(css(".piece")) == 13
+  tab.click("A Branch")
+  tab.press_in("Garden", "enter")
+  expect tab.texts(css("output")) == ["5.7 m"]
 }
 
 test "building goes on when the browser has no room to save" {

@@ -34,6 +34,17 @@ test "those who are cut off get both figures, and a missing room is named" {
   ]
 }
 
+test "a figure of eleven or eighteen takes \"an\", and someone who's alone \"waits\"" {
+  for (span, gap) in [(1600, "an 11.2 m gap"), (2300, "an 18.2 m gap")] {
+    expect lines_for("beam.kite.200.{span}.55_cell.left0.400_garden.right0.400")[0]
+      == "Tending: Aster and Bede are cut off at Cell – Garden, {gap}."
+  }
+
+  found = lines_for("beam.kite.200.800.55_cell.left0.400_garden.right0.440")
+  expect found.first() == "Tending: Aster waits at Cell – Garden, a 0.8 m step, with Cell higher."
+  expect found.last() == "Sleep: Bede waits at Cell – Garden, a 0.8 m step, with Cell higher."
+}
+
 test "the missing bridge may start from another room that's joined to theirs" {
   plan = "beam.kite.200.1700.39_beam.left0.200.700.50_cell.left1.400_cell.right1.400_"
     + "garden.right0.600"
