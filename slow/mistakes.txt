@@ -426,10 +426,10 @@ pointer | test pinches | a pinch loses what's in hand
 - was_in_hand: workshop.in_hand,
 + was_in_hand: none,
 
-pointer | test pinches | the zoom jumps if the first finger has moved
--   if @withheld?.id == event.id { @withheld = Finger.of(event) }\n
-+ 
+pinches | test pinches | the zoom jumps if the first finger has moved
+- event.id { @withheld = Finger.of(event) }
++ event.id { return }
 
-pointer | test pinches | a finger that's lifted off the sky is still counted
+pinches | test pinches | a finger that's lifted off the sky is still counted
 -     @fingers.clear()\n
 + 

@@ -9,7 +9,7 @@ import ./daylight { light_at }
 import ./inspector { Inspector }
 import ./lesson_panel { LessonPanel, LessonTabs }
 import ./names { held_name }
-import ./pointer
+import ./pinches
 import ./stage { Stage }
 import ./timeline { Timeline }
 import ./toolbar { Toolbar }
@@ -48,9 +48,9 @@ view Sky() {
     class.is-dark={@night > 0.4}
     style.--night={@night}
     aria-label="The sky"
-    on.pointerdown={pointer.land(event)}
-    on.pointerup={pointer.lift(event)}
-    on.pointercancel={pointer.lift(event)}
+    on.pointerdown={pinches.land(event)}
+    on.pointerup={pinches.lift(event)}
+    on.pointercancel={pinches.lift(event)}
   >
     <Backdrop light={@light} time={clock.time}/>
     <Tray/>

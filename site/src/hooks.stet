@@ -3,7 +3,7 @@ import ./art/rooms { Drawing, Hung }
 import ./held { Held }
 import ./names { hook_name }
 import ./pieces { Hook, new_piece }
-import ./pointer
+import ./pinches
 import ./pose { Point, Pose }
 import ./workshop
 
@@ -16,7 +16,7 @@ fn hang_on(hook: Hook) {
 // `size` is a radius that's comfortable to press, at the picture's scale.
 pub view OfferedHooks(held: Held, pose: Pose, size: F64) {
   // A pinch can bring the hooks back, and the focus would then scroll the page under the fingers.
-  var wants_focus = not pointer.is_pinching
+  var wants_focus = not pinches.is_pinching
 
   for at, hook in held.hooks(workshop.mobile) key at {
     <OfferedHook
@@ -48,7 +48,7 @@ view OfferedHook(held: Held, hook: Hook, point: Point, size: F64, takes_focus: B
       tabindex="0"
       autofocus={takes_focus}
       aria-label="Hang it {hook_name(workshop.mobile, hook)}"
-      on.pointerdown={_ = pointer.withhold(event)}
+      on.pointerdown={pinches.withhold(event)}
       on.click={hang_on(hook)}
       on.keydown.enter={hang_on(hook)}
       on.keydown.space.prevent={hang_on(hook)}

@@ -13,7 +13,7 @@ fn middle_of(tab: BrowserTab, target: Str) -> Spot {
   Spot { x: box.x + box.width / 2.0 - sky.x, y: box.y + box.height / 2.0 - sky.y }
 }
 
-fn land(tab: BrowserTab, finger: Int, spot: Spot) {
+fn touch(tab: BrowserTab, finger: Int, spot: Spot) {
   tab.finger_down(css(".sky"), spot.x, spot.y, finger: finger)
 }
 
@@ -23,8 +23,8 @@ fn slide(tab: BrowserTab, finger: Int, spot: Spot) {
 
 // The first finger goes this far, and the second goes as far the other way.
 fn pinch(tab: BrowserTab, first: Spot, second: Spot, across: F64, down: F64) {
-  land(tab, 1, first)
-  land(tab, 2, second)
+  touch(tab, 1, first)
+  touch(tab, 2, second)
   slide(tab, 1, first.moved(across, down))
   slide(tab, 2, second.moved(-across, -down))
   for finger in [1, 2] { tab.finger_up(finger: finger) }
@@ -56,10 +56,10 @@ test "a second finger drops a drag, and the first then moves nothing" {
   set_time_limit(120s)
   tab = old_house_on_phone()
   cell = middle_of(tab, "Cell 1")
-  land(tab, 1, cell)
+  touch(tab, 1, cell)
   slide(tab, 1, cell.moved(0.0, 30.0))
   expect tab.texts(css("output")) == ["8.9 m"]
-  land(tab, 2, cell.moved(0.0, -110.0))
+  touch(tab, 2, cell.moved(0.0, -110.0))
   expect tab.texts(css("output")) == ["5.2 m"]
   tab.finger_up(finger: 2)
   slide(tab, 1, cell.moved(0.0, 60.0))
@@ -117,9 +117,9 @@ test "wherever two fingers land, they zoom by as much as they spread, and change
   for second in Place.all {
     (landing, other) = (first.spot(tab, 1), second.spot(tab, 2))
     one = landing.moved(0.0, drift)
-    land(tab, 1, landing)
+    touch(tab, 1, landing)
     slide(tab, 1, one)
-    land(tab, 2, other)
+    touch(tab, 2, other)
     down = if one.y > other.y { 40.0 } else { -40.0 }
     slide(tab, 1, one.moved(0.0, down))
     slide(tab, 2, other.moved(0.0, -down))
@@ -133,7 +133,7 @@ test "wherever two fingers land, they zoom by as much as they spread, and change
 
   // One finger alone still drags a piece, at the first try.
   cell = middle_of(tab, "Cell 1")
-  land(tab, 1, cell)
+  touch(tab, 1, cell)
   slide(tab, 1, cell.moved(0.0, 30.0))
   tab.finger_up()
   expect tab.texts(css("output")) == ["8.9 m"] and zoom(tab) == 1.0
@@ -158,7 +158,7 @@ test "one finger presses a hook, but not while there has been a second" {
   set_time_limit(120s)
   tab = old_house_on_phone(taps: ["Hang a stone"])
   for order in [[1, 2], [2, 1]] {
-    for finger in [1, 2] { land(tab, finger, Place.hook.spot(tab, finger)) }
+    for finger in [1, 2] { touch(tab, finger, Place.hook.spot(tab, finger)) }
     for finger in order { tab.finger_up(finger: finger) }
     wait(1s)
   }
@@ -172,14 +172,14 @@ test "a finger that was lifted off the sky doesn't make the next one a pinch" {
   set_time_limit(120s)
   tab = old_house_on_phone()
   stray = middle_of(tab, "Garden 2")
-  land(tab, 1, stray)
+  touch(tab, 1, stray)
   tab.press("delete")
   slide(tab, 1, stray.moved(0.0, -350.0))
   tab.finger_up()
   tab.press("ctrl+z")
   wait(1s)
   cell = middle_of(tab, "Cell 1")
-  land(tab, 2, cell)
+  touch(tab, 2, cell)
   slide(tab, 2, cell.moved(0.0, 30.0))
   tab.finger_up(finger: 2)
   expect tab.texts(css("output")) == ["8.9 m"]
@@ -190,8 +190,8 @@ test "the page stays put as a pinch brings back hooks that are out of view" {
   tab = old_house_on_phone(taps: ["Zoom in", "Zoom in", "Hang a stone"])
   tab.scroll_by(css(".sky"), 0.0, -1000.0)
   (before, beam) = (tab.bounding_box(css(".sky")), middle_of(tab, "Beam 1"))
-  land(tab, 1, beam)
+  touch(tab, 1, beam)
   expect tab.count(css(".hook")) == 0
-  land(tab, 2, beam.moved(0.0, -100.0))
+  touch(tab, 2, beam.moved(0.0, -100.0))
   expect tab.count(css(".hook")) == 6 and tab.bounding_box(css(".sky")) == before
 }

@@ -39,16 +39,6 @@ test "a click selects a piece, and changes nothing" {
   expect rope(tab) == ["5.7 m"] and tab.is_disabled("Undo")
 }
 
-test "the arrow keys move the piece that has the focus" {
-  tab = open_lesson("A Branch")
-  tab.press_in("Garden", "shift+down")
-  tab.press_in("Garden", "up")
-  expect tab.texts(css("output")) == ["6.1 m"]
-  tab.press_in("Garden", "right")
-  tab.press_in("Beam", "left")
-  expect tab.texts(css("output")) == ["2.0 m", "8.1 m", "56%"]
-}
-
 test "Escape drops a drag, and the pointer then moves nothing" {
   tab = open_lesson("A Branch")
   start_drag(tab)

@@ -2,6 +2,7 @@
 import browser
 import extra/zoomable { Zoomable }
 import ./advice
+import ./arrow_keys
 import ./art/kite { Kite }
 import ./art/people { Bridge, Misses, Person }
 import ./art/rooms
@@ -13,6 +14,7 @@ import ./labels { Plot }
 import ./motion
 import ./names { kilograms, piece_name }
 import ./pieces { Piece }
+import ./pinches
 import ./pointer
 import ./pose { Pose, degrees, left_arm }
 import ./snapshot { Snapshot }
@@ -37,7 +39,10 @@ pub view Stage() {
       viewBox="{@camera.left} {@camera.top} {@camera.width} {@camera.height}"
       font-size={@text_size}
       on.pointerdown={workshop.select_nothing()}
-      on.pointermove={pointer.follow(event, @camera.grain(event.width, event.height))}
+      on.pointermove={
+        pinches.follow(event)
+        pointer.follow(event, @camera.grain(event.width, event.height))
+      }
       on.pointerup={pointer.release(event)}
       on.pointercancel={pointer.cancel(event)}
     >
@@ -120,6 +125,8 @@ view LoadLabel(at: Int, pose: Pose, load: Int) {
   <text class="load" x={spot.x} y={spot.y - piece.rope / 2} dy="0.35em">{kilograms(load)}</text>
 }
 
+// An element captures the pointer only if it hears moves as well as presses. So the empty
+// `on.pointermove` keeps a drag going outside the picture. The moves bubble up to the <svg>.
 view HungPiece(at: Int, pose: Pose) {
   piece = workshop.mobile.pieces.get(at) else return
   spot = pose.spots.get(at) else return
@@ -134,10 +141,13 @@ view HungPiece(at: Int, pose: Pose) {
     aria-label={piece_name(workshop.mobile, at)}
     aria-pressed={workshop.selected == at}
     transform="translate({spot.x} {spot.y}) rotate({degrees(pose.leans[at]).round_to(2)})"
-    on.pointerdown={pointer.grab(at, event)}
+    on.pointerdown={
+      pinches.withhold(event)
+      if not pinches.includes(event) { pointer.grab(at, event) }
+    }
     on.pointermove={}
     on.click={if event.click_count == 0 { workshop.select(at) }}
-    on.keydown={pointer.press_key(at, event)}
+    on.keydown={arrow_keys.press(at, event)}
     on.keydown.enter={workshop.select(at)}
     on.keydown.space.prevent={workshop.select(at)}
   >

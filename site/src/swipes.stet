@@ -5,24 +5,46 @@
 const slack = 16.0
 
 // Where in the window a finger landed, and where the control's top edge was.
-pub type Landing { x: F64, y: F64, top: F64 }
+data Landing { x: F64, y: F64, top: F64 }
 
 fn can_scroll(event: PointerEvent) -> Bool { event.touch or event.pen }
 
-// This is none for a mouse, which sets a control as soon as it's pressed.
-pub fn Landing.of(event: PointerEvent) -> Landing? {
-  if not can_scroll(event) { return none }
-  Landing { x: event.client_x, y: event.client_y, top: event.client_y - event.y }
-}
-
-pub fn Landing.is_slide(self, moved: PointerEvent) -> Bool {
+fn Landing.is_slide(self, moved: PointerEvent) -> Bool {
   (moved.client_x - @x).abs() > max((moved.client_y - @y).abs(), slack)
 }
 
 // If the control has moved under the finger, the page was coasting and the finger only stopped it.
-pub fn Landing.is_tap(self, lifted: PointerEvent) -> Bool {
+fn Landing.is_tap(self, lifted: PointerEvent) -> Bool {
   has_scrolled = (lifted.client_y - lifted.y - @top).abs() >= 1.0
   (lifted.client_y - @y).abs() <= slack and not has_scrolled
+}
+
+// Follows a finger or a pen from where it lands on a control, until it's a tap, a slide or a
+// scroll. A scroll sends nothing. A mouse is never undecided, so it sets a control at once.
+pub helper follow_finger(on.tap: PointerEvent, on.slide) {
+  var landing: Landing? = none
+
+  pub live is_undecided = @landing is not none
+
+  pub fn land(event: PointerEvent) {
+    @landing = if can_scroll(event) {
+      Landing { x: event.client_x, y: event.client_y, top: event.client_y - event.y }
+    } else {
+      none
+    }
+  }
+
+  pub fn move(event: PointerEvent) {
+    if @landing?.is_slide(event) != true { return }
+    @landing = none
+    on.slide()
+  }
+
+  pub fn lift(event: PointerEvent) {
+    if @landing.take()?.is_tap(event) == true { on.tap(event) }
+  }
+
+  pub fn cancel() { @landing = none }
 }
 
 // The browser moves a slider's thumb to a finger as soon as it lands. This one sends only `on.aim`
@@ -36,8 +58,8 @@ pub view RangeInput(
   on.cancel,
   ...input,
 ) {
-  var landing: Landing? = none
   var aimed: Int? = none
+  live finger = follow_finger(on.tap: send_aim(), on.slide: send_aim())
 
   // The browser can go on moving the thumb after it has taken a slanting swipe for scrolling.
   var is_scrolling = false
@@ -49,7 +71,7 @@ pub view RangeInput(
   }
 
   fn hear(chosen: Int) {
-    if @landing is not none {
+    if @finger.is_undecided {
       @aimed = chosen
       on.aim()
     } else if not @is_scrolling {
@@ -57,9 +79,8 @@ pub view RangeInput(
     }
   }
 
-  fn decide(is_meant: Bool) {
-    @landing = none
-    if @aimed.take() is some(chosen) and is_meant { on.slide(chosen) }
+  fn send_aim() {
+    if @aimed.take() is some(chosen) { on.slide(chosen) }
   }
 
   thumb = @aimed else amount
@@ -68,14 +89,16 @@ pub view RangeInput(
     type="range"
     value={thumb}
     on.input={hear(value)}
-    on.pointerdown={@landing = Landing.of(event)}
-    on.pointermove={if @landing?.is_slide(event) == true { decide(true) }}
+    on.pointerdown={@finger.land(event)}
+    on.pointermove={@finger.move(event)}
     on.pointerup={
-      decide(@landing?.is_tap(event) == true)
+      @finger.lift(event)
+      @aimed = none
       on.release()
     }
     on.pointercancel={
-      decide(false)
+      @finger.cancel()
+      @aimed = none
       @is_scrolling = can_scroll(event)
       on.cancel()
     }

@@ -5,7 +5,7 @@ import ./controls { ClockFace, PlayButtons, TimeSlider }
 import ./hours { Office, clock_time, day_length }
 import ./names { activity_text, all_activities, bridge_name, resident_name, stretches_text }
 import ./report { Activity, BridgeDiary, Stretch }
-import ./swipes { Landing }
+import ./swipes { follow_finger }
 import ./trouble_list { TroubleList }
 import ./workshop
 
@@ -115,7 +115,7 @@ view BridgeLane(bridge: BridgeDiary) {
 
 // Pressing a lane, or dragging along it, moves the clock there.
 view Lane(name: Str, summary: Str, children: view()) {
-  var landing: Landing? = none
+  live finger = follow_finger(on.tap: seek(value))
 
   fn seek(event: PointerEvent) {
     clock.stop_at((event.x / event.width * F64(day_length)).round().to_int_clamped())
@@ -129,15 +129,15 @@ view Lane(name: Str, summary: Str, children: view()) {
       role="img"
       aria-label="{name} {summary}"
       on.pointerdown={
-        @landing = Landing.of(event)
-        if @landing is none { seek(event) }
+        @finger.land(event)
+        if not @finger.is_undecided { seek(event) }
       }
       on.pointermove={
-        if @landing?.is_slide(event) == true { @landing = none }
-        if @landing is none and event.pressure > 0.0 { seek(event) }
+        @finger.move(event)
+        if not @finger.is_undecided and event.pressure > 0.0 { seek(event) }
       }
-      on.pointerup={if @landing.take()?.is_tap(event) == true { seek(event) }}
-      on.pointercancel={@landing = none}
+      on.pointerup={@finger.lift(event)}
+      on.pointercancel={@finger.cancel()}
     >
       children()
     </svg>
