@@ -58,9 +58,9 @@ sharing | test sharing | a link gets a kite of its own
 - Lesson.visit.lift)
 + 99_000)
 
-workshop | test workshop | Undo brings back another lesson's monastery
-- ?.history else undo.History<Mobile>.new()
-+ ?.history else @history
+history | test history | Undo brings back another lesson's monastery
+- ?.steps else undo.History<Mobile>.new()
++ ?.steps else @steps
 
 # The ropes and the beams.
 
@@ -250,33 +250,33 @@ progress | prove Progress.record | saving drops the work of lessons that aren't 
 - draft => draft.lesson != lesson)
 + draft => draft.lesson != lesson and draft.is_passed)
 
-workshop | test progress | a link replaces a friend's copy without asking
-- has_nothing_to_lose = @mobile
-+ has_nothing_to_lose = @lesson == :visit or @mobile
+workshop | test saving | a link replaces a friend's copy without asking
+- has_nothing_to_lose = sky.mobile
++ has_nothing_to_lose = sky.lesson == :visit or sky.mobile
 
-workshop | test progress | "Start over" doesn't ask
-- if @mobile == @start or await
-+ if @lesson == :old_house or @mobile == @start or await
+workshop | test saving | "Start over" doesn't ask
+- if sky.mobile == @start or await
++ if sky.lesson == :old_house or sky.mobile == @start or await
 
-workshop | test workshop | a sky's Undo is dropped as the player leaves it
-- SetAside { mobile: @mobile, history: @history }
-+ SetAside { mobile: @mobile, history: undo.History<Mobile>.new() }
+history | test history | a sky's Undo is dropped as the player leaves it
+- SetAside { mobile: sky.mobile, steps: @steps }
++ SetAside { mobile: sky.mobile, steps: undo.History<Mobile>.new() }
 
-workshop | test progress | Undo erases another tab's work in a sky that wasn't on show
-- left.mobile == @progress.mobile_for(sky)
-+ left.mobile.lift == sky.lift
+history | test other_tabs | Undo erases another tab's work in a sky that wasn't on show
+- left.mobile == saving.progress.mobile_for(lesson)
++ left.mobile.lift == lesson.lift
 
-workshop | test sessions | another tab's change to one sky ends the Undo of the rest
-- left.mobile == @progress.mobile_for(sky)
-+ left.mobile.lift != sky.lift
+history | test sessions | another tab's change to one sky ends the Undo of the rest
+- left.mobile == saving.progress.mobile_for(lesson)
++ left.mobile.lift != lesson.lift
 
 workshop | test sharing | a link replaces an unchanged copy of the last one without asking
-- @mobile == @lesson.start() or
-+ @mobile == @start or
+- sky.mobile == sky.lesson.start() or
++ sky.mobile == @start or
 
 workshop | test sharing | a link that's declined is the one to start over to
 - "the one in the link") { return }
-+ "the one in the link") { return @saved.change(it => it.sent = "") }
++ "the one in the link") { return saving.receive(sky.mobile, sky.is_passed) }
 
 progress | prove Progress.record | a change to a friend's monastery counts as what was sent
 -   is_passed = passes or
@@ -351,12 +351,12 @@ suggestions | test suggestions | a suggestion lessens a lean that's within the l
 + tenths - limit * 10
 
 advice | test advice | a suggestion comes back with its monastery
-- restart on workshop.lesson, workshop.mobile
-+ restart on workshop.lesson
+- restart on sky.lesson, sky.mobile
++ restart on sky.lesson
 
 advice | test advice | a suggestion comes back with its sky
-- restart on workshop.lesson, workshop.mobile
-+ restart on workshop.mobile
+- restart on sky.lesson, sky.mobile
++ restart on sky.mobile
 
 advice | test advice | the search for a suggestion goes on after "Stop"
 -   search.stop()\n
@@ -385,8 +385,8 @@ held | test held | only a copy's top piece is weighed as it's picked up
 + :copy_of(top) => min(copy_burden(mobile, top), mobile.pieces[top].kind.burden())
 
 workshop | test held | a copy that takes the last of the lift is refused
-- held.burden(@mobile) > @mobile.spare_lift()
-+ held.burden(@mobile) >= @mobile.spare_lift()
+- held.burden(sky.mobile) > sky.mobile.spare_lift()
++ held.burden(sky.mobile) >= sky.mobile.spare_lift()
 
 workshop | test held | a copy stays in hand when a suggestion is tried
 -   if @in_hand is some(:copy_of(_)) { @in_hand = none }\n

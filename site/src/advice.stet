@@ -3,6 +3,7 @@ import worker
 import ./lessons { Lesson }
 import ./mobile { Mobile }
 import ./names { change_text }
+import ./sky
 import ./suggestions { Search, Suggestion }
 import ./workshop
 
@@ -15,13 +16,13 @@ var asked_about: (Lesson, Mobile)? = none
 var latest = Reply.unasked
 
 // A reply is only ever shown with the monastery that it's about.
-live reply = if @asked_about == (workshop.lesson, workshop.mobile) { @latest } else { :unasked }
+live reply = if @asked_about == (sky.lesson, sky.mobile) { @latest } else { :unasked }
 
 pub live suggestion = if @reply is :done(found) { found } else { none }
 
 // Nor does a reply come back when its monastery does.
 task withdraw_after_a_change {
-  restart on workshop.lesson, workshop.mobile
+  restart on sky.lesson, sky.mobile
 
   stop()
 }
@@ -35,7 +36,7 @@ fn stop() {
 action search() {
   restart if running
 
-  (lesson, mobile) = (workshop.lesson, workshop.mobile)
+  (lesson, mobile) = (sky.lesson, sky.mobile)
   @asked_about = (lesson, mobile)
   @latest = :searching(0, 0)
   var kept = await worker.keep(() => Search(mobile, lesson.goals())) else {
@@ -59,7 +60,7 @@ action search() {
 fn try_it() {
   found = @suggestion else return
   workshop.change_to(found.changed)
-  if not workshop.is_passed { Window.focus("suggest") }
+  if not sky.is_passed { Window.focus("suggest") }
 }
 
 pub view Advice() {
@@ -96,9 +97,9 @@ pub view Advice() {
 }
 
 view Promise(found: Suggestion) {
-  lean = workshop.report.steepest_degrees
-  is_too_steep = workshop.lesson.goals()
-    .any(goal => goal is :lean_within(_) and not goal.is_met(workshop.report))
+  lean = sky.report.steepest_degrees
+  is_too_steep =
+    sky.lesson.goals().any(goal => goal is :lean_within(_) and not goal.is_met(sky.report))
 
   <p><strong>{change_text(found.changed, found.change)}</strong></p>
   <p>"Harmony would be {found.harmony}%."</p>

@@ -1,5 +1,7 @@
 import test_tabs { BrowserTab, becomes_true, css, open_tab, wait }
-import ./helpers { crowded_plan, on_phone, open_lesson, open_plan, plan_on_show, saved, tap_in_turn }
+import ./helpers {
+  crowded_plan, on_phone, open_lesson, open_plan, plan_on_show, saved, tap_in_turn,
+}
 
 with test_tabs
 

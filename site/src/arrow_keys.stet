@@ -1,5 +1,6 @@
 // Moving the piece that has the focus with the arrow keys.
 import ./drags { Axis, nudged }
+import ./sky
 import ./workshop
 
 pub fn press(at: Int, event: KeyEvent) {
@@ -14,5 +15,5 @@ pub fn press(at: Int, event: KeyEvent) {
   event.prevent_default()
   event.stop_propagation()
   workshop.select(at)
-  workshop.change_to(nudged(workshop.mobile, at, axis, direction * if event.shift { 5 } else { 1 }))
+  workshop.change_to(nudged(sky.mobile, at, axis, direction * if event.shift { 5 } else { 1 }))
 }

@@ -2,6 +2,7 @@
 import ./day { Day }
 import ./hours { day_length, office_at }
 import ./report { is_attending }
+import ./sky
 import ./snapshot { minute_of }
 import ./workshop
 
@@ -18,11 +19,11 @@ pub var is_hurrying = false
 
 pub live minute = minute_of(@time)
 pub live office = office_at(@minute)
-pub live scene = workshop.day.scenes[@minute]
+pub live scene = sky.day.scenes[@minute]
 
 // A day can only come round again if it ends with everyone back in bed.
-pub live stranded = workshop.day.scenes[day_length].residents.count(resident => {
-  not is_attending(workshop.mobile, resident, :sleep)
+pub live stranded = sky.day.scenes[day_length].residents.count(resident => {
+  not is_attending(sky.mobile, resident, :sleep)
 })
 
 pub live has_run_out = @minute == day_length and @stranded > 0
@@ -38,7 +39,7 @@ task pass_time {
     // A hidden tab gets no frames, so a long gap counts as a short one.
     seconds = min(now - last_frame, 100.0) / 1000.0
     last_frame = now
-    wanted = if is_quiet(workshop.day, @minute) { quiet_pace } else { busy_pace }
+    wanted = if is_quiet(sky.day, @minute) { quiet_pace } else { busy_pace }
     pace += (wanted - pace) * min(seconds * if wanted < pace { 6.0 } else { 1.5 }, 1.0)
     advance(pace * seconds * if @is_hurrying { 3.0 } else { 1.0 })
   }

@@ -4,13 +4,13 @@ import ./bell
 import ./clock
 import ./hours { clock_time, day_length }
 import ./names { roll_call }
+import ./sky
 import ./swipes { RangeInput }
-import ./workshop
 
 pub view ClockFace() {
   <div class="clock-face">
     <p class="hour"><time>{clock_time(clock.minute)}</time><span>{clock.office.title}</span></p>
-    <p class="roll-call">{roll_call(workshop.mobile, clock.scene.residents)}</p>
+    <p class="roll-call">{roll_call(sky.mobile, clock.scene.residents)}</p>
   </div>
 }
 

@@ -1,5 +1,5 @@
 import test_tabs { BrowserTab, becomes_true, css, open_tab, wait }
-import ./helpers { on_phone, open_lesson, open_plan, plan_on_show, saved, tap_in_turn }
+import ./helpers { lift_gauge, on_phone, open_lesson, open_plan, plan_on_show, saved, tap_in_turn }
 import ./lessons { Lesson }
 
 with test_tabs
@@ -112,7 +112,7 @@ test "a copy that takes the very last of the lift is hung" {
   tab = open_plan("tower.kite.200_" + List.filled_by(5, at => "tower.under{at}.100").join("_"))
   pick_copy(tab, "Bell tower 1")
   tab.press("enter")
-  expect tab.texts(css(".lift span")) == ["Carrying 12,000 of 12,000 kg", "0 kg to spare"]
+  expect lift_gauge(tab) == ["Carrying 12,000 of 12,000 kg", "0 kg to spare"]
 }
 
 type Way = escape | cancel | other_sky | other_piece | same_piece

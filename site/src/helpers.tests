@@ -1,4 +1,4 @@
-import test_tabs { BrowserTab, open_blank_tab, open_tab, wait }
+import test_tabs { BrowserTab, css, open_blank_tab, open_tab, wait }
 
 pub const storage_key = "hanging-monastery"
 
@@ -81,3 +81,5 @@ pub const crowded_plan = "beam.kite.100.3362.49_beam.left0.100.1802.61_beam.left
   + "tower.left15.160_beam.right15.100.460.50_cell.left17.622_cell.right17.622_"
   + "beam.right14.100.920.50_beam.left20.100.460.50_cell.left21.617_cell.right21.617_"
   + "beam.right20.100.460.50_cell.left24.617_cell.right24.617"
+
+pub fn lift_gauge(tab: BrowserTab) -> List<Text> { tab.texts(css(".lift span")) }

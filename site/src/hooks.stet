@@ -5,6 +5,7 @@ import ./names { hook_name }
 import ./pieces { Hook, new_piece }
 import ./pinches
 import ./pose { Point, Pose }
+import ./sky
 import ./workshop
 
 // The hook is about to go, so the focus moves to the new piece, ready for the arrow keys.
@@ -18,11 +19,11 @@ pub view OfferedHooks(held: Held, pose: Pose, size: F64) {
   // A pinch can bring the hooks back, and the focus would then scroll the page under the fingers.
   var wants_focus = not pinches.is_pinching
 
-  for at, hook in held.hooks(workshop.mobile) key at {
+  for at, hook in held.hooks(sky.mobile) key at {
     <OfferedHook
       held={held}
       hook={hook}
-      point={pose.hook_point(workshop.mobile, hook)}
+      point={pose.hook_point(sky.mobile, hook)}
       size={size}
       takes_focus={@wants_focus and at == 0}
     />
@@ -32,7 +33,7 @@ pub view OfferedHooks(held: Held, pose: Pose, size: F64) {
 view OfferedHook(held: Held, hook: Hook, point: Point, size: F64, takes_focus: Bool) {
   piece = match held {
     :from_tray(kind) => new_piece(kind, hook)
-    :copy_of(top) => workshop.mobile.pieces.get(top) else return
+    :copy_of(top) => sky.mobile.pieces.get(top) else return
   }
 
   <g class="offer" transform="translate({point.x} {point.y})">
@@ -47,7 +48,7 @@ view OfferedHook(held: Held, hook: Hook, point: Point, size: F64, takes_focus: B
       role="button"
       tabindex="0"
       autofocus={takes_focus}
-      aria-label="Hang it {hook_name(workshop.mobile, hook)}"
+      aria-label="Hang it {hook_name(sky.mobile, hook)}"
       on.pointerdown={pinches.withhold(event)}
       on.click={hang_on(hook)}
       on.keydown.enter={hang_on(hook)}

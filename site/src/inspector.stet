@@ -9,6 +9,7 @@ import ./pieces {
   leftmost_knot, longest_rope, longest_span, rightmost_knot, shortest_rope, shortest_span,
 }
 import ./scene { whereabouts }
+import ./sky
 import ./swipes { RangeInput }
 import ./workshop
 
@@ -43,20 +44,20 @@ view Details(at: Int) {
   live rooms = whereabouts(clock.scene.residents)
 
   fn level_beam() {
-    knot = levelest_knot(workshop.mobile, at, @rooms)
-    workshop.change_to(with_setting(workshop.mobile, at, :knot, knot))
+    knot = levelest_knot(sky.mobile, at, @rooms)
+    workshop.change_to(with_setting(sky.mobile, at, :knot, knot))
   }
 
-  piece = workshop.mobile.pieces.get(at) else return
+  piece = sky.mobile.pieces.get(at) else return
 
   <header>
-    <h3>{piece_name(workshop.mobile, at)}</h3>
+    <h3>{piece_name(sky.mobile, at)}</h3>
     <button class="icon ghost small" aria-label="Close" on.click={workshop.put_down()}>
       <Icon name={icons.x}/>
     </button>
   </header>
   <p class="reading">
-    "Its rope carries {kilograms(rope_loads(workshop.mobile, @rooms)[at])}."
+    "Its rope carries {kilograms(rope_loads(sky.mobile, @rooms)[at])}."
     if piece.kind == :beam { " It {lean_text(clock.scene.pose.leans[at])}." }
   </p>
   <Slider at={at} setting={:rope} label="Rope" low={shortest_rope} high={longest_rope}/>
@@ -90,10 +91,10 @@ view Details(at: Int) {
 view Slider(at: Int, setting: Setting, label: Str, low: Int, high: Int) {
   fn slide_to(amount: Int) {
     workshop.hold(:slider(setting))
-    workshop.try_out(with_setting(workshop.mobile, at, setting, amount))
+    workshop.try_out(with_setting(sky.mobile, at, setting, amount))
   }
 
-  piece = workshop.mobile.pieces.get(at) else return
+  piece = sky.mobile.pieces.get(at) else return
   amount = setting.of(piece)
   shown = setting_text(setting, amount)
 

@@ -5,10 +5,12 @@ import ./advice { Advice }
 import ./clock
 import ./goals { Goal }
 import ./lessons { Lesson }
+import ./saving
+import ./sky
 import ./workshop
 
 fn go_to(lesson: Lesson) {
-  if lesson == workshop.lesson { return }
+  if lesson == sky.lesson { return }
   workshop.open(lesson)
   clock.start_day()
 }
@@ -18,12 +20,12 @@ pub view LessonTabs() {
     id="lessons"
     class="lesson-tabs"
     aria-label="Lessons"
-    items={workshop.progress.lessons()}
-    selected={workshop.lesson}
+    items={saving.progress.lessons()}
+    selected={sky.lesson}
     on.select={go_to(value)}
   >
     view label(lesson) {
-      is_passed = lesson != :old_house and workshop.progress.has_passed(lesson)
+      is_passed = lesson != :old_house and saving.progress.has_passed(lesson)
       <span class="seal" class.is-passed={is_passed} data-tip={lesson.title} aria-hidden="true">
         match lesson {
           :old_house => <Icon name={icons.house}/>
@@ -40,7 +42,7 @@ pub view LessonTabs() {
 }
 
 pub view LessonPanel() {
-  live lesson = workshop.lesson
+  live lesson = sky.lesson
 
   <tabs.Panel id="lessons" class="lesson">
     <h2>{@lesson.title}</h2>
@@ -48,10 +50,10 @@ pub view LessonPanel() {
     <ul class="goals" aria-label="Goals">
       for at, goal in @lesson.goals() key at { <GoalRow goal={goal}/> }
     </ul>
-    if not workshop.is_passed { <Advice/> }
+    if not sky.is_passed { <Advice/> }
     if @lesson == :old_house {
       <button class="primary" on.click={go_to(:first_bridge)}>"Learn to hang your own"</button>
-    } else if workshop.is_passed {
+    } else if sky.is_passed {
       <div class="passed" role="status">
         <strong>"Gracefully hung."</strong>
         if @lesson.next() is some(next) {
@@ -65,13 +67,13 @@ pub view LessonPanel() {
 }
 
 view GoalRow(goal: Goal) {
-  live is_met = goal.is_met(workshop.report)
+  live is_met = goal.is_met(sky.report)
 
   <li class.is-met={@is_met}>
     <span role="img" aria-label={if @is_met { "Met" } else { "Not met" }}>
       <Icon name={if @is_met { icons.circle_check } else { icons.circle_dashed }}/>
     </span>
     <span class="goal">{goal.title()}</span>
-    <span class="figure">{goal.figure(workshop.report)}</span>
+    <span class="figure">{goal.figure(sky.report)}</span>
   </li>
 }

@@ -3,30 +3,31 @@
 import ./camera { Camera }
 import ./mobile { Mobile }
 import ./scene { Scene }
+import ./sky
 import ./workshop
 
-pub var camera = Camera.framing(workshop.day)
+pub var camera = Camera.framing(sky.day)
 
 // This is added to each beam's lean while it swings, and is otherwise empty.
 pub var sway = List<Int>()
 
-var last_seen = workshop.mobile
+var last_seen = sky.mobile
 
 // The camera keeps still during a drag, so that the piece stays under the pointer.
 task follow_monastery {
   run while not workshop.is_trying
-  restart on workshop.mobile
+  restart on sky.mobile
 
-  (from, to) = (@camera, Camera.framing(workshop.day))
+  (from, to) = (@camera, Camera.framing(sky.day))
   if from == to { return }
   await animate(450.0, part => @camera = to + (from - to) * (1.0 - part).powi(3))
 }
 
 task swing_after_hanging {
-  restart on workshop.mobile
+  restart on sky.mobile
 
-  jolt = jolt_between(@last_seen, workshop.mobile)
-  @last_seen = workshop.mobile
+  jolt = jolt_between(@last_seen, sky.mobile)
+  @last_seen = sky.mobile
   @sway = jolt
   if jolt.is_empty() { return }
   await animate(1200.0, part => {

@@ -5,6 +5,7 @@ import widgets/dialog
 import widgets/toasts
 import ./lessons { Lesson }
 import ./plans { mobile_from, plan_of }
+import ./sky
 import ./workshop
 
 task open_link {
@@ -19,7 +20,7 @@ task open_link {
 }
 
 pub view ShareDialog(on.close) {
-  var link = "{window.location.origin}/?plan={plan_of(workshop.mobile)}"
+  var link = "{window.location.origin}/?plan={plan_of(sky.mobile)}"
   var outcome = ""
 
   // In a short window, it would open scrolled down to the button that has the focus.

@@ -17,6 +17,7 @@ import ./pieces { Piece }
 import ./pinches
 import ./pointer
 import ./pose { Pose, degrees, left_arm }
+import ./sky
 import ./snapshot { Snapshot }
 import ./trouble_list
 import ./workshop
@@ -27,10 +28,10 @@ pub fn switch_loads() { @shows_loads = not @shows_loads }
 
 pub view Stage() {
   live camera = motion.camera
-  live now = Snapshot(workshop.day, clock.time, motion.sway)
+  live now = Snapshot(sky.day, clock.time, motion.sway)
   live text_size = (@camera.grain(860.0, 600.0) * 12.0).round()
 
-  <Zoomable key={workshop.lesson} label="The monastery" fills={true} most={4.0} class="stage">
+  <Zoomable key={sky.lesson} label="The monastery" fills={true} most={4.0} class="stage">
     <svg
       class="monastery"
       class.is-ringing={clock.minute - clock.office.begins < 30}
@@ -47,8 +48,8 @@ pub view Stage() {
       on.pointercancel={pointer.cancel(event)}
     >
       for at, load in @now.loads key at { <Rope at={at} pose={@now.pose} load={load}/> }
-      <Kite scale={kite_scale(workshop.mobile.lift)}/>
-      for at in 0..workshop.mobile.pieces.size { <HungPiece at={at} pose={@now.pose}/> }
+      <Kite scale={kite_scale(sky.mobile.lift)}/>
+      for at in 0..sky.mobile.pieces.size { <HungPiece at={at} pose={@now.pose}/> }
       for way in @now.bridges key way.link { <Bridge way={way}/> }
       for number, figure in @now.figures key number { <Person figure={figure} number={number}/> }
       if trouble_list.highlighted is some(link) { <Doorways link={link} pose={@now.pose}/> }
@@ -65,7 +66,7 @@ pub view Stage() {
 
 // A rope is drawn thicker the more it carries.
 view Rope(at: Int, pose: Pose, load: Int) {
-  piece = workshop.mobile.pieces.get(at) else return
+  piece = sky.mobile.pieces.get(at) else return
   spot = pose.spots.get(at) else return
   thickness = (3.0 + F64(load).sqrt() / 6.0).round()
 
@@ -82,7 +83,7 @@ view Rope(at: Int, pose: Pose, load: Int) {
 // A ring round each doorway of the trouble that was pressed.
 view Doorways(link: Link, pose: Pose) {
   for (floor, side) in [(link.west, 1), (link.east, -1)] key side {
-    sill = doorway(workshop.mobile, pose.spots, floor, side)
+    sill = doorway(sky.mobile, pose.spots, floor, side)
     <ellipse class="doorway" cx={sill.x} cy={sill.y - 70} rx="85" ry="135"/>
   }
 }
@@ -113,13 +114,13 @@ view SizedMisses(now: Snapshot, text_size: F64) {
 
 fn load_plots(now: Snapshot, font_size: Int) -> List<Plot> {
   List.filled_by(now.loads.size, at => {
-    middle = now.pose.spots[at].moved(0, -workshop.mobile.pieces[at].rope / 2)
+    middle = now.pose.spots[at].moved(0, -sky.mobile.pieces[at].rope / 2)
     Plot.for_words(kilograms(now.loads[at]), font_size, middle)
   })
 }
 
 view LoadLabel(at: Int, pose: Pose, load: Int) {
-  piece = workshop.mobile.pieces.get(at) else return
+  piece = sky.mobile.pieces.get(at) else return
   spot = pose.spots.get(at) else return
 
   <text class="load" x={spot.x} y={spot.y - piece.rope / 2} dy="0.35em">{kilograms(load)}</text>
@@ -128,17 +129,17 @@ view LoadLabel(at: Int, pose: Pose, load: Int) {
 // An element captures the pointer only if it hears moves as well as presses. So the empty
 // `on.pointermove` keeps a drag going outside the picture. The moves bubble up to the <svg>.
 view HungPiece(at: Int, pose: Pose) {
-  piece = workshop.mobile.pieces.get(at) else return
+  piece = sky.mobile.pieces.get(at) else return
   spot = pose.spots.get(at) else return
 
   <g
     id="piece-{at}"
     class="piece {piece.kind.name}"
-    class.is-knocking={workshop.report.knocking.has(at)}
+    class.is-knocking={sky.report.knocking.has(at)}
     class.is-suggested={advice.suggestion?.change.at == at}
     role="button"
     tabindex="0"
-    aria-label={piece_name(workshop.mobile, at)}
+    aria-label={piece_name(sky.mobile, at)}
     aria-pressed={workshop.selected == at}
     transform="translate({spot.x} {spot.y}) rotate({degrees(pose.leans[at]).round_to(2)})"
     on.pointerdown={

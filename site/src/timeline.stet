@@ -5,9 +5,9 @@ import ./controls { ClockFace, PlayButtons, TimeSlider }
 import ./hours { Office, clock_time, day_length }
 import ./names { activity_text, all_activities, bridge_name, resident_name, stretches_text }
 import ./report { Activity, BridgeDiary, Stretch }
+import ./sky
 import ./swipes { follow_finger }
 import ./trouble_list { TroubleList }
-import ./workshop
 
 table Lanes | title: Str {
   residents | "Residents"
@@ -71,10 +71,10 @@ view Dial() {
 }
 
 view ResidentLanes() {
-  if workshop.report.diaries.is_empty() {
+  if sky.report.diaries.is_empty() {
     <p class="no-lanes">"Hang a cell, and two residents will move in."</p>
   }
-  for number, diary in workshop.report.diaries key number {
+  for number, diary in sky.report.diaries key number {
     waits = diary.filter(stretch => stretch.state == :waiting)
     <Lane
       name={resident_name(number)}
@@ -93,19 +93,16 @@ view ResidentLanes() {
 }
 
 view BridgeLanes() {
-  if workshop.report.bridges.is_empty() {
+  if sky.report.bridges.is_empty() {
     <p class="no-lanes">"No two doorways come level all day."</p>
   }
-  for bridge in workshop.report.bridges key bridge.link { <BridgeLane bridge={bridge}/> }
+  for bridge in sky.report.bridges key bridge.link { <BridgeLane bridge={bridge}/> }
 }
 
 view BridgeLane(bridge: BridgeDiary) {
   standing = bridge.stands.filter(stretch => stretch.state)
 
-  <Lane
-    name={bridge_name(workshop.mobile, bridge.link)}
-    summary="stands {stretches_text(standing)}"
-  >
+  <Lane name={bridge_name(sky.mobile, bridge.link)} summary="stands {stretches_text(standing)}">
     for at, stretch in standing key at {
       <rect class="standing" x={stretch.from} width={stretch.to - stretch.from} height="1"/>
     }
@@ -162,7 +159,7 @@ view Legend(lanes: Lanes) {
       }
     }
     <li class="harmony" data-tip="The share of all four offices that the residents keep">
-      "Harmony {workshop.report.harmony()}%"
+      "Harmony {sky.report.harmony()}%"
     </li>
   </ul>
 }

@@ -1,6 +1,7 @@
 // Buttons that act on the whole monastery.
 import icons { Icon }
 import ./commands
+import ./history
 import ./sharing { ShareDialog }
 import ./stage
 import ./workshop
@@ -9,10 +10,10 @@ pub view Toolbar() {
   var is_sharing = false
 
   <div class="toolbar" role="group" aria-label="Monastery">
-    <Tool label="Undo" disabled={not workshop.can_undo} on.click={workshop.undo()}>
+    <Tool label="Undo" disabled={not history.can_undo} on.click={workshop.undo()}>
       <Icon name={icons.undo_2}/>
     </Tool>
-    <Tool label="Redo" disabled={not workshop.can_redo} on.click={workshop.redo()}>
+    <Tool label="Redo" disabled={not history.can_redo} on.click={workshop.redo()}>
       <Icon name={icons.redo_2}/>
     </Tool>
     <Tool label="Start over" on.click={workshop.start_over()}>

@@ -3,6 +3,7 @@ import ./art/rooms { Drawing }
 import ./held { Held }
 import ./names { kilograms }
 import ./pieces { Kind }
+import ./sky
 import ./workshop
 
 table purpose(kind: Kind) -> Str {
@@ -26,7 +27,7 @@ view TrayButton(kind: Kind) {
 
   <button
     class="plain"
-    class.is-too-heavy={kind.burden() > workshop.mobile.spare_lift()}
+    class.is-too-heavy={kind.burden() > sky.mobile.spare_lift()}
     aria-label="Hang a {kind.title.lower_ascii()}"
     aria-pressed={workshop.in_hand == Held.from_tray(kind)}
     data-tip={purpose(kind)}
@@ -46,7 +47,7 @@ view TrayButton(kind: Kind) {
 }
 
 pub view LiftGauge() {
-  mobile = workshop.mobile
+  mobile = sky.mobile
 
   <div class="lift">
     <p>

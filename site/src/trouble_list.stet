@@ -2,10 +2,10 @@
 import ./clock
 import ./hours { Office }
 import ./names { trouble_text }
+import ./sky
 import ./troubles { Reason, Trouble, troubles_of }
-import ./workshop
 
-pub live listed = troubles_of(workshop.day, workshop.lesson.goals())
+pub live listed = troubles_of(sky.day, sky.lesson.goals())
 
 // This leaves out the names and the figures, so a line stays pressed while it's being mended.
 var pressed: (Office, Reason)? = none
@@ -33,7 +33,7 @@ task let_go_after_the_bell {
 }
 
 pub view TroubleList() {
-  if workshop.report.population == 0 {
+  if sky.report.population == 0 {
     <p class="no-lanes">"Nobody lives here yet, so nobody misses anything."</p>
   } else if @listed.is_empty() {
     <p class="no-lanes">"Nobody misses anything that this sky asks for."</p>
@@ -43,7 +43,7 @@ pub view TroubleList() {
         <li>
           <button class="plain" aria-current={is_pressed(trouble)} on.click={press(trouble)}>
             <strong>"{trouble.office.title}: "</strong>
-            <span>{trouble_text(workshop.day, trouble)}</span>
+            <span>{trouble_text(sky.day, trouble)}</span>
           </button>
         </li>
       }

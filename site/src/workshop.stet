@@ -1,32 +1,15 @@
-// The monastery that's being built, and what the player can do to it.
-import storage
-import extra/undo
+// What the player can do to the monastery on show.
 import widgets/dialog
 import widgets/toasts
 import ./changes { Setting, without_piece }
-import ./day { Day }
 import ./held { Held }
+import ./history
 import ./lessons { Lesson }
 import ./mobile { Mobile }
 import ./names { refusal_text }
 import ./pieces { Hook, Kind }
-import ./progress { Progress }
-import ./report { Report }
-
-live saved = storage.slot("hanging-monastery", Progress {}, on.outside_change: follow_other_tab())
-pub live progress = @saved.value
-
-pub var lesson = @saved.value.latest
-pub var mobile = @saved.value.mobile_for(@lesson)
-var history = undo.History<Mobile>.new()
-
-// The history of each other sky that the player has been to, with the monastery that it leads to.
-data SetAside { mobile: Mobile, history: undo.History<Mobile> }
-
-var set_aside = Map<Lesson, SetAside>()
-
-// Whatever the player does, the kite on show is the lesson's own.
-tested claim @mobile.lift == @lesson.lift
+import ./saving
+import ./sky
 
 // What's waiting for a hook. A copy names its original by position, so any change puts it back.
 pub var in_hand: Held? = none
@@ -40,38 +23,14 @@ pub data Trial { before: Mobile, holder: Holder? = none }
 
 pub var trial: Trial? = none
 
-live start = @progress.start_of(@lesson)
+live start = saving.progress.start_of(sky.lesson)
 
-pub live day = Day(@mobile)
-pub live report = Report(@day)
-pub live is_passed = @lesson.is_passed(@report)
 pub live is_trying = @trial is not none
-pub live can_undo = @history.can_undo()
-pub live can_redo = @history.can_redo()
 
 pub fn open(chosen: Lesson) {
   put_down()
-  @set_aside[@lesson] = SetAside { mobile: @mobile, history: @history }
-  @lesson = chosen
-  @mobile = @progress.mobile_for(chosen)
-  @history = @set_aside.swap_remove(chosen)?.history else undo.History<Mobile>.new()
-  @saved.change(it => it.latest = chosen)
-}
-
-fn save() {
-  (this_lesson, this_mobile, passes) = (@lesson, @mobile, @is_passed)
-  @saved.change(it => it.record(this_lesson, this_mobile, passes))
-}
-
-// Undo would erase what the other tab did, so each sky that it changed loses its history.
-fn follow_other_tab() {
-  @set_aside.retain((sky, left) => left.mobile == @progress.mobile_for(sky))
-  theirs = @progress.mobile_for(@lesson)
-  if theirs == (@trial?.before else @mobile) { return }
-  drop_trial()
-  put_down()
-  @mobile = theirs
-  @history.clear()
+  history.turn_to(chosen)
+  sky.turn_to(chosen)
 }
 
 // Lets go of whatever is picked, selected or being dragged.
@@ -102,32 +61,32 @@ pub fn pick(kind: Kind) {
 pub fn pick_copy() { pick_up(:copy_of(@selected else return)) }
 
 pub fn pick_up(held: Held) {
-  if held.burden(@mobile) > @mobile.spare_lift() { return refuse(held) }
+  if held.burden(sky.mobile) > sky.mobile.spare_lift() { return refuse(held) }
   put_down()
   @in_hand = held
 }
 
-fn refuse(held: Held) { toasts.show(refusal_text(@mobile, held)) }
+fn refuse(held: Held) { toasts.show(refusal_text(sky.mobile, held)) }
 
 pub fn hang_on(hook: Hook) {
   held = @in_hand else return
   put_down()
 
   // A beam that takes over a hook also takes the position of the piece that was on it.
-  at = @mobile.piece_on(hook) else @mobile.pieces.size
-  change_to(held.hung_on(@mobile, hook) catch _ { return refuse(held) })
+  at = sky.mobile.piece_on(hook) else sky.mobile.pieces.size
+  change_to(held.hung_on(sky.mobile, hook) catch _ { return refuse(held) })
   @selected = at
 }
 
 pub fn take_down() {
   at = @selected else return
-  replace_with(without_piece(@mobile, at))
+  replace_with(without_piece(sky.mobile, at))
 }
 
 pub action start_over() {
   skip if running
 
-  if @mobile == @start or await agrees_to("Replace this monastery, and start over?") {
+  if sky.mobile == @start or await agrees_to("Replace this monastery, and start over?") {
     replace_with(@start)
   }
 }
@@ -145,14 +104,13 @@ pub action offer_link(take sent: Mobile) {
   open(:visit)
   if not await may_hang(sent, "the one in the link") { return }
   replace_with(sent)
-  passes = @is_passed
-  @saved.change(it => it.receive(sent, passes))
+  saving.receive(sent, sky.is_passed)
 }
 
 // The player is asked if there's anything to lose. An earlier link's monastery counts even if they
 // haven't changed it, so this looks at the lesson's own start, which for a friend's sky is empty.
 fn may_hang(other: Mobile, name: Str) -> Bool {
-  has_nothing_to_lose = @mobile == @lesson.start() or @mobile == other
+  has_nothing_to_lose = sky.mobile == sky.lesson.start() or sky.mobile == other
   has_nothing_to_lose or await agrees_to("Replace this monastery with {name}?")
 }
 
@@ -185,7 +143,7 @@ pub fn is_held_by(holder: Holder) -> Bool { @trial?.holder == holder }
 pub fn hold(holder: Holder) {
   if is_held_by(holder) { return }
   keep_trial()
-  @trial = Trial { before: @mobile, holder }
+  @trial = Trial { before: sky.mobile, holder }
 }
 
 // A slider loses the focus after the next drag has begun, so a holder ends only its own trial.
@@ -198,31 +156,29 @@ pub fn cancel(holder: Holder) {
 }
 
 pub fn try_out(take changed: Mobile) {
-  if not @is_trying { @trial = Trial { before: @mobile } }
-  if changed == @mobile { return }
+  if not @is_trying { @trial = Trial { before: sky.mobile } }
+  if changed == sky.mobile { return }
   if @in_hand is some(:copy_of(_)) { @in_hand = none }
-  @mobile = changed
+  sky.show(changed)
 }
 
 fn keep_trial() {
   before = @trial?.before else return
   @trial = none
-  if before == @mobile { return }
-  @history.record(before)
-  save()
+  history.record(before)
 }
 
 pub fn drop_trial() {
-  @mobile = @trial?.before else return
+  sky.show(@trial?.before else return)
   @trial = none
 }
 
 pub fn undo() {
   put_down()
-  if @history.undo(edit @mobile) { save() }
+  history.undo()
 }
 
 pub fn redo() {
   put_down()
-  if @history.redo(edit @mobile) { save() }
+  history.redo()
 }

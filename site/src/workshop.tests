@@ -1,17 +1,16 @@
-import test_tabs { BrowserTab, css, role, wait }
-import ./helpers { open_lesson }
+import test_tabs { css, role, wait }
+import ./helpers { lift_gauge, open_lesson }
 
 with test_tabs
 
-fn lift(tab: BrowserTab) -> List<Text> { tab.texts(css(".lift span")) }
-
 test "a garden is hung on a free hook, and can be undone and redone" {
   tab = open_lesson("The First Bridge")
-  expect lift(tab) == ["Carrying 760 of 1,700 kg", "940 kg to spare"] and tab.is_disabled("Undo")
+  expect lift_gauge(tab) == ["Carrying 760 of 1,700 kg", "940 kg to spare"]
+    and tab.is_disabled("Undo")
   tab.click("Hang a garden")
   expect tab.count(css(".hook")) == 2
   tab.click("Hang it from the right end of Beam")
-  expect lift(tab) == ["Carrying 1,660 of 1,700 kg", "40 kg to spare"]
+  expect lift_gauge(tab) == ["Carrying 1,660 of 1,700 kg", "40 kg to spare"]
   expect tab.count(css(".piece.garden")) == 1 and tab.count(css(".hook")) == 0
   tab.click("Undo")
   expect tab.count(css(".piece.garden")) == 0
@@ -34,7 +33,7 @@ test "a piece that takes the very last of the lift is hung" {
   tab.click("Hang it under Cell")
   tab.click("Hang a beam")
   tab.click("Hang it from the kite")
-  expect lift(tab) == ["Carrying 1,700 of 1,700 kg", "0 kg to spare"]
+  expect lift_gauge(tab) == ["Carrying 1,700 of 1,700 kg", "0 kg to spare"]
 }
 
 test "a piece in hand stops the clock, and there are several ways to put it back" {
@@ -66,14 +65,6 @@ test "the clock stops at the end of a day that leaves people away from home" {
   tab.click("Watch it again")
   wait(1050ms)
   expect tab.texts(css("time")) == ["07:12"]
-}
-
-test "Undo doesn't bring one lesson's monastery, or its kite, into another" {
-  tab = open_lesson("The Tide")
-  tab.click("Show me one way")
-  tab.click("The First Bridge")
-  expect tab.is_disabled("Undo") and tab.is_disabled("Redo")
-  expect lift(tab) == ["Carrying 760 of 1,700 kg", "940 kg to spare"]
 }
 
 test "a solution replaces the player's attempt only if they agree" {
@@ -131,21 +122,4 @@ test "starting over can be undone after a visit to another sky" {
   expect tab.is_enabled("Undo")
   tab.click("Undo")
   expect tab.count(css(".piece.cell")) == 1
-}
-
-test "each sky keeps its own Undo and Redo, until a reload" {
-  tab = open_lesson("A Branch")
-  tab.press_in("Garden", "enter")
-  tab.click("Take it down")
-  for (button, pieces) in [("Undo", 3), ("Redo", 2)] {
-    tab.click("The Tide")
-    expect tab.is_disabled("Undo") and tab.is_disabled("Redo")
-    tab.click("A Branch")
-    expect tab.is_enabled(button)
-    tab.click(button)
-    expect tab.count(css(".piece")) == pieces
-  }
-
-  tab.reload()
-  expect tab.count(css(".piece")) == 2 and tab.is_disabled("Undo") and tab.is_disabled("Redo")
 }

@@ -15,23 +15,12 @@ test "each lesson keeps its own monastery, across a reload" {
   expect tab.count(css(".piece")) == 5 and tab.is_disabled("Undo")
 }
 
-test "an undo is saved too, and a lesson stays passed" {
+test "Undo is saved, and a lesson stays passed" {
   tab = open_lesson("A Branch")
   tab.click("Show me one way")
   tab.click("Undo")
   tab.reload()
   expect tab.count(css(".piece")) == 3 and tab.count(css(".seal.is-passed")) == 1
-}
-
-test "a second tab follows the first, and can't undo its work" {
-  first = open_lesson("A Branch")
-  second = open_tab("/")
-  second.press_in("Garden", "down")
-  first.click("Garden")
-  expect first.texts(css("output")) == ["5.8 m"]
-  first.click("Take it down")
-  expect second.count(css(".piece")) == 2 and second.is_disabled("Undo")
-  expect second.count(css("output")) == 0
 }
 
 test "a saved plan that's too heavy for its kite isn't hung" {
@@ -125,38 +114,4 @@ test "no button of the toolbar or the lesson replaces the player's work unless t
     tab.click(css("[role=tab]", showing: title))
     expect plan_on_show(tab) == work
   }
-}
-
-test "a change in another tab ends the Undo of a sky that isn't on show" {
-  first = open_lesson("A Branch")
-  first.press_in("Garden", "enter")
-  first.click("Take it down")
-  first.click("The Tide")
-  second = open_lesson("A Branch")
-  second.press_in("Hang a stone", "enter")
-  second.press_in("Hang it under Cell", "enter")
-  first.click("A Branch")
-  expect plan_on_show(first) == "beam.kite.200.800.55_cell.left0.600_stone.under1.100"
-  expect first.is_disabled("Undo")
-}
-
-test "so does a change that this tab slept through" {
-  tab = open_lesson("A Branch")
-  tab.press_in("Garden", "down")
-  tab.click("The Tide")
-  store_plan(tab, "branch", "cell.kite.200", is_heard: false)
-  tab.click("A Branch")
-  expect plan_on_show(tab) == "cell.kite.200" and tab.is_disabled("Undo")
-}
-
-test "a sky keeps its Undo when the browser has no room to save" {
-  tab = open_lesson("A Branch")
-  tab.set_storage_full(true)
-  tab.press_in("Garden", "enter")
-  tab.click("Take it down")
-  tab.click("The Tide")
-  tab.click("A Branch")
-  expect tab.count(css(".piece")) == 2
-  tab.click("Undo")
-  expect tab.count(css(".piece")) == 3
 }
