@@ -263,11 +263,11 @@ history | test history | a sky's Undo is dropped as the player leaves it
 + SetAside { mobile: sky.mobile, steps: undo.History<Mobile>.new() }
 
 history | test other_tabs | Undo erases another tab's work in a sky that wasn't on show
-- left.mobile == saving.progress.mobile_for(lesson)
+- left.mobile == sky.progress.mobile_for(lesson)
 + left.mobile.lift == lesson.lift
 
 history | test sessions | another tab's change to one sky ends the Undo of the rest
-- left.mobile == saving.progress.mobile_for(lesson)
+- left.mobile == sky.progress.mobile_for(lesson)
 + left.mobile.lift != lesson.lift
 
 workshop | test sharing | a link replaces an unchanged copy of the last one without asking
@@ -276,7 +276,7 @@ workshop | test sharing | a link replaces an unchanged copy of the last one with
 
 workshop | test sharing | a link that's declined is the one to start over to
 - "the one in the link") { return }
-+ "the one in the link") { return saving.receive(sky.mobile, sky.is_passed) }
++ "the one in the link") { return sky.save_as_sent(sky.mobile) }
 
 progress | prove Progress.record | a change to a friend's monastery counts as what was sent
 -   is_passed = passes or

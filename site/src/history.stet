@@ -2,7 +2,6 @@
 import extra/undo
 import ./lessons { Lesson }
 import ./mobile { Mobile }
-import ./saving
 import ./sky
 
 var steps = undo.History<Mobile>.new()
@@ -47,5 +46,5 @@ pub fn forget_sky_on_show() { @steps.clear() }
 
 // Each other sky keeps its steps only if they still lead to the monastery that's saved for it.
 pub fn forget_changed_skies() {
-  @set_aside.retain((lesson, left) => left.mobile == saving.progress.mobile_for(lesson))
+  @set_aside.retain((lesson, left) => left.mobile == sky.progress.mobile_for(lesson))
 }

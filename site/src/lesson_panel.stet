@@ -5,7 +5,6 @@ import ./advice { Advice }
 import ./clock
 import ./goals { Goal }
 import ./lessons { Lesson }
-import ./saving
 import ./sky
 import ./workshop
 
@@ -20,12 +19,12 @@ pub view LessonTabs() {
     id="lessons"
     class="lesson-tabs"
     aria-label="Lessons"
-    items={saving.progress.lessons()}
+    items={sky.progress.lessons()}
     selected={sky.lesson}
     on.select={go_to(value)}
   >
     view label(lesson) {
-      is_passed = lesson != :old_house and saving.progress.has_passed(lesson)
+      is_passed = lesson != :old_house and sky.progress.has_passed(lesson)
       <span class="seal" class.is-passed={is_passed} data-tip={lesson.title} aria-hidden="true">
         match lesson {
           :old_house => <Icon name={icons.house}/>

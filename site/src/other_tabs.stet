@@ -1,13 +1,12 @@
 // Keeping up with what the browser's other tabs save.
 import ./history
-import ./saving
 import ./sky
 import ./workshop
 
 // Undo would erase what the other tab did, so each sky that it changed loses its history.
 pub fn follow() {
   history.forget_changed_skies()
-  theirs = saving.progress.mobile_for(sky.lesson)
+  theirs = sky.progress.mobile_for(sky.lesson)
   if theirs == (workshop.trial?.before else sky.mobile) { return }
   workshop.drop_trial()
   workshop.put_down()

@@ -2,17 +2,18 @@
 import storage
 import ./lessons { Lesson }
 import ./mobile { Mobile }
-import ./other_tabs
 import ./progress { Progress }
 
-live slot = storage.slot("hanging-monastery", Progress {}, on.outside_change: other_tabs.follow())
+pub helper saved_work(on.outside_change) {
+  live slot = storage.slot("hanging-monastery", Progress {}, on.outside_change: on.outside_change())
 
-pub live progress = @slot.value
+  pub live progress = @slot.value
 
-pub fn set_latest(lesson: Lesson) { @slot.change(it => it.latest = lesson) }
+  pub fn set_latest(lesson: Lesson) { @slot.change(it => it.latest = lesson) }
 
-pub fn record(lesson: Lesson, mobile: Mobile, passes: Bool) {
-  @slot.change(it => it.record(lesson, mobile, passes))
+  pub fn record(lesson: Lesson, mobile: Mobile, passes: Bool) {
+    @slot.change(it => it.record(lesson, mobile, passes))
+  }
+
+  pub fn receive(sent: Mobile, passes: Bool) { @slot.change(it => it.receive(sent, passes)) }
 }
-
-pub fn receive(sent: Mobile, passes: Bool) { @slot.change(it => it.receive(sent, passes)) }

@@ -2,11 +2,15 @@
 import ./day { Day }
 import ./lessons { Lesson }
 import ./mobile { Mobile }
+import ./other_tabs
 import ./report { Report }
-import ./saving
+import ./saving { saved_work }
 
-pub var lesson = saving.progress.latest
-pub var mobile = saving.progress.mobile_for(@lesson)
+live saved = saved_work(on.outside_change: other_tabs.follow())
+pub live progress = @saved.progress
+
+pub var lesson = @progress.latest
+pub var mobile = @progress.mobile_for(@lesson)
 
 // Whatever the player does, the kite on show is the lesson's own.
 tested claim @mobile.lift == @lesson.lift
@@ -17,8 +21,8 @@ pub live is_passed = @lesson.is_passed(@report)
 
 pub fn turn_to(chosen: Lesson) {
   @lesson = chosen
-  @mobile = saving.progress.mobile_for(chosen)
-  saving.set_latest(chosen)
+  @mobile = @progress.mobile_for(chosen)
+  @saved.set_latest(chosen)
 }
 
 // This neither saves the monastery nor makes a step of Undo. `workshop.change_to` does both.
@@ -26,4 +30,7 @@ pub fn show(take changed: Mobile) {
   if changed != @mobile { @mobile = changed }
 }
 
-pub fn save() { saving.record(@lesson, @mobile, @is_passed) }
+pub fn save() { @saved.record(@lesson, @mobile, @is_passed) }
+
+// The player has taken this monastery from a link, so it's the one to start over to.
+pub fn save_as_sent(sent: Mobile) { @saved.receive(sent, @is_passed) }

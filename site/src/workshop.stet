@@ -8,7 +8,6 @@ import ./lessons { Lesson }
 import ./mobile { Mobile }
 import ./names { refusal_text }
 import ./pieces { Hook, Kind }
-import ./saving
 import ./sky
 
 // What's waiting for a hook. A copy names its original by position, so any change puts it back.
@@ -23,7 +22,7 @@ pub data Trial { before: Mobile, holder: Holder? = none }
 
 pub var trial: Trial? = none
 
-live start = saving.progress.start_of(sky.lesson)
+live start = sky.progress.start_of(sky.lesson)
 
 pub live is_trying = @trial is not none
 
@@ -104,7 +103,7 @@ pub action offer_link(take sent: Mobile) {
   open(:visit)
   if not await may_hang(sent, "the one in the link") { return }
   replace_with(sent)
-  saving.receive(sent, sky.is_passed)
+  sky.save_as_sent(sent)
 }
 
 // The player is asked if there's anything to lose. An earlier link's monastery counts even if they
