@@ -389,7 +389,7 @@ workshop | test held | a copy that takes the last of the lift is refused
 + held.burden(sky.mobile) >= sky.mobile.spare_lift()
 
 workshop | test held | a copy stays in hand when a suggestion is tried
--   if @in_hand is some(:copy_of(_)) { @in_hand = none }\n
+-   if changed != before and @in_hand is some(:copy_of(_)) { @in_hand = none }\n
 + 
 
 hooks | test held | a copied beam's preview has the tray's span
@@ -410,9 +410,9 @@ timeline | test trouble_list | the troubles' count is of residents, not lines
 
 # The controls.
 
-workshop | test pointer | a slider's blur ends a drag
-- if is_held_by(holder) { keep_trial() }
-+ if is_held_by(holder) or @is_trying { keep_trial() }
+inspector | test pointer | a slider's blur ends a drag
+- if owns_trial() { trials.keep() }
++ trials.keep()
 
 swipes | test swipes | a slanting swipe moves a slider
 - @is_scrolling = can_scroll(event)

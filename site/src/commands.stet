@@ -3,6 +3,7 @@ import widgets/dialog
 import widgets/shortcuts { Command }
 import ./clock
 import ./stage
+import ./trials
 import ./workshop
 
 type Action = play | earlier | later | let_go | take_down | undo | redo | loads | help
@@ -33,7 +34,7 @@ pub fn press_key(event: KeyEvent) {
     :play => clock.play_or_pause()
     :earlier => clock.stop_at(clock.minute - 10)
     :later => clock.stop_at(clock.minute + 10)
-    :let_go => if workshop.is_trying { workshop.drop_trial() } else { workshop.put_down() }
+    :let_go => if trials.is_open { trials.drop() } else { workshop.put_down() }
     :take_down => workshop.take_down()
     :undo => workshop.undo()
     :redo => workshop.redo()

@@ -1,8 +1,20 @@
 // What dragging a piece, or pressing an arrow key on it, does to the mobile.
 import ./changes { Setting, is_adjusted, with_setting }
+import ./held { Held }
 import ./mobile { Mobile }
 
 pub type Axis = upright | sideways
+
+// A pointer that's down on the piece at this position. It began at these pixels of the window, and
+// `was_in_hand` is what its press put back.
+pub data Drag {
+  pointer: Int,
+  at: Int,
+  start_x: F64,
+  start_y: F64,
+  was_in_hand: Held?,
+  axis: Axis? = none,
+}
 
 // Ropes and spans change in steps of this many centimeters.
 pub const length_step = 10

@@ -11,6 +11,7 @@ import ./pieces {
 import ./scene { whereabouts }
 import ./sky
 import ./swipes { RangeInput }
+import ./trials
 import ./workshop
 
 pub view Inspector() {
@@ -89,9 +90,16 @@ view Details(at: Int) {
 }
 
 view Slider(at: Int, setting: Setting, label: Str, low: Int, high: Int) {
+  // A slider loses the focus after the next drag has begun, so it ends only a trial of its own.
+  fn owns_trial() -> Bool { trials.current?.owner == trials.Owner.slider(setting) }
+
+  fn begin_trial() {
+    if not owns_trial() { trials.begin(:slider(setting)) }
+  }
+
   fn slide_to(amount: Int) {
-    workshop.hold(:slider(setting))
-    workshop.try_out(with_setting(sky.mobile, at, setting, amount))
+    begin_trial()
+    sky.show(with_setting(sky.mobile, at, setting, amount))
   }
 
   piece = sky.mobile.pieces.get(at) else return
@@ -107,11 +115,11 @@ view Slider(at: Int, setting: Setting, label: Str, low: Int, high: Int) {
       max={high}
       step={if setting == :knot { 1 } else { length_step }}
       amount={amount}
-      is_held={workshop.is_held_by(:slider(setting))}
-      on.aim={workshop.hold(:slider(setting))}
+      keeps_aim={owns_trial()}
+      on.aim={begin_trial()}
       on.slide={slide_to(value)}
-      on.release={workshop.release(:slider(setting))}
-      on.cancel={workshop.cancel(:slider(setting))}
+      on.release={if owns_trial() { trials.keep() }}
+      on.cancel={if owns_trial() { trials.drop() }}
     />
     <output>{shown}</output>
   </label>

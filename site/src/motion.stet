@@ -4,6 +4,7 @@ import ./camera { Camera }
 import ./mobile { Mobile }
 import ./scene { Scene }
 import ./sky
+import ./trials
 import ./workshop
 
 pub var camera = Camera.framing(sky.day)
@@ -15,7 +16,7 @@ var last_seen = sky.mobile
 
 // The camera keeps still during a drag, so that the piece stays under the pointer.
 task follow_monastery {
-  run while not workshop.is_trying
+  run while not trials.is_open
   restart on sky.mobile
 
   (from, to) = (@camera, Camera.framing(sky.day))

@@ -1,14 +1,15 @@
 // Keeping up with what the browser's other tabs save.
 import ./history
 import ./sky
+import ./trials
 import ./workshop
 
 // Undo would erase what the other tab did, so each sky that it changed loses its history.
 pub fn follow() {
   history.forget_changed_skies()
   theirs = sky.progress.mobile_for(sky.lesson)
-  if theirs == (workshop.trial?.before else sky.mobile) { return }
-  workshop.drop_trial()
+  if theirs == (trials.current?.before else sky.mobile) { return }
+  trials.drop()
   workshop.put_down()
   sky.show(theirs)
   history.forget_sky_on_show()

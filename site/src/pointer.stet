@@ -1,21 +1,23 @@
 // Dragging a piece with a mouse or a finger.
-import ./drags { Axis, dragged }
-import ./held { Held }
+import ./drags { Axis, Drag, dragged }
+import ./sky
+import ./trials
 import ./workshop
 
 // A press becomes a drag after this many pixels, and then keeps to one axis.
 const slack = 5.0
 
-// `was_in_hand` is what the press put back.
-data Drag { at: Int, start_x: F64, start_y: F64, was_in_hand: Held?, axis: Axis? = none }
+fn current_drag() -> Drag? {
+  if trials.current?.owner is some(:drag(drag)) { drag } else { none }
+}
 
-// The latest drag. It lasts only as long as its trial, which anything else the player does ends.
-var drag: Drag? = none
+fn is_dragging(event: PointerEvent) -> Bool { current_drag()?.pointer == event.id }
 
 pub fn grab(at: Int, event: PointerEvent) {
   if event.button != 0 { return }
-  if workshop.trial?.holder is some(:pointer(other)) and other != event.id { return }
-  @drag = Drag {
+  if current_drag() is some(other) and other.pointer != event.id { return }
+  drag = Drag {
+    pointer: event.id,
     at,
     start_x: event.client_x,
     start_y: event.client_y,
@@ -23,29 +25,33 @@ pub fn grab(at: Int, event: PointerEvent) {
   }
 
   workshop.select(at)
-  workshop.hold(:pointer(event.id))
+  trials.begin(:drag(drag))
 }
 
 // `grain` is how many centimeters a pixel covers.
 pub fn follow(event: PointerEvent, grain: F64) {
-  if not workshop.is_held_by(:pointer(event.id)) { return }
-  held = @drag else panic("a drag's trial begins with a grab")
-  original = workshop.trial?.before else panic("a drag has a trial")
-  (across, down) = (event.client_x - held.start_x, event.client_y - held.start_y)
-  if held.axis is none and across.hypot(down) < slack { return }
-  axis: Axis = held.axis else if across.abs() > down.abs() { :sideways } else { :upright }
-  @drag = Drag { ..held, axis }
+  trial = trials.current else return
+  :drag(drag) = trial.owner else return
+  if drag.pointer != event.id { return }
+  (across, down) = (event.client_x - drag.start_x, event.client_y - drag.start_y)
+  if drag.axis is none and across.hypot(down) < slack { return }
+  axis: Axis = drag.axis else if across.abs() > down.abs() { :sideways } else { :upright }
   distance = if axis == :sideways { across } else { down }
-  workshop.try_out(dragged(original, held.at, axis, distance * grain))
+  sky.show(dragged(trial.before, drag.at, axis, distance * grain))
+  if drag.axis is none { trials.lock_axis(axis) }
 }
 
-pub fn release(event: PointerEvent) { workshop.release(:pointer(event.id)) }
+pub fn release(event: PointerEvent) {
+  if is_dragging(event) { trials.keep() }
+}
 
-pub fn cancel(event: PointerEvent) { workshop.cancel(:pointer(event.id)) }
+pub fn cancel(event: PointerEvent) {
+  if is_dragging(event) { trials.drop() }
+}
 
 // A pinch drops the drag that its first finger began, and gives back what was in hand.
 pub fn give_way() {
-  if workshop.trial?.holder is not some(:pointer(_)) { return }
-  workshop.drop_trial()
-  if @drag?.was_in_hand is some(held) { workshop.pick_up(held) }
+  drag = current_drag() else return
+  trials.drop()
+  if drag.was_in_hand is some(held) { workshop.pick_up(held) }
 }

@@ -48,10 +48,10 @@ pub helper follow_finger(on.tap: PointerEvent, on.slide) {
 }
 
 // The browser moves a slider's thumb to a finger as soon as it lands. This one sends only `on.aim`
-// then, and keeps the value back for `on.slide`. It forgets that value if `is_held` turns false.
+// then, and keeps the value back for `on.slide`. It forgets that value if `keeps_aim` turns false.
 pub view RangeInput(
   amount: Int,
-  is_held: Bool = true,
+  keeps_aim: Bool = true,
   on.aim,
   on.slide: Int,
   on.release,
@@ -65,9 +65,9 @@ pub view RangeInput(
   var is_scrolling = false
 
   task forget_aim {
-    restart on is_held
+    restart on keeps_aim
 
-    if not is_held { @aimed = none }
+    if not keeps_aim { @aimed = none }
   }
 
   fn hear(chosen: Int) {

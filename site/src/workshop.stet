@@ -1,7 +1,7 @@
 // What the player can do to the monastery on show.
 import widgets/dialog
 import widgets/toasts
-import ./changes { Setting, without_piece }
+import ./changes { without_piece }
 import ./held { Held }
 import ./history
 import ./lessons { Lesson }
@@ -9,22 +9,13 @@ import ./mobile { Mobile }
 import ./names { refusal_text }
 import ./pieces { Hook, Kind }
 import ./sky
+import ./trials
 
 // What's waiting for a hook. A copy names its original by position, so any change puts it back.
 pub var in_hand: Held? = none
 pub var selected: Int? = none
 
-// A trial is held by the pointer that's dragging a piece, or by a slider.
-pub type Holder = pointer(id: Int) | slider(Setting)
-
-// A drag is a trial, which shows each change as it's made, and is then kept as one step or dropped.
-pub data Trial { before: Mobile, holder: Holder? = none }
-
-pub var trial: Trial? = none
-
 live start = sky.progress.start_of(sky.lesson)
-
-pub live is_trying = @trial is not none
 
 pub fn open(chosen: Lesson) {
   put_down()
@@ -34,7 +25,7 @@ pub fn open(chosen: Lesson) {
 
 // Lets go of whatever is picked, selected or being dragged.
 pub fn put_down() {
-  keep_trial()
+  trials.keep()
   @in_hand = none
   @selected = none
 }
@@ -46,7 +37,7 @@ pub fn select(at: Int) {
 
 // A press on the empty sky may be the start of a pan, so a piece in hand stays there.
 pub fn select_nothing() {
-  if not @is_trying { @selected = none }
+  if not trials.is_open { @selected = none }
 }
 
 // Picking the same kind again puts it back.
@@ -131,45 +122,11 @@ fn replace_with(take other: Mobile) {
 
 // Makes one step that can be undone.
 pub fn change_to(take changed: Mobile) {
-  keep_trial()
-  try_out(changed)
-  keep_trial()
-}
-
-pub fn is_held_by(holder: Holder) -> Bool { @trial?.holder == holder }
-
-// Starts a trial, unless this holder has one already.
-pub fn hold(holder: Holder) {
-  if is_held_by(holder) { return }
-  keep_trial()
-  @trial = Trial { before: sky.mobile, holder }
-}
-
-// A slider loses the focus after the next drag has begun, so a holder ends only its own trial.
-pub fn release(holder: Holder) {
-  if is_held_by(holder) { keep_trial() }
-}
-
-pub fn cancel(holder: Holder) {
-  if is_held_by(holder) { drop_trial() }
-}
-
-pub fn try_out(take changed: Mobile) {
-  if not @is_trying { @trial = Trial { before: sky.mobile } }
-  if changed == sky.mobile { return }
-  if @in_hand is some(:copy_of(_)) { @in_hand = none }
+  trials.keep()
+  before = sky.mobile
+  if changed != before and @in_hand is some(:copy_of(_)) { @in_hand = none }
   sky.show(changed)
-}
-
-fn keep_trial() {
-  before = @trial?.before else return
-  @trial = none
   history.record(before)
-}
-
-pub fn drop_trial() {
-  sky.show(@trial?.before else return)
-  @trial = none
 }
 
 pub fn undo() {
