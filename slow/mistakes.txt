@@ -376,33 +376,33 @@ changes | test changes | a copy's pieces are taken to be next to each other in t
 - (originals.find(holder) else panic("its holder is copied too"))
 + (holder - top)
 
-held | test held | a copy of a beam is offered hooks that are in use
+pickups | test workshop | a copy of a beam is offered hooks that are in use
 - :copy_of(_) => mobile.free_hooks()
 + :copy_of(top) => hooks_for(mobile, mobile.pieces[top].kind)
 
-held | test held | only a copy's top piece is weighed as it's picked up
+pickups | test hand | only a copy's top piece is weighed as it's picked up
 - :copy_of(top) => copy_burden(mobile, top)
 + :copy_of(top) => min(copy_burden(mobile, top), mobile.pieces[top].kind.burden())
 
-workshop | test held | a copy that takes the last of the lift is refused
-- held.burden(sky.mobile) > sky.mobile.spare_lift()
-+ held.burden(sky.mobile) >= sky.mobile.spare_lift()
+hand | test hand | a copy that takes the last of the lift is refused
+- pickup.burden(sky.mobile) > sky.mobile.spare_lift()
++ pickup.burden(sky.mobile) >= sky.mobile.spare_lift()
 
-workshop | test held | a copy stays in hand when a suggestion is tried
--   if changed != before and @in_hand is some(:copy_of(_)) { @in_hand = none }\n
-+ 
+hand | test hand | a copy stays in hand when a suggestion is tried
+- if source != sky.mobile
++ if source.pieces.size != sky.mobile.pieces.size
 
-hooks | test held | a copied beam's preview has the tray's span
-- if held is :copy_of(_) {
-+ if held is :copy_of(0) {
+hooks | test hooks | a copied beam's preview has the tray's span
+- if pickup is :copy_of(_) {
++ if pickup is :copy_of(0) {
 
-inspector | test held | a copy's hooks are left scrolled away on a phone
-- if workshop.in_hand is not none {
-+ if workshop.in_hand is none {
+inspector | test inspector | a copy's hooks are left scrolled away on a phone
+- if hand.pickup is not none {
++ if hand.pickup is none {
 
 motion | test motion | nothing swings under a copy of several pieces
-- workshop.selected == count
-+ workshop.selected == count + 1
+- workshop.times_hung > @hangings_seen
++ workshop.times_hung < @hangings_seen
 
 timeline | test trouble_list | the troubles' count is of residents, not lines
 - trouble_list.listed.size.with_noun
@@ -423,7 +423,7 @@ swipes | test swipes | a finger that stops the page coasting is a tap
 + @top).abs() >= 100.0
 
 pointer | test pinches | a pinch loses what's in hand
-- was_in_hand: workshop.in_hand,
+- was_in_hand: hand.pickup,
 + was_in_hand: none,
 
 pinches | test pinches | the zoom jumps if the first finger has moved

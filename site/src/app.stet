@@ -6,15 +6,15 @@ import ./bell { Speaker, WebAudio }
 import ./clock
 import ./commands
 import ./daylight { light_at }
+import ./hand
 import ./inspector { Inspector }
 import ./lesson_panel { LessonPanel, LessonTabs }
-import ./names { held_name }
+import ./names { pickup_name }
 import ./pinches
 import ./stage { Stage }
 import ./timeline { Timeline }
 import ./toolbar { Toolbar }
 import ./tray { LiftGauge, Tray }
-import ./workshop
 
 with Speaker = WebAudio {}
 
@@ -61,10 +61,10 @@ view Sky() {
 }
 
 view Prompt() {
-  if workshop.in_hand is some(held) {
+  if hand.pickup is some(pickup) {
     <div class="prompt" role="status">
-      <p>"Choose a hook for the {held_name(held)}."</p>
-      <button class="small" on.click={workshop.put_down()}>"Cancel"</button>
+      <p>"Choose a hook for the {pickup_name(pickup)}."</p>
+      <button class="small" on.click={hand.put_down()}>"Cancel"</button>
     </div>
   } else if clock.has_run_out {
     <div class="prompt" role="status">

@@ -1,5 +1,6 @@
 // Moving the piece that has the focus with the arrow keys.
 import ./drags { Axis, nudged }
+import ./hand
 import ./sky
 import ./workshop
 
@@ -14,6 +15,6 @@ pub fn press(at: Int, event: KeyEvent) {
 
   event.prevent_default()
   event.stop_propagation()
-  workshop.select(at)
+  hand.select(at)
   workshop.change_to(nudged(sky.mobile, at, axis, direction * if event.shift { 5 } else { 1 }))
 }

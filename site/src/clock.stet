@@ -1,11 +1,11 @@
 // The hour that's on show, and how it moves.
 import ./day { Day }
+import ./hand
 import ./hours { day_length, office_at }
 import ./report { is_attending }
 import ./sky
 import ./snapshot { minute_of }
 import ./trials
-import ./workshop
 
 // These are in minutes of the day for each second. Hours in which nothing stirs go by faster.
 const busy_pace = 12.0
@@ -31,7 +31,7 @@ pub live has_run_out = @minute == day_length and @stranded > 0
 
 // The day waits while the player is aiming at something, so that it keeps still.
 task pass_time {
-  run while @is_running and workshop.in_hand is none and not trials.is_open
+  run while @is_running and hand.pickup is none and not trials.is_open
 
   var last_frame = await Window.next_frame(), pace = busy_pace
   loop {

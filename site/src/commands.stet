@@ -2,6 +2,7 @@
 import widgets/dialog
 import widgets/shortcuts { Command }
 import ./clock
+import ./hand
 import ./stage
 import ./trials
 import ./workshop
@@ -34,7 +35,7 @@ pub fn press_key(event: KeyEvent) {
     :play => clock.play_or_pause()
     :earlier => clock.stop_at(clock.minute - 10)
     :later => clock.stop_at(clock.minute + 10)
-    :let_go => if trials.is_open { trials.drop() } else { workshop.put_down() }
+    :let_go => if trials.is_open { trials.drop() } else { hand.put_down() }
     :take_down => workshop.take_down()
     :undo => workshop.undo()
     :redo => workshop.redo()

@@ -1,7 +1,7 @@
 // What dragging a piece, or pressing an arrow key on it, does to the mobile.
 import ./changes { Setting, is_adjusted, with_setting }
-import ./held { Held }
 import ./mobile { Mobile }
+import ./pickups { Pickup }
 
 pub type Axis = upright | sideways
 
@@ -12,7 +12,7 @@ pub data Drag {
   at: Int,
   start_x: F64,
   start_y: F64,
-  was_in_hand: Held?,
+  was_in_hand: Pickup?,
   axis: Axis? = none,
 }
 

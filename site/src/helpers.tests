@@ -83,3 +83,17 @@ pub const crowded_plan = "beam.kite.100.3362.49_beam.left0.100.1802.61_beam.left
   + "beam.right20.100.460.50_cell.left24.617_cell.right24.617"
 
 pub fn lift_gauge(tab: BrowserTab) -> List<Text> { tab.texts(css(".lift span")) }
+
+// A beam with a cell on each end hangs from the left end of another.
+pub const one_pair = "beam.kite.200.1400.50_beam.left0.150.620.45_cell.left1.400_cell.right1.430"
+
+pub fn pick_up_copy(tab: BrowserTab, name: Str) {
+  tab.press_in(name, "enter")
+  tab.click("Copy it")
+}
+
+pub fn lit_hooks(tab: BrowserTab) -> List<Text> {
+  List.filled_by(tab.count(css(".hook")), at => {
+    tab.name_of(css(":nth-child({at + 1} of .offer) > .hook"))
+  })
+}

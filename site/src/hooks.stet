@@ -1,7 +1,8 @@
 // The hooks that light up while a piece or a copy is in hand.
 import ./art/rooms { Drawing, Hung }
-import ./held { Held }
+import ./hand
 import ./names { hook_name }
+import ./pickups { Pickup }
 import ./pieces { Hook, new_piece }
 import ./pinches
 import ./pose { Point, Pose }
@@ -11,17 +12,17 @@ import ./workshop
 // The hook is about to go, so the focus moves to the new piece, ready for the arrow keys.
 fn hang_on(hook: Hook) {
   workshop.hang_on(hook)
-  if workshop.selected is some(at) { Window.focus("piece-{at}") }
+  if hand.selected is some(at) { Window.focus("piece-{at}") }
 }
 
 // `size` is a radius that's comfortable to press, at the picture's scale.
-pub view OfferedHooks(held: Held, pose: Pose, size: F64) {
+pub view OfferedHooks(pickup: Pickup, pose: Pose, size: F64) {
   // A pinch can bring the hooks back, and the focus would then scroll the page under the fingers.
   var wants_focus = not pinches.is_pinching
 
-  for at, hook in held.hooks(sky.mobile) key at {
+  for at, hook in pickup.hooks(sky.mobile) key at {
     <OfferedHook
-      held={held}
+      pickup={pickup}
       hook={hook}
       point={pose.hook_point(sky.mobile, hook)}
       size={size}
@@ -30,8 +31,8 @@ pub view OfferedHooks(held: Held, pose: Pose, size: F64) {
   }
 }
 
-view OfferedHook(held: Held, hook: Hook, point: Point, size: F64, takes_focus: Bool) {
-  piece = match held {
+view OfferedHook(pickup: Pickup, hook: Hook, point: Point, size: F64, takes_focus: Bool) {
+  piece = match pickup {
     :from_tray(kind) => new_piece(kind, hook)
     :copy_of(top) => sky.mobile.pieces.get(top) else return
   }
@@ -40,7 +41,7 @@ view OfferedHook(held: Held, hook: Hook, point: Point, size: F64, takes_focus: B
     <g class="preview">
       <line class="rope" y2={piece.rope} stroke-width="8"/>
       <g transform="translate(0 {piece.rope})">
-        if held is :copy_of(_) { <Hung piece={piece}/> } else { <Drawing kind={piece.kind}/> }
+        if pickup is :copy_of(_) { <Hung piece={piece}/> } else { <Drawing kind={piece.kind}/> }
       </g>
     </g>
     <g

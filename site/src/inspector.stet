@@ -3,6 +3,7 @@ import icons { Icon }
 import ./changes { Setting, levelest_knot, with_setting }
 import ./clock
 import ./drags { length_step }
+import ./hand
 import ./loads { rope_loads }
 import ./names { kilograms, lean_text, piece_name, setting_text }
 import ./pieces {
@@ -16,7 +17,7 @@ import ./workshop
 
 pub view Inspector() {
   <section class="inspector" aria-label="Selected piece">
-    if workshop.selected is some(at) {
+    if hand.selected is some(at) {
       <Details key={at} at={at}/>
     } else {
       <ul class="hints">
@@ -35,10 +36,10 @@ pub view Inspector() {
 }
 
 fn pick_copy() {
-  workshop.pick_copy()
+  hand.pick_copy()
 
   // On a phone, the hooks may have been scrolled away.
-  if workshop.in_hand is not none { Window.scroll_into_view("sky") }
+  if hand.pickup is not none { Window.scroll_into_view("sky") }
 }
 
 view Details(at: Int) {
@@ -53,7 +54,7 @@ view Details(at: Int) {
 
   <header>
     <h3>{piece_name(sky.mobile, at)}</h3>
-    <button class="icon ghost small" aria-label="Close" on.click={workshop.put_down()}>
+    <button class="icon ghost small" aria-label="Close" on.click={hand.put_down()}>
       <Icon name={icons.x}/>
     </button>
   </header>

@@ -1,5 +1,5 @@
 import test_tabs { BrowserTab, css, wait }
-import ./helpers { open_lesson }
+import ./helpers { on_phone, open_lesson, tap_in_turn }
 
 with test_tabs
 
@@ -75,4 +75,19 @@ test "each slider has its setting's range and step, and each key is one step to 
   }
 
   expect tab.is_disabled("Undo")
+}
+
+test "on a phone, a copy's hooks are brought into view, and the prompt covers none" {
+  set_time_limit(120s)
+  tab = on_phone(360, 500, "/?plan=beam.kite.100.3600.25_tower.right0.100_beam.left0.100.3600.50")
+  wait(1s)
+  tab.press_in("Beam 1", "enter")
+  expect not tab.overflows_horizontally(css("html"))
+  tab.focus("Share")
+  tab.scroll_by(css(".tray"), 0.0, 500.0)
+  wait(1s)
+  tap_in_turn(tab, ["Copy it"])
+  (prompt, hooks) = (tab.bounding_box(css(".prompt")), tab.bounding_boxes(css(".hook path")))
+  expect prompt.y >= 0.0 and hooks.size == 3
+  expect hooks.all(hook => prompt.y + prompt.height < hook.y < 500.0 - hook.height)
 }

@@ -13,6 +13,7 @@ pub var camera = Camera.framing(sky.day)
 pub var sway = List<Int>()
 
 var last_seen = sky.mobile
+var hangings_seen = 0
 
 // The camera keeps still during a drag, so that the piece stays under the pointer.
 task follow_monastery {
@@ -27,8 +28,11 @@ task follow_monastery {
 task swing_after_hanging {
   restart on sky.mobile
 
-  jolt = jolt_between(@last_seen, sky.mobile)
-  @last_seen = sky.mobile
+  // Anything that's hung on a hook swings, and so does one more piece that comes some other way.
+  was_hung = workshop.times_hung > @hangings_seen
+  swings = was_hung or sky.mobile.pieces.size == @last_seen.pieces.size + 1
+  jolt: List<Int> = if swings { jolt_between(@last_seen, sky.mobile) } else { [] }
+  (@last_seen, @hangings_seen) = (sky.mobile, workshop.times_hung)
   @sway = jolt
   if jolt.is_empty() { return }
   await animate(1200.0, part => {
@@ -39,13 +43,10 @@ task swing_after_hanging {
   @sway = []
 }
 
-// How far each beam was from its new lean, if the change was to hang one more piece, or a copy.
-// Only a copy adds several and leaves the first of them selected.
+// How far each beam was from its new lean. It's empty unless the new pieces all come last.
 fn jolt_between(before: Mobile, after: Mobile) -> List<Int> {
   count = before.pieces.size
-  added = after.pieces.size - count
-  was_hung = added == 1 or (added > 1 and workshop.selected == count)
-  if not was_hung or after.pieces[..count] != before.pieces[..] { return [] }
+  if after.pieces.size <= count or after.pieces[..count] != before.pieces[..] { return [] }
   (was, now) = (Scene.at_dawn(before).pose.leans, Scene.at_dawn(after).pose.leans)
   List.filled_by(count, at => was[at] - now[at])
 }

@@ -2,9 +2,9 @@
 import ./bridges { Floor, Gap, Link, greatest_step, longest_bridge }
 import ./changes { Setting }
 import ./day { Day }
-import ./held { Held }
 import ./hours { clock_time, day_length }
 import ./mobile { Mobile }
+import ./pickups { Pickup }
 import ./pieces { Hook }
 import ./pose { Point, degrees }
 import ./report { Activity, Stretch, activity_of }
@@ -29,15 +29,15 @@ pub fn hook_name(mobile: Mobile, hook: Hook) -> Text {
 }
 
 // A copy's name is kept short, since on a phone a prompt of two lines could cover a hook.
-pub fn held_name(held: Held) -> Text {
-  match held {
+pub fn pickup_name(pickup: Pickup) -> Text {
+  match pickup {
     :from_tray(kind) => kind.title.lower_ascii()
     :copy_of(_) => "copy"
   }
 }
 
-pub fn refusal_text(mobile: Mobile, held: Held) -> Text {
-  "The kite can't lift a {held_name(held)}. It would add {kilograms(held.burden(mobile))}, "
+pub fn refusal_text(mobile: Mobile, pickup: Pickup) -> Text {
+  "The kite can't lift a {pickup_name(pickup)}. It would add {kilograms(pickup.burden(mobile))}, "
     + "with only {kilograms(mobile.spare_lift())} to spare."
 }
 

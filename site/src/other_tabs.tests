@@ -1,5 +1,7 @@
 import test_tabs { css, open_tab }
-import ./helpers { open_lesson, plan_on_show, store_plan }
+import ./helpers {
+  lit_hooks, one_pair, open_lesson, open_plan, pick_up_copy, plan_on_show, store_plan,
+}
 
 with test_tabs
 
@@ -34,4 +36,27 @@ test "another tab's change ends a sky's Undo even if this tab slept through it" 
   store_plan(tab, "branch", "cell.kite.200", is_heard: false)
   tab.click("A Branch")
   expect plan_on_show(tab) == "cell.kite.200" and tab.is_disabled("Undo")
+}
+
+test "another tab puts the copy back by changing this sky, but not by changing another" {
+  first = open_plan(one_pair)
+  pick_up_copy(first, "Cell 2")
+  second = open_lesson("A Branch")
+  second.press_in("Garden", "down")
+  expect lit_hooks(first).size == 3
+  second.click("A Friend's Monastery")
+  second.press_in("Cell 1", "down")
+  expect lit_hooks(first) == []
+}
+
+test "of two tabs that each hold a copy, the first to hang it puts the other's back" {
+  first = open_plan(one_pair)
+  second = open_tab("/")
+  pick_up_copy(first, "Beam 2")
+  pick_up_copy(second, "Cell 2")
+  second.press("enter")
+  first.press("enter")
+  for tab in [first, second] {
+    expect lit_hooks(tab) == [] and plan_on_show(tab) == "{one_pair}_cell.right0.430"
+  }
 }

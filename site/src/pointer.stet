@@ -1,8 +1,8 @@
 // Dragging a piece with a mouse or a finger.
 import ./drags { Axis, Drag, dragged }
+import ./hand
 import ./sky
 import ./trials
-import ./workshop
 
 // A press becomes a drag after this many pixels, and then keeps to one axis.
 const slack = 5.0
@@ -21,10 +21,10 @@ pub fn grab(at: Int, event: PointerEvent) {
     at,
     start_x: event.client_x,
     start_y: event.client_y,
-    was_in_hand: workshop.in_hand,
+    was_in_hand: hand.pickup,
   }
 
-  workshop.select(at)
+  hand.select(at)
   trials.begin(:drag(drag))
 }
 
@@ -53,5 +53,5 @@ pub fn cancel(event: PointerEvent) {
 pub fn give_way() {
   drag = current_drag() else return
   trials.drop()
-  if drag.was_in_hand is some(held) { workshop.pick_up(held) }
+  if drag.was_in_hand is some(pickup) { hand.pick_up(pickup) }
 }

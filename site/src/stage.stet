@@ -9,6 +9,7 @@ import ./art/rooms
 import ./bridges { Link, doorway }
 import ./camera { kite_scale }
 import ./clock
+import ./hand
 import ./hooks { OfferedHooks }
 import ./labels { Plot }
 import ./motion
@@ -20,7 +21,6 @@ import ./pose { Pose, degrees, left_arm }
 import ./sky
 import ./snapshot { Snapshot }
 import ./trouble_list
-import ./workshop
 
 pub var shows_loads = false
 
@@ -39,7 +39,7 @@ pub view Stage() {
       class.is-swinging={not motion.sway.is_empty()}
       viewBox="{@camera.left} {@camera.top} {@camera.width} {@camera.height}"
       font-size={@text_size}
-      on.pointerdown={workshop.select_nothing()}
+      on.pointerdown={hand.select_nothing()}
       on.pointermove={
         pinches.follow(event)
         pointer.follow(event, @camera.grain(event.width, event.height))
@@ -57,8 +57,8 @@ pub view Stage() {
       if @shows_loads {
         for at, load in @now.loads key at { <LoadLabel at={at} pose={@now.pose} load={load}/> }
       }
-      if workshop.in_hand is some(held) {
-        <OfferedHooks held={held} pose={@now.pose} size={@text_size}/>
+      if hand.pickup is some(pickup) {
+        <OfferedHooks pickup={pickup} pose={@now.pose} size={@text_size}/>
       }
     </svg>
   </Zoomable>
@@ -140,17 +140,17 @@ view HungPiece(at: Int, pose: Pose) {
     role="button"
     tabindex="0"
     aria-label={piece_name(sky.mobile, at)}
-    aria-pressed={workshop.selected == at}
+    aria-pressed={hand.selected == at}
     transform="translate({spot.x} {spot.y}) rotate({degrees(pose.leans[at]).round_to(2)})"
     on.pointerdown={
       pinches.withhold(event)
       if not pinches.includes(event) { pointer.grab(at, event) }
     }
     on.pointermove={}
-    on.click={if event.click_count == 0 { workshop.select(at) }}
+    on.click={if event.click_count == 0 { hand.select(at) }}
     on.keydown={arrow_keys.press(at, event)}
-    on.keydown.enter={workshop.select(at)}
-    on.keydown.space.prevent={workshop.select(at)}
+    on.keydown.enter={hand.select(at)}
+    on.keydown.space.prevent={hand.select(at)}
   >
     <Grip piece={piece}/>
     <rooms.Hung piece={piece}/>

@@ -1,10 +1,10 @@
 // The pieces to pick from, and how much more the kite can lift.
 import ./art/rooms { Drawing }
-import ./held { Held }
+import ./hand
 import ./names { kilograms }
+import ./pickups { Pickup }
 import ./pieces { Kind }
 import ./sky
-import ./workshop
 
 table purpose(kind: Kind) -> Str {
   :beam      => "Has a hook at each end. It can also go on a hook that's in use."
@@ -29,10 +29,10 @@ view TrayButton(kind: Kind) {
     class="plain"
     class.is-too-heavy={kind.burden() > sky.mobile.spare_lift()}
     aria-label="Hang a {kind.title.lower_ascii()}"
-    aria-pressed={workshop.in_hand == Held.from_tray(kind)}
+    aria-pressed={hand.pickup == Pickup.from_tray(kind)}
     data-tip={purpose(kind)}
     data-tip-side="right"
-    on.click={workshop.pick(kind)}
+    on.click={hand.pick(kind)}
   >
     <svg
       class="thumbnail"

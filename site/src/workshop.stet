@@ -1,75 +1,38 @@
 // What the player can do to the monastery on show.
 import widgets/dialog
-import widgets/toasts
 import ./changes { without_piece }
-import ./held { Held }
+import ./hand
 import ./history
 import ./lessons { Lesson }
 import ./mobile { Mobile }
-import ./names { refusal_text }
-import ./pieces { Hook, Kind }
+import ./pieces { Hook }
 import ./sky
 import ./trials
 
-// What's waiting for a hook. A copy names its original by position, so any change puts it back.
-pub var in_hand: Held? = none
-pub var selected: Int? = none
+// How many times the player has hung a piece or a copy on a hook.
+pub var times_hung = 0
 
 live start = sky.progress.start_of(sky.lesson)
 
 pub fn open(chosen: Lesson) {
-  put_down()
+  hand.put_down()
   history.turn_to(chosen)
   sky.turn_to(chosen)
 }
 
-// Lets go of whatever is picked, selected or being dragged.
-pub fn put_down() {
-  trials.keep()
-  @in_hand = none
-  @selected = none
-}
-
-pub fn select(at: Int) {
-  put_down()
-  @selected = at
-}
-
-// A press on the empty sky may be the start of a pan, so a piece in hand stays there.
-pub fn select_nothing() {
-  if not trials.is_open { @selected = none }
-}
-
-// Picking the same kind again puts it back.
-pub fn pick(kind: Kind) {
-  was_in_hand = @in_hand == Held.from_tray(kind)
-  put_down()
-  if not was_in_hand { pick_up(:from_tray(kind)) }
-}
-
-// If the copy is refused, its original stays selected.
-pub fn pick_copy() { pick_up(:copy_of(@selected else return)) }
-
-pub fn pick_up(held: Held) {
-  if held.burden(sky.mobile) > sky.mobile.spare_lift() { return refuse(held) }
-  put_down()
-  @in_hand = held
-}
-
-fn refuse(held: Held) { toasts.show(refusal_text(sky.mobile, held)) }
-
 pub fn hang_on(hook: Hook) {
-  held = @in_hand else return
-  put_down()
+  pickup = hand.pickup else return
+  hand.put_down()
 
   // A beam that takes over a hook also takes the position of the piece that was on it.
   at = sky.mobile.piece_on(hook) else sky.mobile.pieces.size
-  change_to(held.hung_on(sky.mobile, hook) catch _ { return refuse(held) })
-  @selected = at
+  change_to(pickup.hung_on(sky.mobile, hook) catch _ { return hand.refuse(pickup) })
+  hand.select(at)
+  @times_hung += 1
 }
 
 pub fn take_down() {
-  at = @selected else return
+  at = hand.selected else return
   replace_with(without_piece(sky.mobile, at))
 }
 
@@ -116,7 +79,7 @@ fn agrees_to(question: Str) -> Bool {
 }
 
 fn replace_with(take other: Mobile) {
-  put_down()
+  hand.put_down()
   change_to(other)
 }
 
@@ -124,17 +87,16 @@ fn replace_with(take other: Mobile) {
 pub fn change_to(take changed: Mobile) {
   trials.keep()
   before = sky.mobile
-  if changed != before and @in_hand is some(:copy_of(_)) { @in_hand = none }
   sky.show(changed)
   history.record(before)
 }
 
 pub fn undo() {
-  put_down()
+  hand.put_down()
   history.undo()
 }
 
 pub fn redo() {
-  put_down()
+  hand.put_down()
   history.redo()
 }

@@ -4,23 +4,23 @@ import ./mobile { Mobile }
 import ./pieces { Hook, Kind, new_piece }
 
 // A copy is of the piece at that position, with all that hangs from it.
-pub type Held = from_tray(Kind) | copy_of(Int)
+pub type Pickup = from_tray(Kind) | copy_of(Int)
 
-pub fn Held.burden(self, mobile: Mobile) -> Int {
+pub fn Pickup.burden(self, mobile: Mobile) -> Int {
   match self {
     :from_tray(kind) => kind.burden()
     :copy_of(top) => copy_burden(mobile, top)
   }
 }
 
-pub fn Held.hooks(self, mobile: Mobile) -> List<Hook> {
+pub fn Pickup.hooks(self, mobile: Mobile) -> List<Hook> {
   match self {
     :from_tray(kind) => hooks_for(mobile, kind)
     :copy_of(_) => mobile.free_hooks()
   }
 }
 
-pub fn Held.hung_on(self, mobile: Mobile, hook: Hook) -> Mobile {
+pub fn Pickup.hung_on(self, mobile: Mobile, hook: Hook) -> Mobile {
   match self {
     :from_tray(kind) => with_piece(mobile, new_piece(kind, hook))
     :copy_of(top) => with_copy(mobile, top, hook)
