@@ -250,11 +250,11 @@ progress | prove Progress.record | saving drops the work of lessons that aren't 
 - draft => draft.lesson != lesson)
 + draft => draft.lesson != lesson and draft.is_passed)
 
-workshop | test saving | a link replaces a friend's copy without asking
+replacing | test replacing | a link replaces a friend's copy without asking
 - has_nothing_to_lose = sky.mobile
 + has_nothing_to_lose = sky.lesson == :visit or sky.mobile
 
-workshop | test saving | "Start over" doesn't ask
+replacing | test replacing | "Start over" doesn't ask
 - if sky.mobile == @start or await
 + if sky.lesson == :old_house or sky.mobile == @start or await
 
@@ -270,11 +270,11 @@ history | test sessions | another tab's change to one sky ends the Undo of the r
 - left.mobile == sky.progress.mobile_for(lesson)
 + left.mobile.lift != lesson.lift
 
-workshop | test sharing | a link replaces an unchanged copy of the last one without asking
+replacing | test sharing | a link replaces an unchanged copy of the last one without asking
 - sky.mobile == sky.lesson.start() or
 + sky.mobile == @start or
 
-workshop | test sharing | a link that's declined is the one to start over to
+replacing | test sharing | a link that's declined is the one to start over to
 - "the one in the link") { return }
 + "the one in the link") { return sky.save_as_sent(sky.mobile) }
 

@@ -5,6 +5,7 @@ import ./advice { Advice }
 import ./clock
 import ./goals { Goal }
 import ./lessons { Lesson }
+import ./replacing
 import ./sky
 import ./workshop
 
@@ -60,7 +61,7 @@ pub view LessonPanel() {
         }
       </div>
     } else if @lesson.solution() is some(solution) {
-      <button class="link" on.click={workshop.offer_solution(solution)}>"Show me one way"</button>
+      <button class="link" on.click={replacing.offer_solution(solution)}>"Show me one way"</button>
     }
   </tabs.Panel>
 }

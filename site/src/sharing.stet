@@ -5,8 +5,8 @@ import widgets/dialog
 import widgets/toasts
 import ./lessons { Lesson }
 import ./plans { mobile_from, plan_of }
+import ./replacing
 import ./sky
-import ./workshop
 
 task open_link {
   plan = router.query("plan") else return
@@ -16,7 +16,7 @@ task open_link {
   mobile = mobile_from(plan, Lesson.visit.lift)
     else return toasts.show("That link doesn't hold a monastery that can be hung.", kind: :warning)
 
-  workshop.offer_link(mobile)
+  replacing.offer_link(mobile)
 }
 
 pub view ShareDialog(on.close) {

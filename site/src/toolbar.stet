@@ -2,6 +2,7 @@
 import icons { Icon }
 import ./commands
 import ./history
+import ./replacing
 import ./sharing { ShareDialog }
 import ./stage
 import ./workshop
@@ -16,7 +17,7 @@ pub view Toolbar() {
     <Tool label="Redo" disabled={not history.can_redo} on.click={workshop.redo()}>
       <Icon name={icons.redo_2}/>
     </Tool>
-    <Tool label="Start over" on.click={workshop.start_over()}>
+    <Tool label="Start over" on.click={replacing.start_over()}>
       <Icon name={icons.rotate_ccw}/>
     </Tool>
     <Tool label="Show loads" aria-pressed={stage.shows_loads} on.click={stage.switch_loads()}>

@@ -1,4 +1,4 @@
-import test_tabs { BrowserTab, css, role, wait }
+import test_tabs { BrowserTab, css, wait }
 import ./helpers {
   lift_gauge, lit_hooks, on_phone, one_pair, open_lesson, open_plan, pick_up_copy, plan_on_show,
   tap_in_turn,
@@ -119,14 +119,6 @@ test "a copy can be hung in every sky" {
   }
 }
 
-test "a solution passes its lesson, and Undo takes it back" {
-  tab = open_lesson("The Tide")
-  tab.click("Show me one way")
-  expect tab.is_visible("Gracefully hung.") and tab.is_visible("Next: A Full House")
-  tab.click("Undo")
-  expect not tab.is_visible("Gracefully hung.")
-}
-
 test "the clock stops at the end of a day that leaves people away from home" {
   tab = open_lesson("The Tide")
   tab.type("Time of day", "1435")
@@ -136,61 +128,4 @@ test "the clock stops at the end of a day that leaves people away from home" {
   tab.click("Watch it again")
   wait(1050ms)
   expect tab.texts(css("time")) == ["07:12"]
-}
-
-test "a solution replaces the player's attempt only if they agree" {
-  tab = open_lesson("A Branch")
-  tab.press_in("Cell", "down")
-  tab.click("Show me one way")
-  tab.click("Keep it")
-  expect tab.count(css(".piece")) == 3
-  tab.click("Show me one way")
-  tab.click("Replace it")
-  expect tab.count(css(".piece")) == 5 and tab.is_visible("Gracefully hung.")
-}
-
-test "declining to start over changes nothing, and agreeing is one step to undo" {
-  tab = open_lesson("A Branch")
-  tab.press_in("Garden", "down")
-  tab.press_in("Garden", "down")
-  before = tab.screen()
-  tab.click("Start over")
-  if each(true, false) { tab.click("Keep it") } else { tab.press("escape") }
-  expect tab.screen() == before
-
-  tab.click("Start over")
-  tab.click("Replace it")
-  tab.press_in("Garden", "enter")
-  expect tab.texts(css("output")) == ["5.7 m"]
-  tab.click("Undo")
-  tab.press_in("Garden", "enter")
-  expect tab.texts(css("output")) == ["5.9 m"]
-}
-
-test "starting over asks nothing, and makes no step, if it would change nothing" {
-  tab = open_lesson("A Branch")
-  tab.click("Start over")
-  expect not tab.is_visible(role(:dialog)) and tab.is_disabled("Undo")
-  tab.press_in("Garden", "down")
-  tab.click("Start over")
-  expect tab.is_visible(role(:dialog))
-}
-
-test "starting over can be undone after a visit to another sky" {
-  set_time_limit(120s)
-  tab = open_lesson("Open Sky")
-  tab.click("Hang a cell")
-  tab.click("Hang it from the kite")
-  tab.click("Start over")
-  tab.click("Keep it")
-  tab.reload()
-  expect tab.count(css(".piece.cell")) == 1
-  tab.click("Start over")
-  tab.click("Replace it")
-  expect tab.count(css(".piece")) == 0
-  tab.click("A Branch")
-  tab.click("Open Sky")
-  expect tab.is_enabled("Undo")
-  tab.click("Undo")
-  expect tab.count(css(".piece.cell")) == 1
 }
