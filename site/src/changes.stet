@@ -1,9 +1,6 @@
 // The changes that a player can make. Each hangs the mobile afresh, so its rules check them all.
 import ./mobile { Mobile }
-import ./pieces {
-  Hook, Kind, Knot, Piece, Rope, Span, leftmost_knot, longest_rope, longest_span, rightmost_knot,
-  shortest_rope, shortest_span,
-}
+import ./pieces { Hook, Kind, Knot, Piece, Setting }
 import ./pose { resting_lean }
 import ./loads { hangs_from, load_on, rope_loads }
 
@@ -236,16 +233,6 @@ fn rehooked(piece: Piece, renumber: fn(Int) -> Int) -> Piece {
   Piece { ..piece, hook }
 }
 
-pub type Setting = rope | span | knot
-
-pub fn Setting.of(self, piece: Piece) -> Int {
-  match self {
-    :rope => piece.rope
-    :span => piece.span
-    :knot => piece.knot
-  }
-}
-
 // The same kite, with the same pieces on the same hooks. Only ropes, spans and knots may differ.
 pub spec fn is_adjusted(before: Mobile, after: Mobile) -> Bool {
   after.lift == before.lift
@@ -271,11 +258,12 @@ pub fn with_setting(mobile: Mobile, at: Int, setting: Setting, value: Int) -> Mo
     :knot => result.pieces[at].knot == value.clamp(10, 90)
   }
 
+  within = value.clamp(setting.least, setting.most)
   var pieces = mobile.pieces
   match setting {
-    :rope => pieces[at].rope = value.clamp(shortest_rope, longest_rope)
-    :span => pieces[at].span = value.clamp(shortest_span, longest_span)
-    :knot => pieces[at].knot = value.clamp(leftmost_knot, rightmost_knot)
+    :rope => pieces[at].rope = within
+    :span => pieces[at].span = within
+    :knot => pieces[at].knot = within
   }
 
   Mobile.of(mobile.lift, pieces) catch _ { panic("no setting changes a hook or a weight") }
@@ -285,8 +273,8 @@ pub fn with_setting(mobile: Mobile, at: Int, setting: Setting, value: Int) -> Mo
 pub fn levelest_knot(mobile: Mobile, beam: Int, whereabouts: [Int]) -> Knot {
   loads = rope_loads(mobile, whereabouts)
   (left, right) = (load_on(mobile, loads, :left(beam)), load_on(mobile, loads, :right(beam)))
-  var best: Knot = leftmost_knot
-  for knot in leftmost_knot..=rightmost_knot {
+  var best: Knot = Setting.knot.least
+  for knot in Setting.knot.least..=Setting.knot.most {
     if resting_lean(left, right, knot).abs() < resting_lean(left, right, best).abs() { best = knot }
   }
 

@@ -1,7 +1,8 @@
 // What dragging a piece, or pressing an arrow key on it, does to the mobile.
-import ./changes { Setting, is_adjusted, with_setting }
+import ./changes { is_adjusted, with_setting }
 import ./mobile { Mobile }
 import ./pickups { Pickup }
+import ./pieces { Setting }
 
 pub type Axis = upright | sideways
 
@@ -16,21 +17,16 @@ pub data Drag {
   axis: Axis? = none,
 }
 
-// Ropes and spans change in steps of this many centimeters.
-pub const length_step = 10
-
 // Up or down changes a piece's rope. Sideways, a beam slides through its knot, and anything else
 // stretches the beam that it hangs from. `distance` is in centimeters, down or to the right.
 pub fn dragged(mobile: Mobile, at: Int, axis: Axis, distance: F64) -> Mobile {
   claim is_adjusted(mobile, result)
 
   piece = mobile.pieces[at]
-  if axis == :upright {
-    return shifted(mobile, at, :rope, in_steps(distance, length_step))
-  }
+  if axis == :upright { return shifted(mobile, at, :rope, distance) }
 
   if piece.kind == :beam {
-    return shifted(mobile, at, :knot, in_steps(-distance * 100.0 / F64(piece.span), 1))
+    return shifted(mobile, at, :knot, -distance * 100.0 / F64(piece.span))
   }
 
   // An end moves by only its own arm's share of a change in the span.
@@ -40,7 +36,7 @@ pub fn dragged(mobile: Mobile, at: Int, axis: Axis, distance: F64) -> Mobile {
     else => return mobile
   }
 
-  shifted(mobile, holder, :span, in_steps(distance * 100.0 / F64(share), length_step))
+  shifted(mobile, holder, :span, distance * 100.0 / F64(share))
 }
 
 // The smallest move along an axis. `direction` is 1 for down or right, and -1 for up or left.
@@ -48,19 +44,20 @@ pub fn nudged(mobile: Mobile, at: Int, axis: Axis, direction: Int) -> Mobile {
   claim is_adjusted(mobile, result)
 
   piece = mobile.pieces[at]
-  if axis == :upright { return shifted(mobile, at, :rope, direction * length_step) }
-  if piece.kind == :beam { return shifted(mobile, at, :knot, -direction) }
+  if axis == :upright { return stepped(mobile, at, :rope, direction) }
+  if piece.kind == :beam { return stepped(mobile, at, :knot, -direction) }
   match piece.hook {
-    :left(beam) => shifted(mobile, beam, :span, -direction * length_step)
-    :right(beam) => shifted(mobile, beam, :span, direction * length_step)
+    :left(beam) => stepped(mobile, beam, :span, -direction)
+    :right(beam) => stepped(mobile, beam, :span, direction)
     else => mobile
   }
 }
 
-fn in_steps(amount: F64, step: Int) -> Int {
-  (amount / F64(step)).round().to_int_clamped(-10_000, 10_000) * step
+// Changes a setting by the whole number of steps that's nearest to this amount.
+fn shifted(mobile: Mobile, at: Int, setting: Setting, amount: F64) -> Mobile {
+  stepped(mobile, at, setting, (amount / F64(setting.step)).round().to_int_clamped(-10_000, 10_000))
 }
 
-fn shifted(mobile: Mobile, at: Int, setting: Setting, change: Int) -> Mobile {
-  with_setting(mobile, at, setting, setting.of(mobile.pieces[at]) + change)
+fn stepped(mobile: Mobile, at: Int, setting: Setting, steps: Int) -> Mobile {
+  with_setting(mobile, at, setting, setting.of(mobile.pieces[at]) + steps * setting.step)
 }

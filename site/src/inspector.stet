@@ -1,14 +1,11 @@
 // The selected piece's figures and settings.
 import icons { Icon }
-import ./changes { Setting, levelest_knot, with_setting }
+import ./changes { levelest_knot, with_setting }
 import ./clock
-import ./drags { length_step }
 import ./hand
 import ./loads { rope_loads }
 import ./names { kilograms, lean_text, piece_name, setting_text }
-import ./pieces {
-  leftmost_knot, longest_rope, longest_span, rightmost_knot, shortest_rope, shortest_span,
-}
+import ./pieces { Setting }
 import ./scene { whereabouts }
 import ./sky
 import ./swipes { RangeInput }
@@ -62,11 +59,7 @@ view Details(at: Int) {
     "Its rope carries {kilograms(rope_loads(sky.mobile, @rooms)[at])}."
     if piece.kind == :beam { " It {lean_text(clock.scene.pose.leans[at])}." }
   </p>
-  <Slider at={at} setting={:rope} label="Rope" low={shortest_rope} high={longest_rope}/>
-  if piece.kind == :beam {
-    <Slider at={at} setting={:span} label="Span" low={shortest_span} high={longest_span}/>
-    <Slider at={at} setting={:knot} label="Knot" low={leftmost_knot} high={rightmost_knot}/>
-  }
+  for setting in piece.kind.settings() { <Slider at={at} setting={setting}/> }
   <div class="row">
     if piece.kind == :beam {
       <button
@@ -90,7 +83,7 @@ view Details(at: Int) {
   </div>
 }
 
-view Slider(at: Int, setting: Setting, label: Str, low: Int, high: Int) {
+view Slider(at: Int, setting: Setting) {
   // A slider loses the focus after the next drag has begun, so it ends only a trial of its own.
   fn owns_trial() -> Bool { trials.current?.owner == trials.Owner.slider(setting) }
 
@@ -108,13 +101,13 @@ view Slider(at: Int, setting: Setting, label: Str, low: Int, high: Int) {
   shown = setting_text(setting, amount)
 
   <label class="setting">
-    <span>{label}</span>
+    <span>{setting.title}</span>
     <RangeInput
-      aria-label={label}
+      aria-label={setting.title}
       aria-valuetext={shown}
-      min={low}
-      max={high}
-      step={if setting == :knot { 1 } else { length_step }}
+      min={setting.least}
+      max={setting.most}
+      step={setting.step}
       amount={amount}
       keeps_aim={owns_trial()}
       on.aim={begin_trial()}

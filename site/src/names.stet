@@ -1,11 +1,10 @@
 // What the page calls things.
 import ./bridges { Floor, Gap, Link, greatest_step, longest_bridge }
-import ./changes { Setting }
 import ./day { Day }
 import ./hours { clock_time, day_length }
 import ./mobile { Mobile }
 import ./pickups { Pickup }
-import ./pieces { Hook }
+import ./pieces { Hook, Setting }
 import ./pose { Point, degrees }
 import ./report { Activity, Stretch, activity_of }
 import ./residents { Resident }

@@ -27,12 +27,12 @@ pub fn Hook.holder(self) -> Int? {
   }
 }
 
-pub const shortest_rope = 100
-pub const longest_rope = 2000
-pub const shortest_span = 400
-pub const longest_span = 3600
-pub const leftmost_knot = 10
-pub const rightmost_knot = 90
+const shortest_rope = 100
+const longest_rope = 2000
+const shortest_span = 400
+const longest_span = 3600
+const leftmost_knot = 10
+const rightmost_knot = 90
 
 pub type Rope = Int where shortest_rope <= it <= longest_rope
 pub type Span = Int where shortest_span <= it <= longest_span
@@ -46,4 +46,23 @@ pub data Piece { kind: Kind, hook: Hook, rope: Rope = 200, span: Span = 800, kno
 // What hangs under a room begins on the shortest rope, which makes a tier that a tower can join.
 pub fn new_piece(kind: Kind, hook: Hook) -> Piece {
   if hook is :under(_) { Piece { kind, hook, rope: shortest_rope } } else { Piece { kind, hook } }
+}
+
+// What can be adjusted. A slider, a drag, an arrow key and a suggestion all go in whole steps.
+pub table Setting | title: Str | least: Int    | most: Int      | step: Int {
+  rope            | "Rope"     | shortest_rope | longest_rope   | 10
+  span            | "Span"     | shortest_span | longest_span   | 10
+  knot            | "Knot"     | leftmost_knot | rightmost_knot | 1
+}
+
+pub fn Setting.of(self, piece: Piece) -> Int {
+  match self {
+    :rope => piece.rope
+    :span => piece.span
+    :knot => piece.knot
+  }
+}
+
+pub fn Kind.settings(self) -> List<Setting> {
+  if self == :beam { Setting.all } else { [:rope] }
 }

@@ -1,10 +1,9 @@
 // The search for the one small change that helps a monastery most.
-import ./changes { Setting, with_setting }
+import ./changes { with_setting }
 import ./day { Day }
-import ./drags { length_step }
 import ./goals { Goal }
 import ./mobile { Mobile }
-import ./pieces { Knot, Rope, Span }
+import ./pieces { Setting }
 import ./report { Report }
 
 // A new value for one setting of the piece at this position.
@@ -18,27 +17,17 @@ fn changes_to_try(mobile: Mobile) -> List<Change> {
   var changes = List<Change>()
   for steps in 1..=most_length_steps {
     for at, piece in mobile.pieces {
-      for setting in Setting.all {
-        if setting != :rope and piece.kind != :beam { continue }
+      for setting in piece.kind.settings() {
         if setting == :knot and steps > most_knot_steps { continue }
-        (from, distance) =
-          (setting.of(piece), steps * if setting == :knot { 1 } else { length_step })
+        (from, distance) = (setting.of(piece), steps * setting.step)
         for to in [from - distance, from + distance] {
-          if is_in_range(setting, to) { changes.push(Change { at, setting, from, to }) }
+          if setting.least <= to <= setting.most { changes.push(Change { at, setting, from, to }) }
         }
       }
     }
   }
 
   changes
-}
-
-fn is_in_range(setting: Setting, value: Int) -> Bool {
-  match setting {
-    :rope => Rope.of(value) is not none
-    :span => Span.of(value) is not none
-    :knot => Knot.of(value) is not none
-  }
 }
 
 // What a day is ranked by. `excess` is how far the lean's figure is past the sky's limit, in tenths

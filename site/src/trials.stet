@@ -1,9 +1,9 @@
 // A trial is a change that's still being made, by a drag or by a slider. Its owner shows each value
 // with `sky.show`, and the whole trial is then either kept as one step of Undo, or dropped.
-import ./changes { Setting }
 import ./drags { Axis, Drag }
 import ./history
 import ./mobile { Mobile }
+import ./pieces { Setting }
 import ./sky
 
 // A drag is kept only here, so whatever ends its trial ends the drag too.
