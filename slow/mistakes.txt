@@ -145,7 +145,7 @@ scene | test day | with no way through, residents stay where they are
 + exit = exits_toward(goals, known_ways.filter(way => way.effort == 1),
 
 scene | test day | residents queue behind those who are bound for another doorway
-- if is_nearer and plans[other] == plans[number] {
+- if is_nearer and intents[other] == intents[number] {
 + if is_nearer {
 
 residents | test day | a resident steps off a bridge at the far side of the room
@@ -309,12 +309,12 @@ cutoffs | test troubles | a trouble's doorways are the closest across, and not s
 + gap.across
 
 cutoffs | test troubles | a trouble's doorways needn't be near the room that's wanted
-- joined_to(rooms_for(mobile, office, resident.home), nearby)
-+ Set.of(rooms_for(mobile, office, resident.home))
+- joined_to(Destinations(mobile, office).rooms_for(resident.home), nearby)
++ Set.of(Destinations(mobile, office).rooms_for(resident.home))
 
-cutoffs | test troubles | a trouble at night leads toward any cell
-- if office == :sleep or rooms.is_empty()
-+ if rooms.is_empty()
+destinations | test troubles | a trouble at night leads toward any cell
+-   if office == :sleep { return Destinations { common: [] } }\n
++ 
 
 snapshot | test snapshot | at a bell, a trouble is drawn for the next office
 - office_at(minute - 1), resident

@@ -1,5 +1,6 @@
 // The bridge that's missing for someone who's cut off, with no doorway to wait at.
 import ./bridges { Link, floors }
+import ./destinations { Destinations }
 import ./hours { Office }
 import ./mobile { Mobile }
 import ./pose { Point }
@@ -15,7 +16,7 @@ pub fn missing_link(
   resident: Resident,
 ) -> Link? {
   theirs = joined_to([resident.room()], nearby)
-  wanted = joined_to(rooms_for(mobile, office, resident.home), nearby)
+  wanted = joined_to(Destinations(mobile, office).rooms_for(resident.home), nearby)
   all_floors = floors(mobile)
   var facing = List<Link>()
   for west in all_floors {
@@ -31,16 +32,6 @@ pub fn missing_link(
     gap = link.gap(mobile, spots)
     gap.across * gap.across + gap.drop * gap.drop
   })
-}
-
-// At night, or if there's no room for the office, a resident wants to be at home.
-fn rooms_for(mobile: Mobile, office: Office, home: Int) -> List<Int> {
-  var rooms = List<Int>()
-  for at, piece in mobile.pieces {
-    if piece.kind == office.room { rooms.push(at) }
-  }
-
-  if office == :sleep or rooms.is_empty() { [home] } else { rooms }
 }
 
 // These rooms, and all that the links lead to from them.

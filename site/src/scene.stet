@@ -1,5 +1,6 @@
 // The monastery at one minute of the day, and how that becomes the next minute.
 import ./bridges { Link, joins_floors, stands }
+import ./destinations { Destinations }
 import ./hours { Office }
 import ./mobile { Mobile }
 import ./pose { Point, Pose, is_hung, resting_leans, swung_toward }
@@ -75,14 +76,14 @@ pub fn Scene.next(self, mobile: Mobile, office: Office) -> Scene {
   is_held = residents.any(resident => resident.is_holding)
   pose = if is_held { @pose } else { swung }
 
-  plans = plans_for(mobile, pose, residents, office)
+  intents = intents_for(mobile, pose, residents, office)
   spec moved = residents
   for number in 0..residents.size {
     invariant residents.size == moved.size and cross_singly(residents)
     invariant every other, resident in residents {
       if other < number and @residents[other].place is :inside(_, _) {
         is_fair_move(mobile, pose, is_held, moved[other], resident)
-          and follows_plan(mobile, pose.leans, plans[other], resident)
+          and follows_intent(mobile, pose.leans, intents[other], resident)
       } else {
         resident == moved[other]
       }
@@ -90,14 +91,14 @@ pub fn Scene.next(self, mobile: Mobile, office: Office) -> Scene {
 
     invariant every other in 0..number {
       if @residents[other].place is :inside(_, _)
-          and plans[other] is :leave(passage)
+          and intents[other] is :leave(passage)
           and stands(mobile, pose.leans, passage.link) {
         takes_turn(mobile, passage, is_held, moved, residents, other, residents[other].place)
       }
     }
 
     if @residents[number].place is :crossing(_, _) { continue }
-    residents[number] = acted(mobile, pose, residents, plans, number, is_held)
+    residents[number] = acted(mobile, pose, residents, intents, number, is_held)
   }
 
   prove bearers(residents) == rooms
@@ -113,10 +114,10 @@ fn braced(mobile: Mobile, swung: Pose, resident: Resident) -> Resident {
   }
 }
 
-type Plan = stay | leave(Passage) | no_way
+// What a resident means to do this minute.
+type Intent = stay | leave(Passage) | no_way
 
-// If the monastery has no room for an office, everyone spends it in their own cell.
-fn plans_for(mobile: Mobile, pose: Pose, residents: [Resident], office: Office) -> List<Plan> {
+fn intents_for(mobile: Mobile, pose: Pose, residents: [Resident], office: Office) -> List<Intent> {
   proved require is_hung(mobile, pose)
   claim result.size == residents.size
   claim every number, resident in residents {
@@ -129,25 +130,14 @@ fn plans_for(mobile: Mobile, pose: Pose, residents: [Resident], office: Office) 
     )
   }
 
-  var common_rooms = List<Int>()
-  for room, piece in mobile.pieces {
-    invariant if office == :sleep {
-      common_rooms.is_empty()
-    } else {
-      common_rooms == range_list(0, room).filter(at => mobile.pieces[at].kind == office.room)
-    }
-
-    if office != :sleep and piece.kind == office.room { common_rooms.push(room) }
-  }
-
+  destinations = Destinations(mobile, office)
   known_ways = ways(mobile, pose)
   residents.map(resident => {
-    goals: List<Int> = if common_rooms.is_empty() { [resident.home] } else { common_rooms }
-    plan_for(mobile, pose, known_ways, goals, resident.place)
+    intent_for(mobile, pose, known_ways, destinations.rooms_for(resident.home), resident.place)
   })
 }
 
-fn plan_for(mobile: Mobile, pose: Pose, known_ways: [Way], goals: [Int], place: Place) -> Plan {
+fn intent_for(mobile: Mobile, pose: Pose, known_ways: [Way], goals: [Int], place: Place) -> Intent {
   proved require are_the_ways(mobile, pose.leans, known_ways)
   claim is_sensible(mobile, pose.leans, goals, place, result)
 
@@ -163,18 +153,18 @@ fn acted(
   mobile: Mobile,
   pose: Pose,
   residents: [Resident],
-  plans: [Plan],
+  intents: [Intent],
   number: Int,
   is_held: Bool,
 ) -> Resident {
-  proved require is_hung(mobile, pose) and 0 <= number < residents.size == plans.size
+  proved require is_hung(mobile, pose) and 0 <= number < residents.size == intents.size
   proved require residents[number].place is :inside(_, _)
   proved require is_safe(mobile, pose.leans, residents[number].place)
-  proved require if plans[number] is :leave(passage) { joins_floors(mobile, passage.link) }
-  proved require are_from_own_rooms(residents, plans)
+  proved require if intents[number] is :leave(passage) { joins_floors(mobile, passage.link) }
+  proved require are_from_own_rooms(residents, intents)
   claim is_fair_move(mobile, pose, is_held, residents[number], result)
-  claim follows_plan(mobile, pose.leans, plans[number], result)
-  claim if plans[number] is :leave(passage) and stands(mobile, pose.leans, passage.link) {
+  claim follows_intent(mobile, pose.leans, intents[number], result)
+  claim if intents[number] is :leave(passage) and stands(mobile, pose.leans, passage.link) {
     takes_turn(mobile, passage, is_held, residents, residents, number, result.place)
   }
 
@@ -184,12 +174,12 @@ fn acted(
 
   resident = residents[number]
   :inside(room, at) = resident.place else return resident
-  :leave(passage) = plans[number] else {
+  :leave(passage) = intents[number] else {
     own_seat = seat(mobile.pieces[room].kind, number, residents.size)
     return walked(
       resident,
       own_seat,
-      if plans[number] == :stay { :settled } else { :waiting(none) },
+      if intents[number] == :stay { :settled } else { :waiting(none) },
     )
   }
 
@@ -200,7 +190,7 @@ fn acted(
     return Resident { ..resident, place: :crossing(passage, 0), doing: :walking }
   }
 
-  ahead = count_ahead(residents, plans, number, threshold)
+  ahead = count_ahead(residents, intents, number, threshold)
   target = in_line(mobile, passage.from(), passage.side(), ahead)
   walked(resident, target, if is_bridged { :walking } else { :waiting(passage) })
 }
@@ -216,13 +206,13 @@ fn is_in_use(link: Link, residents: [Resident]) -> Bool {
   residents.any(other => other.place is :crossing(passage, _) and passage.link == link)
 }
 
-// How many with the same plan are nearer to its doorway. A tie goes to the lower number.
-fn count_ahead(residents: [Resident], plans: [Plan], number: Int, threshold: Point) -> Int {
-  proved require 0 <= number < residents.size == plans.size
+// How many with the same intent are nearer to its doorway. A tie goes to the lower number.
+fn count_ahead(residents: [Resident], intents: [Intent], number: Int, threshold: Point) -> Int {
+  proved require 0 <= number < residents.size == intents.size
   claim result >= 0
   claim if result > 0 {
     any other, resident in residents {
-      plans[other] == plans[number]
+      intents[other] == intents[number]
         and resident.place is :inside(_, at)
         and residents[number].place is :inside(_, own)
         and (walking_distance(at, threshold), other) < (walking_distance(own, threshold), number)
@@ -235,7 +225,7 @@ fn count_ahead(residents: [Resident], plans: [Plan], number: Int, threshold: Poi
     :inside(_, at) = resident.place else continue
     is_nearer =
       (walking_distance(at, threshold), other) < (walking_distance(own, threshold), number)
-    if is_nearer and plans[other] == plans[number] { ahead += 1 }
+    if is_nearer and intents[other] == intents[number] { ahead += 1 }
   }
 
   ahead

@@ -17,10 +17,14 @@ import ./names { kilograms, piece_name }
 import ./pieces { Piece }
 import ./pinches
 import ./pointer
-import ./pose { Pose, degrees, left_arm }
+import ./pose { Point, Pose, degrees, left_arm }
 import ./sky
 import ./snapshot { Snapshot }
 import ./trouble_list
+
+// The picture's size in pixels on a laptop, which its text is sized for.
+const usual_width = 860.0
+const usual_height = 600.0
 
 pub var shows_loads = false
 
@@ -29,7 +33,7 @@ pub fn switch_loads() { @shows_loads = not @shows_loads }
 pub view Stage() {
   live camera = motion.camera
   live now = Snapshot(sky.day, clock.time, motion.sway)
-  live text_size = (@camera.grain(860.0, 600.0) * 12.0).round()
+  live text_size = (@camera.grain(usual_width, usual_height) * 12.0).round()
 
   <Zoomable key={sky.lesson} label="The monastery" fills={true} most={4.0} class="stage">
     <svg
@@ -91,8 +95,8 @@ view Doorways(link: Link, pose: Pose) {
 // These figures can still be read when the picture is small, as on a phone.
 view SizedMisses(now: Snapshot, text_size: F64) {
   // The picture's size in pixels, before any zoom.
-  var width = 860.0
-  var height = 600.0
+  var width = usual_width
+  var height = usual_height
 
   fn follow_size(part: Element) {
     picture = part.closest(".stage") else return
@@ -112,9 +116,12 @@ view SizedMisses(now: Snapshot, text_size: F64) {
   </g>
 }
 
+// A load's label is halfway up its piece's rope.
+fn label_point(piece: Piece, spot: Point) -> Point { spot.moved(0, -piece.rope / 2) }
+
 fn load_plots(now: Snapshot, font_size: Int) -> List<Plot> {
   List.filled_by(now.loads.size, at => {
-    middle = now.pose.spots[at].moved(0, -sky.mobile.pieces[at].rope / 2)
+    middle = label_point(sky.mobile.pieces[at], now.pose.spots[at])
     Plot.for_words(kilograms(now.loads[at]), font_size, middle)
   })
 }
@@ -122,8 +129,9 @@ fn load_plots(now: Snapshot, font_size: Int) -> List<Plot> {
 view LoadLabel(at: Int, pose: Pose, load: Int) {
   piece = sky.mobile.pieces.get(at) else return
   spot = pose.spots.get(at) else return
+  middle = label_point(piece, spot)
 
-  <text class="load" x={spot.x} y={spot.y - piece.rope / 2} dy="0.35em">{kilograms(load)}</text>
+  <text class="load" x={middle.x} y={middle.y} dy="0.35em">{kilograms(load)}</text>
 }
 
 // An element captures the pointer only if it hears moves as well as presses. So the empty

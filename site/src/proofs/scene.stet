@@ -16,12 +16,18 @@ spec fn is_fair_move(
     and if sets_out(before, after) { not is_held and after.doing == :walking } else { true }
 }
 
-// What the rules need to know of a plan.
-spec fn is_sensible(mobile: Mobile, leans: [Int], goals: [Int], place: Place, plan: Plan) -> Bool {
-  :inside(room, _) = place else return plan == :stay
-  if goals.has(room) { return plan == :stay }
+// What the rules need to know of an intent.
+spec fn is_sensible(
+  mobile: Mobile,
+  leans: [Int],
+  goals: [Int],
+  place: Place,
+  intent: Intent,
+) -> Bool {
+  :inside(room, _) = place else return intent == :stay
+  if goals.has(room) { return intent == :stay }
   has_way = is_within(mobile, leans, goals, room, 99)
-  match plan {
+  match intent {
     :stay => false
     :no_way => not has_way
     :leave(passage) => passage.from().room == room
@@ -30,9 +36,9 @@ spec fn is_sensible(mobile: Mobile, leans: [Int], goals: [Int], place: Place, pl
   }
 }
 
-// What a plan has a resident do for a minute.
-spec fn follows_plan(mobile: Mobile, leans: [Int], plan: Plan, after: Resident) -> Bool {
-  match plan {
+// What an intent has a resident do for a minute.
+spec fn follows_intent(mobile: Mobile, leans: [Int], intent: Intent, after: Resident) -> Bool {
+  match intent {
     :stay => after.place is :inside(_, _) and after.doing is not :waiting(_)
     :no_way => after.doing is :walking | :waiting(none)
     :leave(passage) => if stands(mobile, leans, passage.link) {
@@ -43,9 +49,9 @@ spec fn follows_plan(mobile: Mobile, leans: [Int], plan: Plan, after: Resident) 
   }
 }
 
-spec fn are_from_own_rooms(residents: [Resident], plans: [Plan]) -> Bool {
-  plans.size == residents.size and every number, resident in residents {
-    if plans[number] is :leave(passage) and resident.place is :inside(room, _) {
+spec fn are_from_own_rooms(residents: [Resident], intents: [Intent]) -> Bool {
+  intents.size == residents.size and every number, resident in residents {
+    if intents[number] is :leave(passage) and resident.place is :inside(room, _) {
       passage.from().room == room
     }
   }
