@@ -208,7 +208,7 @@ lessons | test lessons | meeting any one goal passes a lesson
 
 # The page.
 
-stage | test commands | a rope's label shows half of its load
+stage | test stage | a rope's label shows half of its load
 - {kilograms(load)}
 + {kilograms(load / 2)}
 
@@ -216,7 +216,7 @@ snapshot | test snapshot | the beams jump from minute to minute
 - blend(now.pose.leans[at], next.pose.leans[at], part)
 + now.pose.leans[at]
 
-clock | test workshop | a day that strands someone comes round again
+clock | test clock | a day that strands someone comes round again
 - @time = if @stranded > 0 {
 + @time = if @stranded > 9 {
 

@@ -1,4 +1,4 @@
-import test_tabs { BrowserTab, becomes_true, css }
+import test_tabs { BrowserTab, becomes_true, css, open_tab, wait }
 import ./helpers { open_lesson }
 
 type Muffled {}
@@ -38,4 +38,16 @@ test "a bell that's left on sounds for supper too" {
 test "a bell that was never switched on is silent" {
   play_past_supper(open_lesson("A Branch"))
   expect pitches_heard() == []
+}
+
+test "the bell swings as an office begins, and its sound can be switched on" {
+  tab = open_tab("/")
+  expect tab.attribute("Sound the bell", "aria-pressed") == "false"
+  tab.click("Sound the bell")
+  expect tab.attribute("Sound the bell", "aria-pressed") == "true"
+  tab.type("Time of day", "535")
+  expect tab.count(css(".is-ringing")) == 0
+  tab.click("Play")
+  wait(1s)
+  expect tab.count(css(".is-ringing")) == 1
 }

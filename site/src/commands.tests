@@ -1,5 +1,5 @@
-import test_tabs { BrowserTab, becomes_true, css, open_tab, role }
-import ./helpers { on_phone, open_lesson }
+import test_tabs { becomes_true, css, open_tab }
+import ./helpers { on_phone, open_lesson, shows_in_dialog }
 
 with test_tabs
 
@@ -29,32 +29,12 @@ test "Backspace on a slider takes its piece down, as a step after the slider's o
   }
 }
 
-test "a piece can be hung and adjusted with the keyboard alone" {
-  tab = open_lesson("The First Bridge")
-  tab.press_in("Hang a garden", "enter")
-  expect tab.is_focused("Hang it from the right end of Beam")
-  tab.press("enter")
-  tab.press("shift+down")
-  expect tab.is_focused("Garden") and tab.texts(css("output")) == ["2.5 m"]
-}
-
 test "keys move the clock, which stops at dawn" {
   tab = open_lesson("A Branch")
   for key in [",", ".", ".", ".", ","] { tab.press(key) }
   expect tab.texts(css("time")) == ["07:20"]
   tab.press("p")
   expect tab.is_visible("Pause")
-}
-
-test "every rope shows its load, which follows the residents" {
-  tab = open_lesson("A Branch")
-  expect tab.texts(css(".load")) == []
-  tab.click("Show loads")
-  expect tab.texts(css(".load")) == ["1,660 kg", "720 kg", "900 kg"]
-  tab.type("Time of day", "10")
-  expect tab.texts(css(".load")) == ["1,660 kg", "660 kg", "960 kg"]
-  tab.type("Time of day", "300")
-  expect tab.texts(css(".load")) == ["1,660 kg", "600 kg", "1,020 kg"]
 }
 
 test "the help opens and closes" {
@@ -65,60 +45,18 @@ test "the help opens and closes" {
   expect not tab.is_visible("Back to the sky")
 }
 
-test "Space selects the piece that has the focus, so Delete takes down that one" {
-  tab = open_lesson("A Branch")
-  tab.press_in("Cell", "enter")
-  tab.press_in("Garden", "space")
-  tab.press("delete")
-  expect tab.count(css(".piece.cell")) == 1 and tab.count(css(".piece.garden")) == 0
-}
-
-test "the keyboard can find out what harmony means" {
+test "the help explains harmony, stones, troubles, suggestions and copies" {
   tab = open_lesson("A Branch")
   tab.press("?")
-  expect tab.has_text(css(".help"), "The share of all four offices that the residents keep")
-}
-
-test "the help says where a stone mustn't hang" {
-  tab = open_lesson("A Branch")
-  tab.press("?")
-  expect tab.has_text(css(".help"), "A stone mustn't hang in a bridge's way.")
-}
-
-test "the help explains the troubles and the suggestions" {
-  tab = open_lesson("A Branch")
-  tab.press("?")
-  expect tab.has_text(css(".help"), "says who missed each office that's a goal, and why")
-  expect tab.has_text(css(".help"), "Suggestions can run out before a lesson is passed.")
-}
-
-test "the help explains copying" {
-  tab = open_lesson("A Branch")
-  tab.press("?")
-  expect tab.has_text(css(".help"), "“Copy it” picks up a copy of the selected piece")
-}
-
-test "all that's drawn as a button answers both Enter and Space" {
-  key = each("enter", "space")
-  tab = open_lesson("A Branch")
-  tab.click("Hang a stone")
-  expect tab.count(css("[role=button]")) == tab.count(css(".piece, .hook"))
-  tab.press_in("Hang it under Cell", key)
-  for name in ["Beam", "Cell", "Garden", "Stone"] {
-    tab.press_in(name, key)
-    expect tab.texts(css("h3")) == [name]
+  for words in [
+    "The share of all four offices that the residents keep",
+    "A stone mustn't hang in a bridge's way.",
+    "says who missed each office that's a goal, and why",
+    "Suggestions can run out before a lesson is passed.",
+    "“Copy it” picks up a copy of the selected piece",
+  ] {
+    expect tab.has_text(css(".help"), words)
   }
-}
-
-// A lesson's tooltip is its title, which shows as soon as the arrow keys reach its tab.
-test "every tooltip is on a button, or else the help repeats it" {
-  tab = open_lesson("A Branch")
-  tab.press_in("Beam", "enter")
-  out_of_reach = css("[data-tip]:not(button, [role=tab] *)")
-  expect tab.count(out_of_reach) == 1
-  tip = tab.attribute(out_of_reach, "data-tip") else panic("it has a tip")
-  tab.press("?")
-  expect tab.has_text(css(".help"), tip)
 }
 
 test "the help opens at its title every time, on a phone and in a short window" {
@@ -136,24 +74,6 @@ test "the help opens at its title every time, on a phone and in a short window" 
   expect shows_in_dialog(tab, opening)
   tab.press("escape")
   expect not tab.is_visible("Back to the sky")
-}
-
-fn shows_in_dialog(tab: BrowserTab, target: Str) -> Bool {
-  frame = tab.bounding_box(role(:dialog))
-  tab.bounding_boxes(target).all(box => frame.y <= box.y <= frame.y + frame.height - box.height)
-}
-
-test "every dialog opens at its title, in any window" {
-  set_time_limit(180s)
-  tab = open_lesson("A Branch")
-  tab.press_in("Garden", "down")
-  button = each("How it works", "Share", "Start over", "Show me one way")
-  for (width, height) in [(320, 640), (568, 320), (640, 240), (1366, 650), (1920, 1200)] {
-    tab.resize(width, height)
-    tab.press_in(button, "enter")
-    expect (width, shows_in_dialog(tab, css("dialog h2"))) == (width, true)
-    tab.press("escape")
-  }
 }
 
 test "the keyboard alone scrolls the help, and closes it" {

@@ -1,4 +1,4 @@
-import test_tabs { BrowserTab, css, open_blank_tab, open_tab, wait }
+import test_tabs { BrowserTab, css, open_blank_tab, open_tab, role, wait }
 
 pub const storage_key = "hanging-monastery"
 
@@ -96,4 +96,10 @@ pub fn lit_hooks(tab: BrowserTab) -> List<Text> {
   List.filled_by(tab.count(css(".hook")), at => {
     tab.name_of(css(":nth-child({at + 1} of .offer) > .hook"))
   })
+}
+
+// Whether all that matches is within the part of the dialog that's scrolled into view.
+pub fn shows_in_dialog(tab: BrowserTab, target: Str) -> Bool {
+  frame = tab.bounding_box(role(:dialog))
+  tab.bounding_boxes(target).all(box => frame.y <= box.y <= frame.y + frame.height - box.height)
 }

@@ -1,5 +1,5 @@
 import test_tabs { css }
-import ./helpers { one_pair, open_plan, pick_up_copy, plan_on_show }
+import ./helpers { one_pair, open_lesson, open_plan, pick_up_copy, plan_on_show }
 
 with test_tabs
 
@@ -24,4 +24,13 @@ test "a double press on a hook hangs one copy" {
   pick_up_copy(tab, "Cell 2")
   tab.double_click("Hang it under Cell 1")
   expect plan_on_show(tab) == "{one_pair}_cell.under2.430"
+}
+
+test "a piece can be hung and adjusted with the keyboard alone" {
+  tab = open_lesson("The First Bridge")
+  tab.press_in("Hang a garden", "enter")
+  expect tab.is_focused("Hang it from the right end of Beam")
+  tab.press("enter")
+  tab.press("shift+down")
+  expect tab.is_focused("Garden") and tab.texts(css("output")) == ["2.5 m"]
 }

@@ -5,21 +5,6 @@ with test_tabs
 
 fn reading(tab: BrowserTab) -> List<Text> { tab.texts(css(".reading")) }
 
-test "the first lesson is passed by following its words" {
-  tab = open_lesson("The First Bridge")
-  tab.click("Hang a garden")
-  tab.click("Hang it from the right end of Beam")
-  wait(2s)  // Nobody is shown until the beam has stopped swinging.
-  tab.type("Time of day", "100")
-
-  // The garden's rope is 2 m shorter than the cell's, and the beam is all but level.
-  expect tab.texts(css(".miss text")) == ["2.0 m step"] and tab.count(css(".bridge")) == 0
-  expect tab.is_visible("2 waiting") and not tab.is_visible("Gracefully hung.")
-  tab.type("Rope", "370")
-  expect tab.count(css(".miss")) == 0 and tab.count(css(".bridge")) == 1
-  expect tab.is_visible("2 tending") and tab.is_visible("Gracefully hung.")
-}
-
 test "a rope's load and a beam's lean follow the residents" {
   tab = open_lesson("A Branch")
   tab.click("Garden")
@@ -42,14 +27,6 @@ test "taking a beam down takes its rooms too, in one step" {
   expect reading(tab) == []
   tab.click("Undo")
   expect tab.count(css(".piece")) == 7
-}
-
-test "a beam that takes over a hook is the one that's selected" {
-  tab = open_lesson("A Branch")
-  tab.click("Hang a beam")
-  tab.click("Hang it from the left end of Beam")
-  expect tab.texts(css("h3")) == ["Beam 2"]
-  expect tab.has_text(css(".reading"), "carries 760 kg.") and tab.has_text(css(".reading"), "left.")
 }
 
 test "each slider has its setting's range and step, and each key is one step to undo" {

@@ -127,3 +127,22 @@ test "each missing bridge's figure can be read, in any window and among the load
     }
   }
 }
+
+test "every rope shows its load, which follows the residents" {
+  tab = open_lesson("A Branch")
+  expect tab.texts(css(".load")) == []
+  tab.click("Show loads")
+  expect tab.texts(css(".load")) == ["1,660 kg", "720 kg", "900 kg"]
+  tab.type("Time of day", "10")
+  expect tab.texts(css(".load")) == ["1,660 kg", "660 kg", "960 kg"]
+  tab.type("Time of day", "300")
+  expect tab.texts(css(".load")) == ["1,660 kg", "600 kg", "1,020 kg"]
+}
+
+test "Space selects the piece that has the focus, so Delete takes down that one" {
+  tab = open_lesson("A Branch")
+  tab.press_in("Cell", "enter")
+  tab.press_in("Garden", "space")
+  tab.press("delete")
+  expect tab.count(css(".piece.cell")) == 1 and tab.count(css(".piece.garden")) == 0
+}

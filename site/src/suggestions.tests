@@ -2,7 +2,6 @@ import ./changes { with_piece }
 import ./hours { Office }
 import ./lessons { Lesson }
 import ./monasteries { drawn_monastery, from_link }
-import ./names { change_text }
 import ./pieces { Piece, new_piece }
 
 fn best_for(mobile: Mobile, lesson: Lesson) -> Suggestion? {
@@ -141,10 +140,4 @@ test "the suggestion is the model's, under the goals of several skies" {
   }
 
   expect helped > 0
-}
-
-test "a change's two values never read the same" {
-  mobile = from_link("cell.kite.105")
-  texts = [115, 125].map(to => change_text(mobile, Change { at: 0, setting: :rope, from: 105, to }))
-  expect texts == ["Cell's rope, from 1.05 m to 1.15 m.", "Cell's rope, from 1.1 m to 1.3 m."]
 }

@@ -83,3 +83,12 @@ test "the dial has room for every office's name, on each tab and in any window" 
     }
   }
 }
+
+test "the three tabs fit beside the dial, in any window" {
+  tab = open_lesson("The Tide")
+  for width in [1400, 1100, 1061, 861, 601, 600, 360] {
+    tab.resize(width, 700)
+    expect not tab.overflows_horizontally(css(".heading [role=tablist]"))
+    expect not tab.bounding_box("Troubles").overlaps(tab.bounding_box(css(".dial")))
+  }
+}

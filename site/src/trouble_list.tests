@@ -115,12 +115,3 @@ test "on a phone, pressing a line brings its doorways into view" {
   rings = tab.bounding_boxes(css(".doorway"))
   expect rings.size == 2 and rings.all(ring => 0.0 < ring.y < 500.0 - ring.height)
 }
-
-test "the three tabs fit beside the dial, in any window" {
-  tab = open_lesson("The Tide")
-  for width in [1400, 1100, 1061, 861, 601, 600, 360] {
-    tab.resize(width, 700)
-    expect not tab.overflows_horizontally(css(".heading [role=tablist]"))
-    expect not tab.bounding_box("Troubles").overlaps(tab.bounding_box(css(".dial")))
-  }
-}

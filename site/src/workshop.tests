@@ -1,4 +1,4 @@
-import test_tabs { BrowserTab, css, wait }
+import test_tabs { BrowserTab, css }
 import ./helpers {
   lift_gauge, lit_hooks, on_phone, one_pair, open_lesson, open_plan, pick_up_copy, plan_on_show,
   tap_in_turn,
@@ -119,13 +119,10 @@ test "a copy can be hung in every sky" {
   }
 }
 
-test "the clock stops at the end of a day that leaves people away from home" {
-  tab = open_lesson("The Tide")
-  tab.type("Time of day", "1435")
-  tab.click("Play")
-  wait(2s)
-  expect tab.is_visible("The day is over, and 2 residents never got home.")
-  tab.click("Watch it again")
-  wait(1050ms)
-  expect tab.texts(css("time")) == ["07:12"]
+test "a beam that takes over a hook is the one that's selected" {
+  tab = open_lesson("A Branch")
+  tab.click("Hang a beam")
+  tab.click("Hang it from the left end of Beam")
+  expect tab.texts(css("h3")) == ["Beam 2"]
+  expect tab.has_text(css(".reading"), "carries 760 kg.") and tab.has_text(css(".reading"), "left.")
 }
