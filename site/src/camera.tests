@@ -25,11 +25,11 @@ fn expect_all_in_picture(day: Day) {
   }
 }
 
-test "every room stays in the picture all day" (lesson: Lesson) {
+test "every room of a lesson stays in the picture all day" (lesson: Lesson) {
   expect_all_in_picture(Day(lesson.solution() else lesson.start()))
 }
 
-test "so does every room of a monastery of any shape" (seed: Int) {
+test "every room of a monastery of any shape stays in the picture all day" (seed: Int) {
   set_time_limit(120s)
   expect_all_in_picture(Day(drawn_monastery(seed)))
 }
@@ -41,7 +41,7 @@ test "a piece that's lifted above the kite is in the picture" {
   expect Camera.framing(day).top < F64(day.scenes[0].pose.spots[5].y)
 }
 
-test "so is all of any lopsided mobile, with long beams close under a small kite" (
+test "a lopsided mobile stays in the picture, with long beams close under a small kite" (
   steps: List<(Piece, u8)>,
 ) {
   set_time_limit(120s)

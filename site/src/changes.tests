@@ -36,7 +36,7 @@ test "a beam on a hook that's in use takes over what hung there" {
   ]
 }
 
-test "only a beam can do that, and only if the kite can lift it" {
+test "only a beam can take over a hook that's in use, and only if the kite can lift it" {
   expect with_piece(branching(), Piece { kind: :cell, hook: :left(0) }) fails Refusal.no_free_hook
   expect with_piece(branching(2030), Piece { kind: :beam, hook: :kite }) fails Refusal.too_heavy(10)
 }

@@ -27,13 +27,13 @@ test "the residents go to the garden, and home again when there's no room for su
   expect day.scenes[day_length] == day.scenes[0]
 }
 
-test "with no bridge, they wait at the doorway" {
+test "with no bridge, the residents wait at the doorway" {
   day = cell_and_garden(500)
   expect day.scenes.all(scene => whereabouts(scene.residents) == [1, 1])
   expect day.scenes[100].residents.all(resident => resident.doing is :waiting(some(_)))
 }
 
-test "the first across can tip the bridge away from the second" {
+test "the first resident across can tip the bridge away from the second" {
   day = cell_and_garden(440)
   expect rooms_after(day, :tending) == [1, 2]
 
@@ -159,7 +159,7 @@ test "nobody waits at a bridge that stands, or strays outside their room" (
   expect_no_idling_or_straying(Day(row_of(kinds, ropes, knots)))
 }
 
-test "those rules hold in a monastery of any shape" (seed: Int) {
+test "in any monastery, nobody leaps, strays, idles, shares a bridge or is dropped" (seed: Int) {
   set_time_limit(120s)
   day = Day(drawn_monastery(seed))
   expect_no_minute_skipped(day)

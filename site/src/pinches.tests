@@ -139,7 +139,7 @@ test "wherever two fingers land, they zoom by as much as they spread, and change
   expect tab.texts(css("output")) == ["8.9 m"] and zoom(tab) == 1.0
 }
 
-test "a pinch that strays onto the prompt changes nothing either, with a copy in hand" {
+test "a pinch that strays onto the prompt changes nothing, and leaves a copy in hand" {
   set_time_limit(120s)
   tab = old_house_on_phone(taps: ["Cell 2", "Take it down", "Cell 1", "Copy it"])
   before = work(tab)

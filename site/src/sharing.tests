@@ -122,7 +122,7 @@ test "a link that doesn't pass takes the mark from the friend's sky, and from no
   expect tab.texts(marked) == ["A Branch, passed"]
 }
 
-test "a link to the very monastery that's there is taken too, though nothing is asked" {
+test "a link to the very monastery that's there is taken, though nothing is asked" {
   tab = open_tab("/")
   store_plan(tab, "visit", "cell.kite.200", is_latest: false, is_passed: true)
   expect tab.count(css(".seal.is-passed")) == 1

@@ -36,7 +36,7 @@ test "any monastery can be shown all day" (steps: List<(Piece, u8)>, seed: Int) 
   expect_can_be_shown(drawn_monastery(seed))
 }
 
-test "so can the longest chain that a link can hold" {
+test "the longest chain that a link can hold can be shown all day" {
   set_time_limit(120s)
   kind: Kind = each(:beam, :cell, :stone)
   var pieces = List<Piece>()

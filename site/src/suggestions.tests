@@ -30,7 +30,7 @@ test "of two changes that do as well in as many steps, the earlier piece's wins"
     == outcome_of(found.changed, goals).rank()
 }
 
-test "a smaller lean helps too, and suggestions can run out before a lesson is passed" {
+test "a smaller lean helps, and suggestions can run out before a lesson is passed" {
   first = suggested(Lesson.level_beam.start(), :level_beam)
   expect first.change == Change { at: 0, setting: :knot, from: 35, to: 45 }
   expect first.harmony == 50 and first.gained == [Goal.attend(:supper), :attend(:sleep)]

@@ -84,7 +84,7 @@ test "the dial has room for every office's name, on each tab and in any window" 
   }
 }
 
-test "the three tabs fit beside the dial, in any window" {
+test "the chart's three tabs fit beside the dial, in any window" {
   tab = open_lesson("The Tide")
   for width in [1400, 1100, 1061, 861, 601, 600, 360] {
     tab.resize(width, 700)

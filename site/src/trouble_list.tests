@@ -32,7 +32,7 @@ test "The Tide starts with five lines, and each stops the clock at its closing b
   }
 }
 
-test "the rings are on the line's own doorways, until the clock moves" {
+test "a pressed trouble has rings on its own doorways, until the clock moves" {
   tab = open_troubles("The Tide")
   expect tab.count(css(".doorway")) == 0
 
@@ -49,7 +49,7 @@ test "the rings are on the line's own doorways, until the clock moves" {
   expect tab.texts(css("time")) == ["20:00"] and tab.count(css(".doorway")) == 0
 }
 
-test "the list follows each change, and the rings go with their line" {
+test "the list of troubles follows each change, and the rings go with their line" {
   tab = open_troubles("The First Bridge")
   expect lines(tab) == ["Tending: Aster and Bede have no garden to go to."]
   tab.click(line(1))
@@ -70,7 +70,7 @@ test "the list follows each change, and the rings go with their line" {
 
 fn line_count(tab: BrowserTab) -> List<Text> { tab.texts(css(".line-count strong")) }
 
-test "the number of lines is given, and follows each change" {
+test "the number of the troubles' lines is given, and follows each change" {
   tab = open_troubles("The Tide")
   expect line_count(tab) == ["5 lines in all."]
   tab.click("The First Bridge")
@@ -79,7 +79,7 @@ test "the number of lines is given, and follows each change" {
   expect line_count(tab) == [] and tab.is_visible("Nobody misses anything that this sky asks for.")
 }
 
-test "the number of lines is in view when most of them aren't" {
+test "the number of the troubles' lines is in view when most of them aren't" {
   tab = open_tab("/?plan={crowded_plan}")
   tab.resize(920, 800)
   tab.click("Troubles")
@@ -88,7 +88,7 @@ test "the number of lines is in view when most of them aren't" {
   expect count.y + count.height <= 800.0 < tab.bounding_box(line(23)).y
 }
 
-test "another sky has its own list, and none of this one's rings" {
+test "another sky has its own troubles, and none of this one's rings" {
   tab = open_troubles("The Tide")
   tab.click(line(1))
   tab.click("Open Sky")
@@ -96,7 +96,7 @@ test "another sky has its own list, and none of this one's rings" {
   expect tab.count(css(".doorway")) == 0
 }
 
-test "the list works by keyboard" {
+test "the list of troubles works by keyboard" {
   tab = open_lesson("The Tide")
   tab.press_in("Residents", "left")
   for _ in 0..10 {

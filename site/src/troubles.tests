@@ -16,7 +16,7 @@ fn lines(mobile: Mobile, lesson: Lesson) -> List<Text> {
 
 fn lines_for(plan: Str) -> List<Text> { lines(from_link(plan), :visit) }
 
-test "the lines go by office, and then most residents first" {
+test "troubles go by office, and then most residents first" {
   expect lines(Lesson.tide.start(), :tide) == [
     "Tending: Aster, Bede, Eyrie and Finch wait at Belfry – Cell 2, a 0.9 m step, with Cell 2 higher.",
     "Supper: Aster, Bede, Eyrie and Finch wait at Cell 1 – Belfry, a 0.9 m step, with Cell 1 higher.",
